@@ -1,0 +1,114 @@
+// Sets of calendar days, kept as spans.
+import json { Json }
+import time
+
+pub type Day = time.DayNumber
+
+// A span with no start or no end runs to that end of the calendar.
+pub const earliest: Day = -719_528
+pub const latest: Day = 2_932_896
+
+// Both ends are included.
+pub data Span { first: Day, last: Day } where first <= last
+
+pub spec fn Span.has(self, day: Int) -> Bool { @first <= day <= @last }
+
+spec fn any_has(spans: [Span], day: Int) -> Bool {
+  any span in spans { span.has(day) }
+}
+
+pub type Days { pub readonly spans: List<Span> = [] }
+  // The spans are in order and don't touch, so each set of days has just one form.
+  claim every i in 1..@spans.size { @spans[i - 1].last + 1 < @spans[i].first }
+
+pub Days is Json
+
+pub spec fn Days.has(self, day: Int) -> Bool { any_has(@spans, day) }
+
+pub fn Days.empty() -> Days {
+  claim every day: Int { not result.has(day) }
+
+  Days {}
+}
+
+pub fn Days.between(first: Day, last: Day) -> Days {
+  require first <= last
+  claim every day: Int { result.has(day) == (first <= day <= last) }
+
+  Days { spans: [Span { first, last }] }
+}
+
+pub fn Days.always() -> Days { Days.between(earliest, latest) }
+
+pub fn Days.is_empty(self) -> Bool {
+  claim result == every day: Int { not @has(day) }
+
+  prove @spans.is_empty() or @has(@spans[0].first)
+  @spans.is_empty()
+}
+
+// The days that are in this set and not in the other.
+pub fn Days.without(self, other: Days) -> Days {
+  claim every day: Int { result.has(day) == (@has(day) and not other.has(day)) }
+
+  var rest = copy self
+  for at, span in other.spans {
+    invariant every day: Int {
+      rest.has(day) == (@has(day) and not any_has(other.spans[..at], day))
+    }
+
+    rest = rest.without_span(span)
+  }
+
+  rest
+}
+
+pub fn Days.intersection(self, other: Days) -> Days {
+  claim every day: Int { result.has(day) == (@has(day) and other.has(day)) }
+
+  @without(@without(other))
+}
+
+pub fn Days.union(self, other: Days) -> Days {
+  claim every day: Int { result.has(day) == (@has(day) or other.has(day)) }
+
+  Days.always().without(Days.always().without(self).without(other))
+}
+
+fn Days.without_span(self, cut: Span) -> Days {
+  claim every day: Int { result.has(day) == (@has(day) and not cut.has(day)) }
+
+  var kept = List<Span>()
+  for at, span in @spans {
+    invariant every day: Int {
+      any_has(kept, day) == (any_has(@spans[..at], day) and not cut.has(day))
+    }
+
+    invariant every i in 1..kept.size { kept[i - 1].last + 1 < kept[i].first }
+    invariant kept.is_empty() or (at > 0 and kept[kept.size - 1].last <= @spans[at - 1].last)
+
+    if span.first < cut.first {
+      kept.push(Span { first: span.first, last: min(span.last, cut.first - 1) })
+    }
+
+    if span.last > cut.last {
+      kept.push(Span { first: max(span.first, cut.last + 1), last: span.last })
+    }
+  }
+
+  Days { spans: kept }
+}
+
+pub fn date_of(day: Day) -> time.Date { time.Date.from_day_number(day) }
+
+fn Span.describe(self) -> Text {
+  if @first == earliest {
+    if @last == latest { "all dates" } else { "up to {date_of(@last)}" }
+  } else if @last == latest {
+    "{date_of(@first)} onward"
+  } else {
+    "{date_of(@first)} to {date_of(@last)}"
+  }
+}
+
+pub fn Days.describe(self) -> Text { @spans.map(span => span.describe()).join(", ") }
