@@ -1,0 +1,166 @@
+// Works out the days that each hold covers in a store.
+import ./days { Days, earliest, latest }
+import ./holds { HoldName, Holds, Target }
+import ./inventory { Store }
+import ./staff { Staff }
+
+// The store's records of this day belong to the target.
+spec fn reaches(staff: Staff, store: Store, target: Target, day: Int) -> Bool {
+  earliest <= day <= latest and match target {
+    :store(name) => name == store.name
+    :person(person) => match store.kind {
+      :mailbox => store.owners.has(person)
+      :folder => any team in store.owners { staff.is_member(person, team, day) }
+    }
+    :team(team) => match store.kind {
+      :mailbox => any person in store.owners { staff.is_member(person, team, day) }
+      :folder => store.owners.has(team)
+    }
+  }
+}
+
+pub spec fn covers(
+  holds: Holds,
+  staff: Staff,
+  store: Store,
+  hold: Str,
+  target: Target,
+  day: Int,
+) -> Bool {
+  holds.names(hold, target, day) and reaches(staff, store, target, day)
+}
+
+// Some open hold covers the store's records of this day.
+pub spec fn is_held(holds: Holds, staff: Staff, store: Store, day: Int) -> Bool {
+  any hold: HoldName, target: Target { covers(holds, staff, store, hold, target, day) }
+}
+
+// A hold covers these days of a store, because it names this target.
+pub data Cover { hold: HoldName, target: Target, days: Days }
+
+// The store's records of these days belong to this target.
+type Link { target: Target, days: Days }
+
+spec fn is_linked(links: [Link], target: Target, day: Int) -> Bool {
+  any link in links { link.target == target and link.days.has(day) }
+}
+
+spec fn is_listed(found: [Cover], hold: Str, target: Target, day: Int) -> Bool {
+  any cover in found {
+    cover.hold == hold and cover.target == target and cover.days.has(day)
+  }
+}
+
+fn mailbox_links(staff: Staff, person: Text) -> List<Link> {
+  claim every target: Target, day: Int {
+    is_linked(result, target, day) == match target {
+      :person(name) => name == person and earliest <= day <= latest
+      :team(team) => staff.is_member(person, team, day)
+      :store(_) => false
+    }
+  }
+
+  var links = staff.teams_of(person)
+    .map(team => Link { target: :team(team), days: staff.days_in(person, team) })
+  links.push(Link { target: :person(person), days: Days.always() })
+  links
+}
+
+fn folder_links(staff: Staff, team: Text) -> List<Link> {
+  claim every target: Target, day: Int {
+    is_linked(result, target, day) == match target {
+      :person(person) => staff.is_member(person, team, day)
+      :team(name) => name == team and earliest <= day <= latest
+      :store(_) => false
+    }
+  }
+
+  var links = staff.members_of(team)
+    .map(person => Link { target: :person(person), days: staff.days_in(person, team) })
+  links.push(Link { target: :team(team), days: Days.always() })
+  links
+}
+
+fn links_of(staff: Staff, store: Store) -> List<Link> {
+  claim every target: Target, day: Int {
+    is_linked(result, target, day) == reaches(staff, store, target, day)
+  }
+
+  var links: List<Link> = [Link { target: :store(store.name), days: Days.always() }]
+  for at, owner in store.owners {
+    invariant every target: Target, day: Int {
+      is_linked(links, target, day)
+        == reaches(staff, Store { ..store, owners: store.owners[..at] }, target, day)
+    }
+
+    links.append(match store.kind {
+      :mailbox => mailbox_links(staff, owner)
+      :folder => folder_links(staff, owner)
+    })
+  }
+
+  links
+}
+
+fn covers_through(holds: Holds, link: Link) -> List<Cover> {
+  claim every hold: HoldName, target: Target, day: Int {
+    is_listed(result, hold, target, day)
+      == (target == link.target and link.days.has(day) and holds.names(hold, target, day))
+  }
+
+  holds.open_terms(link.target)
+    .map(term => Cover {
+      hold: term.hold,
+      target: link.target,
+      days: term.days.intersection(link.days),
+    })
+    .filter(cover => not cover.days.is_empty())
+}
+
+// Every reason that any day of the store is held.
+pub fn covers_of(holds: Holds, staff: Staff, store: Store) -> List<Cover> {
+  claim every hold: HoldName, target: Target, day: Int {
+    is_listed(result, hold, target, day) == covers(holds, staff, store, hold, target, day)
+  }
+
+  links = links_of(staff, store)
+  var found = List<Cover>()
+  for at, link in links {
+    invariant every hold: HoldName, target: Target, day: Int {
+      is_listed(found, hold, target, day)
+        == (is_linked(links[..at], target, day) and holds.names(hold, target, day))
+    }
+
+    found.append(covers_through(holds, link))
+  }
+
+  found
+}
+
+pub fn held_days(holds: Holds, staff: Staff, store: Store) -> Days {
+  claim every day: Int { result.has(day) == is_held(holds, staff, store, day) }
+
+  found = covers_of(holds, staff, store)
+  var held = Days.empty()
+  for at, cover in found {
+    invariant every day: Int {
+      held.has(day) == any done in found[..at] { done.days.has(day) }
+    }
+
+    held = held.union(cover.days)
+  }
+
+  prove every cover in found {
+    every day: Int {
+      if cover.days.has(day) { is_listed(found, cover.hold, cover.target, day) }
+    }
+  }
+
+  prove every cover in found {
+    every day: Int {
+      if cover.days.has(day) { covers(holds, staff, store, cover.hold, cover.target, day) }
+    }
+  }
+
+  held
+}

@@ -1,0 +1,43 @@
+// The mailboxes and shared folders. A store or an owner is never forgotten, since dropping a
+// leaver's mailbox, or handing it to their manager, mustn't take it out of a hold.
+import json { Json }
+import ./holds { StoreName }
+
+pub type Kind = mailbox | folder
+
+// A mailbox's owners are people, and a folder's are teams.
+pub data Store { name: StoreName, kind: Kind, owners: List<Text> }
+
+pub fn Store.describe(self) -> Text { "{@kind.name} {@name}" }
+
+pub data OtherKind { known: Kind }
+
+pub type Inventory { pub readonly stores: Map<StoreName, Store> = Map() }
+  claim every name, store in @stores { store.name == name }
+
+pub Inventory is Json
+
+pub fn Inventory.new() -> Inventory { Inventory {} }
+
+pub spec fn Inventory.lists(self, name: Str, kind: Kind, owner: Text) -> Bool {
+  @stores.get(name) is some(store) and store.kind == kind and store.owners.has(owner)
+}
+
+pub fn Inventory.add(edit self, name: Str, kind: Kind, owner: Text) {
+  claim if succeeds { @lists(name, kind, owner) }
+  claim every any_name: StoreName, any_kind: Kind, any_owner: Text {
+    if (old self).lists(any_name, any_kind, any_owner) { @lists(any_name, any_kind, any_owner) }
+  }
+
+  edit store = @stores.get_or_insert(name, Store { name, kind, owners: [] })
+  if store.kind != kind { fail OtherKind { known: store.kind } }
+  _ = store.owners.push_unique(owner)
+}
+
+test "a store keeps its kind and its earlier owners" {
+  var inventory = Inventory.new()
+  for owner in ["ann", "bob", "ann"] { inventory.add("desk", :mailbox, owner) }
+  expect inventory.add("desk", :folder, "sales") fails OtherKind { known: :mailbox }
+  expect inventory.stores.values()
+    == [Store { name: "desk", kind: :mailbox, owners: ["ann", "bob"] }]
+}
