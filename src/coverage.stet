@@ -118,7 +118,7 @@ fn covers_through(holds: Holds, link: Link) -> List<Cover> {
 }
 
 // Every reason that any day of the store is held.
-pub fn covers_of(holds: Holds, staff: Staff, store: Store) -> List<Cover> {
+fn covers_of(holds: Holds, staff: Staff, store: Store) -> List<Cover> {
   claim every hold: HoldName, target: Target, day: Int {
     is_listed(result, hold, target, day) == covers(holds, staff, store, hold, target, day)
   }
@@ -137,8 +137,14 @@ pub fn covers_of(holds: Holds, staff: Staff, store: Store) -> List<Cover> {
   found
 }
 
-pub fn held_days(holds: Holds, staff: Staff, store: Store) -> Days {
-  claim every day: Int { result.has(day) == is_held(holds, staff, store, day) }
+// `held` is all the days of the covers together.
+pub type Coverage { pub readonly covers: List<Cover>, pub readonly held: Days }
+
+pub fn coverage_of(holds: Holds, staff: Staff, store: Store) -> Coverage {
+  claim every day: Int { result.held.has(day) == is_held(holds, staff, store, day) }
+  claim every hold: HoldName, target: Target, day: Int {
+    is_listed(result.covers, hold, target, day) == covers(holds, staff, store, hold, target, day)
+  }
 
   found = covers_of(holds, staff, store)
   var held = Days.empty()
@@ -162,5 +168,15 @@ pub fn held_days(holds: Holds, staff: Staff, store: Store) -> Days {
     }
   }
 
-  held
+  Coverage { covers: found, held }
+}
+
+// The holds that cover any of these days.
+pub fn Coverage.holds_on(self, days: Days) -> List<HoldName> {
+  var names = @covers
+    .filter(cover => not cover.days.intersection(days).is_empty())
+    .map(cover => cover.hold)
+    .sorted()
+  names.dedup()
+  names
 }

@@ -1,0 +1,141 @@
+// What the records staff have been told to do with one store.
+import json { Json }
+import time { Date }
+import ./coverage { Coverage }
+import ./days { Days }
+import ./holds { HoldName }
+
+pub type Action = preserve | release
+
+pub data Instruction {
+  number: Int,
+  action: Action,
+  days: Days,
+  holds: List<HoldName>,  // those that covered any of its days when it was issued
+  issued: Date,
+  confirmed: Date? = none,
+  withdrawn: Date? = none,
+}
+
+pub fn Instruction.is_waiting(self) -> Bool { @confirmed is none and @withdrawn is none }
+
+// Carrying this out would release a held day, or preserve a free one.
+spec fn Instruction.is_wrong_on(self, held: Days, day: Int) -> Bool {
+  @days.has(day) and held.has(day) == (@action is :release)
+}
+
+fn Instruction.wrong_days(self, held: Days) -> Days {
+  claim every day: Int { result.has(day) == @is_wrong_on(held, day) }
+
+  match @action {
+    :preserve => @days.without(held)
+    :release => @days.intersection(held)
+  }
+}
+
+fn Instruction.is_overtaken(self, held: Days) -> Bool {
+  claim result == (@is_waiting() and any day: Int { @is_wrong_on(held, day) })
+
+  @is_waiting() and not @wrong_days(held).is_empty()
+}
+
+pub spec fn orders(instructions: [Instruction], action: Action, day: Int) -> Bool {
+  any instruction in instructions {
+    instruction.is_waiting() and instruction.action == action and instruction.days.has(day)
+  }
+}
+
+pub type Ledger {
+  pub readonly preserved: Days = Days.empty(),  // once the waiting instructions are carried out
+  pub readonly instructions: List<Instruction> = [],
+}
+
+pub Ledger is Json
+
+pub fn Ledger.new() -> Ledger { Ledger {} }
+
+// No waiting instruction goes against `preserved`, so staff can carry them out in any order.
+pub spec fn Ledger.is_consistent(self) -> Bool {
+  every instruction in @instructions {
+    every day: Int {
+      not (instruction.is_waiting() and instruction.is_wrong_on(@preserved, day))
+    }
+  }
+}
+
+// Returns an instruction for these days, or nothing if there are none.
+fn issue(
+  action: Action,
+  days: Days,
+  coverage: Coverage,
+  today: Date,
+  edit last_number: Int,
+) -> List<Instruction> {
+  claim every instruction in result {
+    instruction.is_waiting() and instruction.action == action and instruction.days == days
+  }
+
+  claim every any_action: Action, day: Int {
+    orders(result, any_action, day) == (any_action == action and days.has(day))
+  }
+
+  if days.is_empty() { return [] }
+  last_number += 1
+  [Instruction { number: last_number, action, days, holds: coverage.holds_on(days), issued: today }]
+}
+
+// The day is in a waiting instruction that can't stand now that these days are held.
+spec fn is_in_doubt(instructions: [Instruction], held: Days, day: Int) -> Bool {
+  any instruction in instructions { instruction.is_overtaken(held) and instruction.days.has(day) }
+}
+
+fn days_in_doubt(instructions: [Instruction], held: Days) -> Days {
+  claim every day: Int { result.has(day) == is_in_doubt(instructions, held, day) }
+
+  var doubtful = Days.empty()
+  for at, instruction in instructions {
+    invariant every day: Int {
+      doubtful.has(day) == is_in_doubt(instructions[..at], held, day)
+    }
+
+    if instruction.is_overtaken(held) { doubtful = doubtful.union(instruction.days) }
+  }
+
+  doubtful
+}
+
+// Brings the store in line with the holds. A waiting instruction that's now wrong for any day is
+// withdrawn. Nobody knows whether it was carried out, so all of its days are ordered afresh.
+pub fn Ledger.settle(edit self, coverage: Coverage, today: Date, edit last_number: Int) {
+  spec held = coverage.held
+  spec earlier = old @instructions
+  claim @preserved == held and @is_consistent()
+  claim @instructions.size >= earlier.size
+
+  // A release covers exactly the days that have become free, and a preserve those newly held.
+  claim every day: Int {
+    orders(@instructions[earlier.size..], :release, day)
+      == (not held.has(day) and ((old @preserved).has(day) or is_in_doubt(earlier, held, day)))
+  }
+
+  claim every day: Int {
+    orders(@instructions[earlier.size..], :preserve, day)
+      == (held.has(day) and (not (old @preserved).has(day) or is_in_doubt(earlier, held, day)))
+  }
+
+  // Any other instruction stands as it was.
+  claim every at, instruction in earlier {
+    instruction.is_overtaken(held) or @instructions[at] == instruction
+  }
+
+  doubtful = days_in_doubt(@instructions, coverage.held)
+  to_preserve = coverage.held.without(@preserved.without(doubtful))
+  to_release = @preserved.union(doubtful).without(coverage.held)
+  for edit instruction in @instructions {
+    if instruction.is_overtaken(coverage.held) { instruction.withdrawn = today }
+  }
+
+  @instructions.append(issue(:preserve, to_preserve, coverage, today, edit last_number))
+  @instructions.append(issue(:release, to_release, coverage, today, edit last_number))
+  @preserved = coverage.held
+}

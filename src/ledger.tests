@@ -1,0 +1,45 @@
+import ./coverage { coverage_of }
+import ./days { Day }
+import ./holds { Holds }
+import ./inventory { Store }
+import ./staff { Staff }
+
+const today = Date { year: 2027, month: 1, day: 8 }
+
+fn holding(days: Days) -> Coverage {
+  var holds = Holds.new()
+  holds.place("acme", :store("it"), days)
+  coverage_of(holds, Staff.new(), Store { name: "it", kind: :folder, owners: [] })
+}
+
+fn Ledger.hold_just(edit self, days: Days) {
+  var last_number = @instructions.size
+  @settle(holding(days), today, edit last_number)
+}
+
+fn Ledger.waiting(self) -> List<(Int, Action, Days)> {
+  @instructions.filter(each => each.is_waiting()).map(each => (each.number, each.action, each.days))
+}
+
+fn span(first: Day, last: Day) -> Days { Days.between(first, last) }
+
+test "only days that are newly held are ordered preserved" {
+  var ledger = Ledger.new()
+  ledger.hold_just(span(10, 20))
+  ledger.hold_just(span(10, 20))
+  ledger.hold_just(span(10, 30))
+  expect ledger.waiting() == [(1, :preserve, span(10, 20)), (2, :preserve, span(21, 30))]
+  expect ledger.instructions[0].holds == ["acme"]
+}
+
+test "a waiting instruction that's now wrong is withdrawn, and its days are ordered afresh" {
+  var ledger = Ledger.new()
+  ledger.hold_just(span(10, 20))
+  ledger.hold_just(span(10, 15))
+  expect ledger.waiting() == [(2, :preserve, span(10, 15)), (3, :release, span(16, 20))]
+
+  ledger.hold_just(span(10, 17))
+  expect ledger.waiting()
+    == [(2, :preserve, span(10, 15)), (4, :preserve, span(16, 17)), (5, :release, span(18, 20))]
+  expect ledger.instructions[2].withdrawn == today
+}
