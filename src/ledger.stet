@@ -139,3 +139,47 @@ pub fn Ledger.settle(edit self, coverage: Coverage, today: Date, edit last_numbe
   @instructions.append(issue(:release, to_release, coverage, today, edit last_number))
   @preserved = coverage.held
 }
+
+fn Instruction.is_confirmed_late(self, numbers: Set<Int>) -> Bool {
+  numbers.has(@number) and @confirmed is none and @withdrawn is not none
+}
+
+// Records that staff carried out the instructions with these numbers. One that was withdrawn may
+// have undone its replacement, so it's taken to have had the last word, and the next `settle`
+// orders those days put right.
+pub fn Ledger.confirm(edit self, numbers: Set<Int>, today: Date) {
+  claim every day: Int {
+    @preserved.has(day)
+      == ((old @preserved).has(day) != any instruction in old @instructions {
+        instruction.is_confirmed_late(numbers) and instruction.is_wrong_on(old @preserved, day)
+      })
+  }
+
+  claim @instructions.size == old @instructions.size
+  claim every at, instruction in old @instructions {
+    if numbers.has(instruction.number) {
+      @instructions[at]
+        == Instruction { ..instruction, confirmed: instruction.confirmed else today }
+    } else {
+      @instructions[at] == instruction
+    }
+  }
+
+  var undone = Days.empty()
+  for at, instruction in @instructions {
+    invariant every day: Int {
+      undone.has(day) == any done in @instructions[..at] {
+        done.is_confirmed_late(numbers) and done.is_wrong_on(@preserved, day)
+      }
+    }
+
+    if instruction.is_confirmed_late(numbers) {
+      undone = undone.union(instruction.wrong_days(@preserved))
+    }
+  }
+
+  @preserved = @preserved.without(undone).union(undone.without(@preserved))
+  for edit instruction in @instructions {
+    if numbers.has(instruction.number) { instruction.confirmed = instruction.confirmed else today }
+  }
+}

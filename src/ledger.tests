@@ -43,3 +43,27 @@ test "a waiting instruction that's now wrong is withdrawn, and its days are orde
     == [(2, :preserve, span(10, 15)), (4, :preserve, span(16, 17)), (5, :release, span(18, 20))]
   expect ledger.instructions[2].withdrawn == today
 }
+
+test "a confirmed instruction stands, and only the freed days are released" {
+  var ledger = Ledger.new()
+  ledger.hold_just(span(10, 20))
+  ledger.confirm(Set.of([1]), today)
+  ledger.hold_just(span(10, 15))
+  expect ledger.waiting() == [(2, :release, span(16, 20))]
+  expect ledger.instructions[0].withdrawn is none
+}
+
+test "a withdrawn release that was carried out anyway has its held days preserved again, once" {
+  var ledger = Ledger.new()
+  ledger.hold_just(span(10, 20))
+  ledger.hold_just(Days.empty())
+  ledger.hold_just(span(10, 15))
+  expect ledger.waiting() == [(3, :preserve, span(10, 15)), (4, :release, span(16, 20))]
+
+  // Instruction 1 is a withdrawn preserve, which may have come before or after release 2.
+  for _ in 0..2 {
+    ledger.confirm(Set.of([1, 2, 3, 4]), today)
+    ledger.hold_just(span(10, 15))
+    expect ledger.waiting() == [(5, :preserve, span(10, 15)), (6, :release, span(16, 20))]
+  }
+}
