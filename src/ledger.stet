@@ -48,6 +48,7 @@ pub spec fn orders(instructions: [Instruction], action: Action, day: Int) -> Boo
 pub type Ledger {
   pub readonly preserved: Days = Days.empty(),  // once the waiting instructions are carried out
   pub readonly instructions: List<Instruction> = [],
+  pub readonly disturbed: Days = Days.empty(),  // by a withdrawn instruction, since the last settle
 }
 
 pub Ledger is Json
@@ -84,18 +85,22 @@ fn issue(
   [Instruction { number: last_number, action, days, holds: coverage.holds_on(days), issued: today }]
 }
 
-// The day is in a waiting instruction that can't stand now that these days are held.
-spec fn is_in_doubt(instructions: [Instruction], held: Days, day: Int) -> Bool {
+spec fn any_overtaken_on(instructions: [Instruction], held: Days, day: Int) -> Bool {
   any instruction in instructions { instruction.is_overtaken(held) and instruction.days.has(day) }
 }
 
-fn days_in_doubt(instructions: [Instruction], held: Days) -> Days {
-  claim every day: Int { result.has(day) == is_in_doubt(instructions, held, day) }
+// Nobody can say whether staff are preserving this day, now that these days are held.
+spec fn Ledger.is_in_doubt(self, held: Days, day: Int) -> Bool {
+  @disturbed.has(day) or any_overtaken_on(@instructions, held, day)
+}
 
-  var doubtful = Days.empty()
-  for at, instruction in instructions {
+fn Ledger.days_in_doubt(self, held: Days) -> Days {
+  claim every day: Int { result.has(day) == @is_in_doubt(held, day) }
+
+  var doubtful = copy @disturbed
+  for at, instruction in @instructions {
     invariant every day: Int {
-      doubtful.has(day) == is_in_doubt(instructions[..at], held, day)
+      doubtful.has(day) == (@disturbed.has(day) or any_overtaken_on(@instructions[..at], held, day))
     }
 
     if instruction.is_overtaken(held) { doubtful = doubtful.union(instruction.days) }
@@ -109,18 +114,18 @@ fn days_in_doubt(instructions: [Instruction], held: Days) -> Days {
 pub fn Ledger.settle(edit self, coverage: Coverage, today: Date, edit last_number: Int) {
   spec held = coverage.held
   spec earlier = old @instructions
-  claim @preserved == held and @is_consistent()
+  claim @preserved == held and @is_consistent() and @disturbed.is_empty()
   claim @instructions.size >= earlier.size
 
   // A release covers exactly the days that have become free, and a preserve those newly held.
   claim every day: Int {
     orders(@instructions[earlier.size..], :release, day)
-      == (not held.has(day) and ((old @preserved).has(day) or is_in_doubt(earlier, held, day)))
+      == (not held.has(day) and ((old @preserved).has(day) or (old self).is_in_doubt(held, day)))
   }
 
   claim every day: Int {
     orders(@instructions[earlier.size..], :preserve, day)
-      == (held.has(day) and (not (old @preserved).has(day) or is_in_doubt(earlier, held, day)))
+      == (held.has(day) and (not (old @preserved).has(day) or (old self).is_in_doubt(held, day)))
   }
 
   // Any other instruction stands as it was.
@@ -128,7 +133,7 @@ pub fn Ledger.settle(edit self, coverage: Coverage, today: Date, edit last_numbe
     instruction.is_overtaken(held) or @instructions[at] == instruction
   }
 
-  doubtful = days_in_doubt(@instructions, coverage.held)
+  doubtful = @days_in_doubt(coverage.held)
   to_preserve = coverage.held.without(@preserved.without(doubtful))
   to_release = @preserved.union(doubtful).without(coverage.held)
   for edit instruction in @instructions {
@@ -138,6 +143,7 @@ pub fn Ledger.settle(edit self, coverage: Coverage, today: Date, edit last_numbe
   @instructions.append(issue(:preserve, to_preserve, coverage, today, edit last_number))
   @instructions.append(issue(:release, to_release, coverage, today, edit last_number))
   @preserved = coverage.held
+  @disturbed = Days.empty()
 }
 
 fn Instruction.is_confirmed_late(self, numbers: Set<Int>) -> Bool {
@@ -145,17 +151,16 @@ fn Instruction.is_confirmed_late(self, numbers: Set<Int>) -> Bool {
 }
 
 // Records that staff carried out the instructions with these numbers. One that was withdrawn may
-// have undone its replacement, so it's taken to have had the last word, and the next `settle`
-// orders those days put right.
+// have undone its replacement, so the next `settle` orders those days afresh.
 pub fn Ledger.confirm(edit self, numbers: Set<Int>, today: Date) {
   claim every day: Int {
-    @preserved.has(day)
-      == ((old @preserved).has(day) != any instruction in old @instructions {
+    @disturbed.has(day)
+      == ((old @disturbed).has(day) or any instruction in old @instructions {
         instruction.is_confirmed_late(numbers) and instruction.is_wrong_on(old @preserved, day)
       })
   }
 
-  claim @instructions.size == old @instructions.size
+  claim @preserved == old @preserved and @instructions.size == old @instructions.size
   claim every at, instruction in old @instructions {
     if numbers.has(instruction.number) {
       @instructions[at]
@@ -178,7 +183,7 @@ pub fn Ledger.confirm(edit self, numbers: Set<Int>, today: Date) {
     }
   }
 
-  @preserved = @preserved.without(undone).union(undone.without(@preserved))
+  @disturbed = @disturbed.union(undone)
   for edit instruction in @instructions {
     if numbers.has(instruction.number) { instruction.confirmed = instruction.confirmed else today }
   }

@@ -67,3 +67,13 @@ test "a withdrawn release that was carried out anyway has its held days preserve
     expect ledger.waiting() == [(5, :preserve, span(10, 15)), (6, :release, span(16, 20))]
   }
 }
+
+test "days that a withdrawn release may have disturbed are still released when they become free" {
+  var ledger = Ledger.new()
+  ledger.hold_just(span(10, 20))
+  ledger.hold_just(Days.empty())
+  ledger.hold_just(span(10, 20))
+  ledger.confirm(Set.of([2, 3]), today)
+  ledger.hold_just(Days.empty())
+  expect ledger.waiting() == [(4, :release, span(10, 20))]
+}

@@ -1,0 +1,89 @@
+// Everything that the command remembers from one run to the next.
+import json { Json }
+import time { Date }
+import ./coverage { Coverage, coverage_of, is_held }
+import ./holds { Holds, StoreName }
+import ./inventory { Inventory, Kind, Store }
+import ./ledger { Ledger, orders }
+import ./staff { Staff }
+
+pub type Register {
+  pub holds: Holds,
+  pub staff: Staff,
+  pub readonly inventory: Inventory,
+  pub readonly ledgers: Map<StoreName, Ledger>,
+  pub readonly last_number: Int,  // instructions are numbered from 1, across all stores
+}
+  claim every name, _ in @ledgers { @inventory.stores.has(name) }
+  claim every name, _ in @inventory.stores { @ledgers.has(name) }
+
+pub Register is Json { is_saved = true }
+
+pub data UnknownInstruction { number: Int }
+
+pub fn Register.new() -> Register {
+  Register {
+    holds: Holds.new(),
+    staff: Staff.new(),
+    inventory: Inventory.new(),
+    ledgers: Map(),
+    last_number: 0,
+  }
+}
+
+pub fn Register.add_store(edit self, name: Str, kind: Kind, owner: Text) {
+  @inventory.add(name, kind, owner)
+  _ = @ledgers.get_or_insert(name, Ledger.new())
+}
+
+pub fn Register.coverage(self, store: Store) -> Coverage { coverage_of(@holds, @staff, store) }
+
+pub fn Register.confirm(edit self, numbers: [Int], today: Date) {
+  if numbers.first_where(number => not (1 <= number <= @last_number)) is some(number) {
+    fail UnknownInstruction { number }
+  }
+
+  confirmed = Set.of(numbers)
+  for _, edit ledger in @ledgers { ledger.confirm(confirmed, today) }
+}
+
+spec fn is_in_line(ledger: Ledger, holds: Holds, staff: Staff, store: Store) -> Bool {
+  every day: Int {
+    held = is_held(holds, staff, store, day)
+    ledger.preserved.has(day) == held
+      and not (held and orders(ledger.instructions, :release, day))
+      and not (not held and orders(ledger.instructions, :preserve, day))
+  }
+}
+
+// In every store, the preserved days are just those that open holds cover. No release is waiting
+// for a held day, and no preserve for a free one.
+pub spec fn Register.is_settled(self) -> Bool {
+  every name, store in @inventory.stores {
+    @ledgers.get(name) is some(ledger) and is_in_line(ledger, @holds, @staff, store)
+  }
+}
+
+fn settle_store(
+  edit ledger: Ledger,
+  holds: Holds,
+  staff: Staff,
+  store: Store,
+  today: Date,
+  edit last_number: Int,
+) {
+  claim is_in_line(ledger, holds, staff, store)
+
+  ledger.settle(coverage_of(holds, staff, store), today, edit last_number)
+}
+
+// Issues the instructions that the changes since the last call have made necessary.
+pub fn Register.settle(edit self, today: Date) {
+  claim @is_settled()
+  claim identical(self, Register { ..old self, ledgers: @ledgers, last_number: @last_number })
+
+  for name, store in @inventory.stores {
+    edit ledger = @ledgers.get(name) else panic("every store has a ledger")
+    settle_store(edit ledger, @holds, @staff, store, today, edit @last_number)
+  }
+}
