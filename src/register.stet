@@ -5,9 +5,11 @@ import ./coverage { Coverage, coverage_of, is_held }
 import ./holds { Holds, StoreName }
 import ./inventory { Inventory, Kind, Store }
 import ./ledger { Ledger, orders }
+import ./names { Spellings }
 import ./staff { Staff }
 
 pub type Register {
+  pub spellings: Spellings,
   pub holds: Holds,
   pub staff: Staff,
   pub readonly inventory: Inventory,
@@ -23,6 +25,7 @@ pub data UnknownInstruction { number: Int }
 
 pub fn Register.new() -> Register {
   Register {
+    spellings: Spellings.new(),
     holds: Holds.new(),
     staff: Staff.new(),
     inventory: Inventory.new(),

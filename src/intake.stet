@@ -1,0 +1,149 @@
+// Reads the three kinds of CSV file into the register. After a failure the register is half
+// changed, and must not be saved.
+import csv
+import time { Date }
+import unicode
+import ./days { Day, Days, earliest, latest }
+import ./holds { Refusal, Target }
+import ./inventory { Kind, OtherKind }
+import ./names { NameKind }
+import ./register { Register }
+import ./staff { Change, Move }
+
+pub data BadLine { line: Int, problem: Text }
+
+// One row's cells, trimmed, by column.
+type Row { line: Int, cells: Map<Text, Text> }
+
+fn Row.refusal(self, problem: Str) -> BadLine { BadLine { line: @line, problem } }
+
+fn Row.cell(self, column: Str) -> Text {
+  @cells.get(column) else panic("only the required columns are asked for")
+}
+
+fn Row.name(self, column: Str, kind: NameKind, edit register: Register) -> Text {
+  name = @cell(column)
+  if name.is_empty() { fail @refusal("`{column}` is blank") }
+
+  // A line break in a name could pass for an instruction in the output.
+  if name.char_list().any(char => char.is_unsafe_to_print()) {
+    fail @refusal("`{column}` has a control character")
+  }
+
+  register.spellings.learn(kind, name)
+}
+
+fn Row.day(self, column: Str) -> Day {
+  date = Date.read(@cell(column)) else fail @refusal("`{column}` must be a date such as 2027-01-31")
+  date.day_number()
+}
+
+fn Row.period(self) -> Days {
+  first = if @cell("from").is_empty() { earliest } else { @day("from") }
+  last = if @cell("to").is_empty() { latest } else { @day("to") }
+  if first > last { fail @refusal("`from` is after `to`") }
+  Days.between(first, last)
+}
+
+// The columns may come in any order, and others are ignored.
+fn read_rows(text: Str, columns: [Str]) -> List<Row> {
+  var rows = List<Row>()
+  {
+    var reader = csv.named_reader(text, ',')
+    reader.rename_columns(name => name.trim().lower_ascii())
+    for column in columns {
+      if not reader.names.has(column) {
+        fail BadLine { line: 1, problem: "there's no `{column}` column" }
+      }
+    }
+
+    while reader.next() {
+      if reader.row.all(cell => cell.is_blank()) { continue }
+      var cells = Map<Text, Text>()
+      for column in columns {
+        cells[column] = unicode.trim(reader.get(column) else panic("the header has this column"))
+      }
+
+      rows.push(Row { line: reader.line, cells })
+    }
+  } catch csv.ParseError(e) {
+    fail BadLine { line: e.line, problem: "{e.kind.message()}" }
+  }
+
+  rows
+}
+
+pub fn read_inventory(edit register: Register, text: Str) {
+  for row in read_rows(text, ["store", "kind", "owner"]) {
+    store = row.name("store", :store, edit register)
+    kind = Kind.from_name(row.cell("kind").lower_ascii())
+      else fail row.refusal("`kind` must be mailbox or folder")
+    owner_kind: NameKind = match kind {
+      :mailbox => :person
+      :folder => :team
+    }
+
+    owner = row.name("owner", owner_kind, edit register)
+    register.add_store(store, kind, owner) catch OtherKind(e) {
+      fail row.refusal("{store} is already the name of a {e.known.name}")
+    }
+  }
+}
+
+pub fn read_moves(edit register: Register, text: Str) {
+  for row in read_rows(text, ["date", "person", "action", "team"]) {
+    person = row.name("person", :person, edit register)
+    change: Change = match row.cell("action").lower_ascii() {
+      "join" => :join(row.name("team", :team, edit register))
+      "leave" => :leave(row.name("team", :team, edit register))
+      "exit" if row.cell("team").is_empty() => :exit
+      "exit" => fail row.refusal("an exit leaves every team, so `team` must be blank")
+      else => fail row.refusal("`action` must be join, leave or exit")
+    }
+
+    register.staff.record(person, Move { day: row.day("date"), change })
+  }
+}
+
+fn Row.target(self, edit register: Register) -> Target {
+  match @cell("kind").lower_ascii() {
+    "person" => :person(@name("name", :person, edit register))
+    "team" => :team(@name("name", :team, edit register))
+    "store" => :store(@name("name", :store, edit register))
+    else => fail @refusal("`kind` must be person, team or store")
+  }
+}
+
+fn amend_hold(edit register: Register, hold: Str, row: Row) {
+  match row.cell("action").lower_ascii() {
+    "place" => {
+      target = row.target(edit register)
+      register.holds.place(hold, target, row.period())
+    }
+    "lift" => {
+      target = row.target(edit register)
+      register.holds.lift(hold, target, row.period())
+    }
+    "close" => {
+      // Such a row was probably meant to lift a part, so closing could release far too much.
+      if ["kind", "name", "from", "to"].any(column => not row.cell(column).is_empty()) {
+        fail row.refusal("close ends the whole hold, so leave the other cells blank, or use lift")
+      }
+
+      register.holds.close(hold)
+    }
+    else => fail row.refusal("`action` must be place, lift or close")
+  }
+}
+
+pub fn read_holds(edit register: Register, text: Str) {
+  for row in read_rows(text, ["hold", "action", "kind", "name", "from", "to"]) {
+    hold = row.name("hold", :hold, edit register)
+    amend_hold(edit register, hold, row) catch Refusal(refusal) {
+      fail row.refusal(match refusal {
+        :unknown_hold => "there's no hold called {hold}"
+        :unknown_target => "{hold} has never named {row.cell("kind")} {row.cell("name")}"
+      })
+    }
+  }
+}

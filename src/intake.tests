@@ -1,0 +1,73 @@
+const holds_header = "hold,action,kind,name,from,to\n"
+const moves_header = "date,person,action,team\n"
+const inventory_header = "store,kind,owner\n"
+
+fn problem_in(read: fn(edit Register) fails BadLine) -> Text {
+  var register = Register.new()
+  read(edit register) catch e { return "{e.line}: {e.problem}" }
+  "accepted"
+}
+
+fn hold_problem(rows: Str) -> Text {
+  problem_in((edit register) => read_holds(edit register, holds_header + rows))
+}
+
+fn move_problem(rows: Str) -> Text {
+  problem_in((edit register) => read_moves(edit register, moves_header + rows))
+}
+
+fn inventory_problem(text: Str) -> Text {
+  problem_in((edit register) => read_inventory(edit register, text))
+}
+
+test "a spreadsheet's export is read, however its names are spelled" {
+  var register = Register.new()
+  read_inventory(
+    edit register,
+    "\u{feff}Owner, Store ,Size,Kind\r\nAnn,ann@co,9 GB,Mailbox\r\n,,,\r\n",
+  )
+  read_moves(edit register, moves_header + "2026-02-01, ANN ,Join,Sales\n2026-03-31,ann,exit,\n")
+  read_holds(
+    edit register,
+    holds_header + "Acme,place,team,sales,,\nACME,lift,team,SALES,,2026-02-09",
+  )
+  coverage = register.coverage(register.inventory.stores["ann@co"])
+  expect coverage.held.describe() == "2026-02-10 to 2026-03-31"
+  expect coverage.holds_on(coverage.held) == ["Acme"]
+}
+
+test "a bad hold is refused with its line" {
+  expect hold_problem(",place,team,a,,") == "2: `hold` is blank"
+  expect hold_problem("h,add,team,a,,") == "2: `action` must be place, lift or close"
+  expect hold_problem("h,place,group,a,,") == "2: `kind` must be person, team or store"
+  expect hold_problem("h,place,team,\"a\nb\",,") == "2: `name` has a control character"
+  expect hold_problem("h,place,team,a,2026-02-30,") == "2: `from` must be a date such as 2027-01-31"
+  expect hold_problem("h,place,team,a,2026-02-02,2026-02-01") == "2: `from` is after `to`"
+  expect hold_problem("h,place,team,a,2026-02-01,2026-02-01") == "accepted"
+  expect hold_problem("h,close,,,,") == "2: there's no hold called h"
+  expect hold_problem("h,place,team,a,,\nh,lift,team,b,,") == "3: h has never named team b"
+  expect hold_problem("h,place,team,a,,\nh,close,team,a,,").starts_with("3: close ends the whole")
+}
+
+test "a bad move is refused with its line" {
+  expect move_problem(",ann,join,a") == "2: `date` must be a date such as 2027-01-31"
+  expect move_problem("2026-01-01,ann,leave,") == "2: `team` is blank"
+  expect move_problem("2026-01-01,ann,quit,") == "2: `action` must be join, leave or exit"
+  expect move_problem("2026-01-01,ann,exit,a").starts_with("2: an exit leaves every team")
+}
+
+test "a bad inventory is refused with its line" {
+  expect inventory_problem("") == "1: there's no `store` column"
+  expect inventory_problem("store,kind\n") == "1: there's no `owner` column"
+  expect inventory_problem(inventory_header + "a,drive,b") == "2: `kind` must be mailbox or folder"
+  expect inventory_problem(inventory_header + "\"a,folder,b") == "2: a quote isn't closed"
+  expect inventory_problem(inventory_header + "a,folder,b\nA,mailbox,c")
+    == "3: a is already the name of a folder"
+}
+
+test "a damaged file is read or refused, and never panics" (position: u16, new_byte: u8?) {
+  var rows = copy "h,place,team,a,2026-01-01,\nh,lift,team,a,,2026-05-01\nh,close,,,,\n".bytes
+  at = Int(position) % rows.size
+  if new_byte is some(byte) { rows[at] = byte } else { rows.truncate(at) }
+  _ = hold_problem(rows.utf8_lossy())
+}
