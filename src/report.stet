@@ -1,0 +1,47 @@
+// What's printed for the records staff.
+import ./inventory { Store }
+import ./ledger { Instruction }
+import ./register { Register }
+
+type Entry { store: read Store, instruction: read Instruction }
+
+// The instructions of every store that pass the test, in the order that they were issued.
+fn entries(register: Register, is_wanted: fn(Instruction) -> Bool) -> List<Entry> {
+  var found = List<Entry>()
+  for name, ledger in register.ledgers {
+    store = register.inventory.stores.get(name) else panic("every ledger has a store")
+    for instruction in ledger.instructions {
+      if is_wanted(instruction) { found.push(Entry { store, instruction }) }
+    }
+  }
+
+  found.sort_by_int(entry => entry.instruction.number)
+  found
+}
+
+fn describe(store: Store, instruction: Instruction, holds: [Text]) -> Text {
+  reason = if holds.is_empty() { "" } else { " (for {holds.join(", ")})" }
+  "#{instruction.number} {instruction.action.name} {store.describe()}: {instruction.days.describe()}{reason}"
+}
+
+fn Entry.as_issued(self) -> Text { describe(@store, @instruction, @instruction.holds) }
+
+// A heading and its lines, or nothing if there are no lines.
+fn section(heading: Str, lines: [Text]) -> Text {
+  if lines.is_empty() { return "" }
+  "{heading}\n" + lines.map(line => "  {line}\n").join("")
+}
+
+// What a run changed.
+pub fn changes(before: Register, after: Register) -> Text {
+  were_waiting =
+    Set.of(entries(before, each => each.is_waiting()).map(entry => entry.instruction.number))
+  withdrawn = entries(after, each => each.withdrawn is not none and were_waiting.has(each.number))
+  issued = entries(after, each => each.number > before.last_number)
+  if issued.is_empty() { return "No new instructions.\n" }
+
+  section(
+    "Withdrawn and replaced, so don't carry these out:",
+    withdrawn.map(entry => entry.as_issued()),
+  ) + section("New instructions:", issued.map(entry => entry.as_issued()))
+}

@@ -1,0 +1,36 @@
+// The register's folder, which has one file. Each save replaces that file whole.
+import io
+import json
+import ./register { Register }
+
+pub type Problem = missing | exists | unreadable(Text) | not_saved(Text)
+
+// A register is only ever started on purpose. One that began by accident, in the wrong folder,
+// wouldn't know of the other holds, and could release what they cover.
+pub fn create(folder: Path) {
+  io.make_folders(folder) catch e { fail Problem.not_saved("{e}") }
+  io.save_new("{folder}/register.json", json.encode(Register.new())) catch e {
+    fail if e.reason is :exists { Problem.exists } else { Problem.not_saved("{e}") }
+  }
+}
+
+fn read_problem(error: io.Error) -> Problem {
+  if error.reason is :missing { :missing } else { :unreadable("{error}") }
+}
+
+// Waits for other runs to finish. Hold the result from before `load` until after `save`.
+pub fn lock(folder: Path) -> io.Lock {
+  io.lock("{folder}/") catch e { fail read_problem(e) }
+}
+
+pub fn load(folder: Path) -> Register {
+  saved = io.read("{folder}/register.json") catch e { fail read_problem(e) }
+  json.decode_saved<Register>(saved) catch e { fail Problem.unreadable("{e}") }
+}
+
+pub fn save(folder: Path, register: Register) {
+  proved require register.is_settled()
+  claim if succeeds { io.save returned _ }
+
+  io.save("{folder}/register.json", json.encode(register)) catch e { fail Problem.not_saved("{e}") }
+}
