@@ -19,6 +19,11 @@ pub data Instruction {
 
 pub fn Instruction.is_waiting(self) -> Bool { @confirmed is none and @withdrawn is none }
 
+// One that's dated in the future is chased too, or a mistyped year would silence it.
+pub fn Instruction.is_overdue(self, today: Date, chase_after: Int) -> Bool {
+  @is_waiting() and not (0 <= time.days_between(@issued, today) < chase_after)
+}
+
 // Carrying this out would release a held day, or preserve a free one.
 spec fn Instruction.is_wrong_on(self, held: Days, day: Int) -> Bool {
   @days.has(day) and held.has(day) == (@action is :release)

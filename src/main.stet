@@ -4,7 +4,7 @@ import io
 import system
 import time { Date }
 import ./intake { BadLine }
-import ./register { Register }
+import ./register { Register, UnknownInstruction }
 import ./report
 import ./storage
 
@@ -19,13 +19,19 @@ data Options {
 }
 
 type Command =
-  | init      // start an empty register
-  | run(Run)  // take in changes, and issue instructions
+  | init                       // start an empty register
+  | run(Run)                   // take in changes, issue instructions, and chase overdue ones
+  | confirm(numbers: Numbers)  // record that these instructions have been carried out
+  | pending                    // list every instruction that's waiting to be confirmed
+
+type Numbers = List<Int> where it.size > 0
+type DayCount = Int where it >= 0
 
 data Run {
-  holds: cli.File?,      // CSV of hold,action,kind,name,from,to
-  moves: cli.File?,      // CSV of date,person,action,team
-  inventory: cli.File?,  // CSV of store,kind,owner
+  holds: cli.File?,           // CSV of hold,action,kind,name,from,to
+  moves: cli.File?,           // CSV of date,person,action,team
+  inventory: cli.File?,       // CSV of store,kind,owner
+  chase_after: DayCount = 7,  // chase instructions that have waited this many days
 }
 
 Options is cli.Cli {
@@ -33,7 +39,10 @@ Options is cli.Cli {
 }
 
 Run is cli.Cli {
-  holds as "--holds FILE", moves as "--moves FILE", inventory as "--inventory FILE"
+  holds as "--holds FILE",
+  moves as "--moves FILE",
+  inventory as "--inventory FILE",
+  chase_after as "--chase-after DAYS"
 }
 
 // Each holds the message for the user.
@@ -56,8 +65,12 @@ fn print(text: Str) {
   }
 }
 
-// Every command that changes the register goes through here.
-fn change_register<E>(folder: Path, date: Date, change: fn(edit Register) fails E) -> Text {
+// Every command that changes the register goes through here. Returns it before and after.
+fn change_register<E>(
+  folder: Path,
+  date: Date,
+  change: fn(edit Register) fails E,
+) -> (Register, Register) {
   claim if succeeds { storage.save returned _ }
 
   _lock = storage.lock(folder)
@@ -66,7 +79,7 @@ fn change_register<E>(folder: Path, date: Date, change: fn(edit Register) fails 
   change(edit after)
   after.settle(date)
   storage.save(folder, after)
-  report.changes(before, after)
+  (before, after)
 }
 
 fn take_in(file: cli.File?, read: fn(Str) fails BadLine) {
@@ -77,12 +90,24 @@ fn take_in(file: cli.File?, read: fn(Str) fails BadLine) {
   }
 }
 
-fn run(folder: Path, date: Date, files: Run) -> Text {
-  change_register(folder, date, (edit register) => {
-    take_in(files.inventory, text => intake.read_inventory(edit register, text))
-    take_in(files.moves, text => intake.read_moves(edit register, text))
-    take_in(files.holds, text => intake.read_holds(edit register, text))
+fn run(folder: Path, date: Date, options: Run) -> Text {
+  (before, after) = change_register(folder, date, (edit register) => {
+    take_in(options.inventory, text => intake.read_inventory(edit register, text))
+    take_in(options.moves, text => intake.read_moves(edit register, text))
+    take_in(options.holds, text => intake.read_holds(edit register, text))
   })
+
+  report.changes(before, after) + report.overdue(after, date, options.chase_after)
+}
+
+fn confirm(folder: Path, date: Date, numbers: [Int]) -> Text {
+  (before, after) = change_register(folder, date, (edit register) => {
+    register.confirm(numbers, date) catch UnknownInstruction(e) {
+      fail Failure.refused("there's no instruction #{e.number}, so nothing was confirmed")
+    }
+  })
+
+  report.confirmations(after, Set.of(numbers)) + report.changes(before, after)
 }
 
 // Returns what to print.
@@ -94,7 +119,9 @@ fn perform(options: Options) -> Text {
       storage.create(folder)
       "Started an empty register.\n"
     }
-    :run(files) => run(folder, date, files)
+    :run(run_options) => run(folder, date, run_options)
+    :confirm(numbers) => confirm(folder, date, numbers)
+    :pending => report.pending(storage.load(folder))
   }
 }
 

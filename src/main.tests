@@ -112,3 +112,88 @@ test "whatever fails, a run is recorded whole or not at all" with scenarios {
     check_all_or_nothing("--today 2027-01-02 run --holds a.csv")
   })
 }
+
+test "days are released only when the last hold on them ends" with scenarios {
+  with_company(() => {
+    _ = output_of("confirm 1 2")
+    expect amend("beta,place,person,ann,2026-06-01,2026-06-30") == ["No new instructions."]
+    expect amend("acme,close,,,,") == [
+      "New instructions:",
+      "  #3 release mailbox ann@co: 2026-03-01 to 2026-05-31, 2026-07-01 onward",
+      "  #4 release folder S:/Deals: 2026-01-01 to 2026-05-31, 2026-07-01 onward",
+    ]
+    expect amend("beta,close,,,,") == [
+      "New instructions:",
+      "  #5 release mailbox ann@co: 2026-06-01 to 2026-06-30",
+      "  #6 release folder S:/Deals: 2026-06-01 to 2026-06-30",
+    ]
+  })
+}
+
+test "an instruction is chased from its seventh day until it's confirmed" with scenarios {
+  with_company(() => {
+    chased: List<Text> = [
+      "No new instructions.",
+      "Overdue, so please carry out and confirm:",
+      "  #2 preserve folder S:/Deals: 2026-01-01 onward (for acme), issued 2027-01-01",
+    ]
+    expect output_of("confirm 1") == [
+      "Confirmed:",
+      "  #1 preserve mailbox ann@co: 2026-03-01 onward (for acme)",
+      "No new instructions.",
+    ]
+    expect output_of("--today 2027-01-07 run") == ["No new instructions."]
+    expect output_of("--today 2027-01-03 run --chase-after 2") == chased
+    for date in ["2027-01-08", "9999-12-31", "2026-12-31"] {
+      expect output_of("--today {date} run") == chased
+    }
+
+    _ = output_of("confirm 2 2 1")
+    expect output_of("--today 2028-01-01 run") == ["No new instructions."]
+    expect output_of("pending") == ["No instructions are waiting."]
+  })
+}
+
+test "a wrong number confirms nothing, and a reminder names today's holds" with scenarios {
+  with_company(() => {
+    expect run_command("confirm 1 3")
+      == failure(1, "there's no instruction #3, so nothing was confirmed")
+    _ = amend("acme,close,,,,\nbeta,place,team,sales,2026-01-01,")
+    expect output_of("pending") == [
+      "Waiting:",
+      "  #1 preserve mailbox ann@co: 2026-03-01 onward (for beta), issued 2027-01-01",
+      "  #2 preserve folder S:/Deals: 2026-01-01 onward (for beta), issued 2027-01-01",
+    ]
+  })
+}
+
+test "a new hold withdraws a waiting release, and repairs it if it's carried out anyway"
+    with scenarios {
+  with_company(() => {
+    _ = output_of("confirm 1 2")
+    _ = amend("acme,close,,,,")
+    expect amend("beta,place,store,ann@co,2026-05-01,") == [
+      "Withdrawn and replaced, so don't carry these out:",
+      "  #3 release mailbox ann@co: 2026-03-01 onward",
+      "New instructions:",
+      "  #5 preserve mailbox ann@co: 2026-05-01 onward (for beta)",
+      "  #6 release mailbox ann@co: 2026-03-01 to 2026-04-30",
+    ]
+    _ = output_of("confirm 4 5 6")
+    expect output_of("pending") == ["No instructions are waiting."]
+    expect output_of("confirm 3") == [
+      "Confirmed:",
+      "  #3 release mailbox ann@co: 2026-03-01 onward, withdrawn 2027-01-01, so CHECK WHETHER HELD RECORDS WERE DESTROYED",
+      "New instructions:",
+      "  #7 preserve mailbox ann@co: 2026-05-01 onward (for beta)",
+    ]
+  })
+}
+
+test "a confirmation during a run is kept" with scenarios {
+  with_company(() => {
+    write_file("a.csv", holds_header + "acme,close,,,,")
+    check_concurrent("--today 2027-01-02 run --holds a.csv", "--today 2027-01-02 confirm 1")
+    check_concurrent("--today 2027-01-02 confirm 2", "pending")
+  })
+}

@@ -1,4 +1,5 @@
 // What's printed for the records staff.
+import time { Date }
 import ./inventory { Store }
 import ./ledger { Instruction }
 import ./register { Register }
@@ -44,4 +45,37 @@ pub fn changes(before: Register, after: Register) -> Text {
     "Withdrawn and replaced, so don't carry these out:",
     withdrawn.map(entry => entry.as_issued()),
   ) + section("New instructions:", issued.map(entry => entry.as_issued()))
+}
+
+// A reminder names the holds that cover its days now, since the first ones may have closed.
+fn reminders(register: Register, is_wanted: fn(Instruction) -> Bool) -> List<Text> {
+  entries(register, is_wanted).map(entry => {
+    holds = register.coverage(entry.store).holds_on(entry.instruction.days)
+    "{describe(entry.store, entry.instruction, holds)}, issued {entry.instruction.issued}"
+  })
+}
+
+pub fn overdue(register: Register, today: Date, chase_after: Int) -> Text {
+  section(
+    "Overdue, so please carry out and confirm:",
+    reminders(register, each => each.is_overdue(today, chase_after)),
+  )
+}
+
+pub fn pending(register: Register) -> Text {
+  lines = reminders(register, each => each.is_waiting())
+  if lines.is_empty() { "No instructions are waiting.\n" } else { section("Waiting:", lines) }
+}
+
+fn late_note(instruction: Instruction) -> Text {
+  date = instruction.withdrawn else return ""
+  match instruction.action {
+    :preserve => ", withdrawn {date}"
+    :release => ", withdrawn {date}, so CHECK WHETHER HELD RECORDS WERE DESTROYED"
+  }
+}
+
+pub fn confirmations(register: Register, numbers: Set<Int>) -> Text {
+  section("Confirmed:", entries(register, each => numbers.has(each.number))
+    .map(entry => { entry.as_issued() + late_note(entry.instruction) }))
 }
