@@ -19,10 +19,11 @@ data Options {
 }
 
 type Command =
-  | init                       // start an empty register
-  | run(Run)                   // take in changes, issue instructions, and chase overdue ones
+  | init  // start an empty register
+  | run(Run)  // take in changes, issue instructions, and chase overdue ones
   | confirm(numbers: Numbers)  // record that these instructions have been carried out
-  | pending                    // list every instruction that's waiting to be confirmed
+  | pending  // list every instruction that's waiting to be confirmed
+  | explain(store: Text?)  // trace the preserved days to their holds, and list past instructions
 
 type Numbers = List<Int> where it.size > 0
 type DayCount = Int where it >= 0
@@ -110,6 +111,12 @@ fn confirm(folder: Path, date: Date, numbers: [Int]) -> Text {
   report.confirmations(after, Set.of(numbers)) + report.changes(before, after)
 }
 
+fn explain(register: Register, typed: Text?) -> Text {
+  name = typed else return report.explain_all(register)
+  store = register.find_store(name) else fail Failure.refused("no inventory has listed {name}")
+  report.explain(register, store)
+}
+
 // Returns what to print.
 fn perform(options: Options) -> Text {
   folder: Path = if options.register is some(named) { named.path() } else { "legal-holds" }
@@ -122,6 +129,7 @@ fn perform(options: Options) -> Text {
     :run(run_options) => run(folder, date, run_options)
     :confirm(numbers) => confirm(folder, date, numbers)
     :pending => report.pending(storage.load(folder))
+    :explain(store) => explain(storage.load(folder), store)
   }
 }
 

@@ -197,3 +197,33 @@ test "a confirmation during a run is kept" with scenarios {
     check_concurrent("--today 2027-01-02 confirm 2", "pending")
   })
 }
+
+test "each preserved day is traced to its holds" with scenarios {
+  with_company(() => {
+    _ = amend("beta,place,person,ann,2026-09-01,2026-10-31")
+    _ = move("2026-09-30,ann,exit,")
+    _ = output_of("--today 2027-01-05 confirm 3")
+    mailbox = output_of("explain ANN@co")
+    expect mailbox == [
+      "mailbox ann@co (ann)",
+      "  to be preserved: 2026-03-01 to 2026-10-31",
+      "  acme holds 2026-03-01 to 2026-09-30, through team sales",
+      "  beta holds 2026-09-01 to 2026-10-31, through person ann",
+      "  #1 preserve mailbox ann@co: 2026-03-01 onward (for acme), issued 2027-01-01, withdrawn 2027-01-01",
+      "  #3 preserve mailbox ann@co: 2026-03-01 to 2026-10-31 (for acme, beta), issued 2027-01-01, confirmed 2027-01-05",
+      "  #4 release mailbox ann@co: 2026-11-01 onward, issued 2027-01-01, waiting",
+    ]
+    expect output_of("explain") == mailbox + output_of("explain s:/deals")
+    expect run_command("explain bob@co") == failure(1, "no inventory has listed bob@co")
+  })
+}
+
+test "a mailbox stays held when an inventory drops it or hands it on" with scenarios {
+  with_company(() => {
+    for rows in ["", "ann@co,mailbox,bob"] {
+      write_file("stores.csv", "store,kind,owner\n{rows}")
+      expect output_of("run --inventory stores.csv")[0] == "No new instructions."
+      expect output_of("explain ann@co")[1] == "  to be preserved: 2026-03-01 onward"
+    }
+  })
+}

@@ -15,6 +15,10 @@ pub fn Spellings.learn(edit self, kind: NameKind, typed: Str) -> Text {
   @first_by_key.get_or_insert(key(kind, typed), typed)
 }
 
+pub fn Spellings.find(self, kind: NameKind, typed: Str) -> Text? {
+  @first_by_key.get(key(kind, typed))
+}
+
 fn key(kind: NameKind, typed: Str) -> Text { "{kind.name}:{unicode.name_key(typed)}" }
 
 test "a name keeps its first spelling, within its kind" {

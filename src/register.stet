@@ -39,6 +39,10 @@ pub fn Register.add_store(edit self, name: Str, kind: Kind, owner: Text) {
   _ = @ledgers.get_or_insert(name, Ledger.new())
 }
 
+pub fn Register.find_store(self, typed: Str) -> Store? {
+  @inventory.stores.get(try @spellings.find(:store, typed))
+}
+
 pub fn Register.coverage(self, store: Store) -> Coverage { coverage_of(@holds, @staff, store) }
 
 pub fn Register.confirm(edit self, numbers: [Int], today: Date) {

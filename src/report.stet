@@ -79,3 +79,37 @@ pub fn confirmations(register: Register, numbers: Set<Int>) -> Text {
   section("Confirmed:", entries(register, each => numbers.has(each.number))
     .map(entry => { entry.as_issued() + late_note(entry.instruction) }))
 }
+
+fn history_line(store: Store, instruction: Instruction) -> Text {
+  var line = "{describe(store, instruction, instruction.holds)}, issued {instruction.issued}"
+  if instruction.withdrawn is some(date) { line.add(", withdrawn {date}") }
+  if instruction.confirmed is some(date) { line.add(", confirmed {date}") }
+  if instruction.is_waiting() { line.add(", waiting") }
+  line
+}
+
+// Why each preserved day of a store is preserved, and all that was ever ordered there.
+pub fn explain(register: Register, store: Store) -> Text {
+  ledger = register.ledgers.get(store.name) else panic("every store has a ledger")
+  preserved = if ledger.preserved.is_empty() { "nothing" } else { ledger.preserved.describe() }
+  reasons = register.coverage(store).covers.sorted_by(cover => cover.hold[..]).map(cover => {
+    "{cover.hold} holds {cover.days.describe()}, through {cover.target.describe()}"
+  })
+
+  section(
+    "{store.describe()} ({store.owners.join(", ")})",
+    ["to be preserved: {preserved}"]
+      + reasons
+      + ledger.instructions.map(each => history_line(store, each)),
+  )
+}
+
+// The same for every store that has ever had an instruction.
+pub fn explain_all(register: Register) -> Text {
+  var text = ""
+  for name, store in register.inventory.stores {
+    if not register.ledgers[name].instructions.is_empty() { text.add(explain(register, store)) }
+  }
+
+  if text.is_empty() { "No store has ever been held.\n" } else { text }
+}
