@@ -98,3 +98,10 @@ pub fn Holds.open_terms(self, target: Target) -> List<Term> {
 
   open
 }
+
+// Everything that any hold has ever named.
+pub fn Holds.targets(self) -> List<Target> { @terms.keys() }
+
+pub fn Holds.reopened_since(self, earlier: Holds) -> List<HoldName> {
+  earlier.open_by_name.keys().filter(hold => @is_open(hold) and not earlier.is_open(hold))
+}

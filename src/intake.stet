@@ -4,7 +4,7 @@ import csv
 import time { Date }
 import unicode
 import ./days { Day, Days, earliest, latest }
-import ./holds { Refusal, Target }
+import ./holds { Refusal, StoreName, Target }
 import ./inventory { Kind, OtherKind }
 import ./names { NameKind }
 import ./register { Register }
@@ -73,7 +73,9 @@ fn read_rows(text: Str, columns: [Str]) -> List<Row> {
   rows
 }
 
-pub fn read_inventory(edit register: Register, text: Str) {
+// Returns the stores that the file lists.
+pub fn read_inventory(edit register: Register, text: Str) -> Set<StoreName> {
+  var listed = Set<StoreName>()
   for row in read_rows(text, ["store", "kind", "owner"]) {
     store = row.name("store", :store, edit register)
     kind = Kind.from_name(row.cell("kind").lower_ascii())
@@ -87,7 +89,11 @@ pub fn read_inventory(edit register: Register, text: Str) {
     register.add_store(store, kind, owner) catch OtherKind(e) {
       fail row.refusal("{store} is already the name of a {e.known.name}")
     }
+
+    _ = listed.add(store)
   }
+
+  listed
 }
 
 pub fn read_moves(edit register: Register, text: Str) {

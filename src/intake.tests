@@ -17,12 +17,12 @@ fn move_problem(rows: Str) -> Text {
 }
 
 fn inventory_problem(text: Str) -> Text {
-  problem_in((edit register) => read_inventory(edit register, text))
+  problem_in((edit register) => { _ = read_inventory(edit register, text) })
 }
 
 test "a spreadsheet's export is read, however its names are spelled" {
   var register = Register.new()
-  read_inventory(
+  _ = read_inventory(
     edit register,
     "\u{feff}Owner, Store ,Size,Kind\r\nAnn,ann@co,9 GB,Mailbox\r\n,,,\r\n",
   )

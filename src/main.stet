@@ -3,6 +3,7 @@ import cli
 import io
 import system
 import time { Date }
+import ./holds { StoreName }
 import ./intake { BadLine }
 import ./register { Register, UnknownInstruction }
 import ./report
@@ -92,13 +93,16 @@ fn take_in(file: cli.File?, read: fn(Str) fails BadLine) {
 }
 
 fn run(folder: Path, date: Date, options: Run) -> Text {
+  var listed: Set<StoreName>? = none
   (before, after) = change_register(folder, date, (edit register) => {
-    take_in(options.inventory, text => intake.read_inventory(edit register, text))
+    take_in(options.inventory, text => listed = intake.read_inventory(edit register, text))
     take_in(options.moves, text => intake.read_moves(edit register, text))
     take_in(options.holds, text => intake.read_holds(edit register, text))
   })
 
-  report.changes(before, after) + report.overdue(after, date, options.chase_after)
+  report.changes(before, after)
+    + report.overdue(after, date, options.chase_after)
+    + report.warnings(before, after, listed)
 }
 
 fn confirm(folder: Path, date: Date, numbers: [Int]) -> Text {

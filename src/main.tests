@@ -227,3 +227,46 @@ test "a mailbox stays held when an inventory drops it or hands it on" with scena
     }
   })
 }
+
+test "each run warns of what an open hold can't reach, until that's mended" with scenarios {
+  with_company(() => {
+    _ = output_of("confirm 1 2")
+    _ = amend("beta,place,person,anne,,\nbeta,place,team,sails,,\nbeta,place,store,S:/Old,,")
+    expect move(
+      "2026-05-01,bob,join,sales\n2026-05-01,cy,leave,sales\n2026-05-01,cy,leave,legal\n"
+        + "2025-01-01,di,join,sales\n2025-12-31,di,leave,sales"
+    )
+      == [
+        "No new instructions.",
+        "Warnings:",
+        "  acme names team sales, whose member bob has no mailbox in the inventory",
+        "  beta names person anne, who has no mailbox in the inventory",
+        "  beta names team sails, which nobody has joined",
+        "  beta names store S:/Old, which isn't in the inventory",
+        "  acme names team sales, which cy left on 2026-05-01 with no earlier join",
+      ]
+
+    _ = amend("beta,lift,person,anne,,\nbeta,lift,team,sails,,")
+    _ = move("2025-06-01,cy,join,sales")
+    write_file(
+      "stores.csv",
+      "store,kind,owner\nbob@co,mailbox,bob\ncy@co,mailbox,cy\nS:/Old,folder,it\nann@co,mailbox,ann",
+    )
+    expect output_of("run --inventory stores.csv") == [
+      "New instructions:",
+      "  #3 preserve mailbox bob@co: 2026-05-01 onward (for acme)",
+      "  #4 preserve mailbox cy@co: 2026-01-01 to 2026-05-01 (for acme)",
+      "  #5 preserve folder S:/Old: all dates (for beta)",
+      "Warnings:",
+      "  S:/Deals is still held, but this inventory doesn't list it",
+    ]
+  })
+}
+
+test "opening a closed hold again is pointed out" with scenarios {
+  with_company(() => {
+    _ = amend("acme,close,,,,")
+    expect amend("acme,place,store,ann@co,2026-05-01,").last()
+      == "  acme was closed, and is now open again with all that it named before"
+  })
+}

@@ -1,5 +1,7 @@
 // What's printed for the records staff.
 import time { Date }
+import ./gaps
+import ./holds { StoreName }
 import ./inventory { Store }
 import ./ledger { Instruction }
 import ./register { Register }
@@ -45,6 +47,15 @@ pub fn changes(before: Register, after: Register) -> Text {
     "Withdrawn and replaced, so don't carry these out:",
     withdrawn.map(entry => entry.as_issued()),
   ) + section("New instructions:", issued.map(entry => entry.as_issued()))
+}
+
+// `listed` is the stores in this run's inventory, if it had one.
+pub fn warnings(before: Register, after: Register, listed: Set<StoreName>?) -> Text {
+  var lines = after.holds.reopened_since(before.holds)
+    .map(hold => "{hold} was closed, and is now open again with all that it named before")
+  lines.append(gaps.in_holds(after))
+  if listed is some(stores) { lines.append(gaps.in_inventory(after, stores)) }
+  section("Warnings:", lines)
 }
 
 // A reminder names the holds that cover its days now, since the first ones may have closed.

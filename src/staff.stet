@@ -136,3 +136,18 @@ pub fn Staff.members_of(self, team: Str) -> List<Person> {
   roster = @rosters.get(team) else return []
   roster.keys()
 }
+
+// Each of these shows that someone was in a team, but not since when.
+pub fn Staff.leaves_without_joins(self) -> List<(Person, Team, Day)> {
+  var found = List<(Person, Team, Day)>()
+  for person, moves in @moves {
+    for move in moves {
+      if move.change is :leave(team)
+          and not moves.any(other => other.joins(team) and other.day <= move.day) {
+        found.push((person, team, move.day))
+      }
+    }
+  }
+
+  found
+}

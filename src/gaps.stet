@@ -1,0 +1,84 @@
+// Finds where an open hold may not be reaching its records, as after a misspelled name. These are
+// warnings and not refusals, so that one gap doesn't delay preserving everything else.
+import ./days { date_of }
+import ./holds { StoreName, Target, Term }
+import ./register { Register }
+import ./staff { Person, Team }
+
+fn mailbox_owners(register: Register) -> Set<Person> {
+  var owners = Set<Person>()
+  for _, store in register.inventory.stores {
+    if store.kind is :mailbox { owners.extend(store.owners) }
+  }
+
+  owners
+}
+
+fn team_gaps(register: Register, team: Team, term: Term, with_mailbox: Set<Person>) -> List<Text> {
+  members = register.staff.members_of(team)
+  if members.is_empty() { return ["which nobody has joined"] }
+
+  members
+    .filter(person => not with_mailbox.has(person))
+    .filter(person => not register.staff.days_in(person, team).intersection(term.days).is_empty())
+    .map(person => "whose member {person} has no mailbox in the inventory")
+}
+
+fn term_gaps(
+  register: Register,
+  target: Target,
+  term: Term,
+  with_mailbox: Set<Person>,
+) -> List<Text> {
+  match target {
+    :person(person) => if with_mailbox.has(person) {
+      []
+    } else {
+      ["who has no mailbox in the inventory"]
+    }
+    :team(team) => team_gaps(register, team, term, with_mailbox)
+    :store(store) => if register.inventory.stores.has(store) {
+      []
+    } else {
+      ["which isn't in the inventory"]
+    }
+  }
+}
+
+fn live_terms(register: Register, target: Target) -> List<Term> {
+  register.holds.open_terms(target).filter(term => not term.days.is_empty())
+}
+
+pub fn in_holds(register: Register) -> List<Text> {
+  with_mailbox = mailbox_owners(register)
+  var gaps = List<Text>()
+  for target in register.holds.targets() {
+    for term in live_terms(register, target) {
+      for gap in term_gaps(register, target, term, with_mailbox) {
+        gaps.push("{term.hold} names {target.describe()}, {gap}")
+      }
+    }
+  }
+
+  for (person, team, day) in register.staff.leaves_without_joins() {
+    for term in live_terms(register, :team(team)) {
+      gaps.push(
+        "{term.hold} names team {team}, which {person} left on {date_of(day)} with no earlier join"
+      )
+    }
+  }
+
+  gaps
+}
+
+// A held store that an inventory leaves out may have been deleted.
+pub fn in_inventory(register: Register, listed: Set<StoreName>) -> List<Text> {
+  var gaps = List<Text>()
+  for name, ledger in register.ledgers {
+    if not ledger.preserved.is_empty() and not listed.has(name) {
+      gaps.push("{name} is still held, but this inventory doesn't list it")
+    }
+  }
+
+  gaps
+}
