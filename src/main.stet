@@ -34,6 +34,7 @@ data Run {
   moves: cli.File?,           // CSV of date,person,action,team
   inventory: cli.File?,       // CSV of store,kind,owner
   chase_after: DayCount = 7,  // chase instructions that have waited this many days
+  dry_run: Bool,              // show what would be issued, and record nothing
 }
 
 Options is cli.Cli {
@@ -71,16 +72,18 @@ fn print(text: Str) {
 fn change_register<E>(
   folder: Path,
   date: Date,
+  is_dry_run: Bool,
   change: fn(edit Register) fails E,
 ) -> (Register, Register) {
-  claim if succeeds { storage.save returned _ }
+  claim if is_dry_run { storage.save never called }
+  claim if succeeds and not is_dry_run { storage.save returned _ }
 
   _lock = storage.lock(folder)
   before = storage.load(folder)
   var after = copy before
   change(edit after)
   after.settle(date)
-  storage.save(folder, after)
+  if not is_dry_run { storage.save(folder, after) }
   (before, after)
 }
 
@@ -94,19 +97,26 @@ fn take_in(file: cli.File?, read: fn(Str) fails BadLine) {
 
 fn run(folder: Path, date: Date, options: Run) -> Text {
   var listed: Set<StoreName>? = none
-  (before, after) = change_register(folder, date, (edit register) => {
+  (before, after) = change_register(folder, date, options.dry_run, (edit register) => {
     take_in(options.inventory, text => listed = intake.read_inventory(edit register, text))
     take_in(options.moves, text => intake.read_moves(edit register, text))
     take_in(options.holds, text => intake.read_holds(edit register, text))
   })
 
-  report.changes(before, after)
+  notice = if options.dry_run {
+    "DRY RUN: nothing was recorded, so don't act on this.\n"
+  } else {
+    ""
+  }
+
+  notice
+    + report.changes(before, after)
     + report.overdue(after, date, options.chase_after)
     + report.warnings(before, after, listed)
 }
 
 fn confirm(folder: Path, date: Date, numbers: [Int]) -> Text {
-  (before, after) = change_register(folder, date, (edit register) => {
+  (before, after) = change_register(folder, date, is_dry_run: false, (edit register) => {
     register.confirm(numbers, date) catch UnknownInstruction(e) {
       fail Failure.refused("there's no instruction #{e.number}, so nothing was confirmed")
     }

@@ -270,3 +270,14 @@ test "opening a closed hold again is pointed out" with scenarios {
       == "  acme was closed, and is now open again with all that it named before"
   })
 }
+
+test "a dry run shows what a run would issue, and records nothing" with scenarios {
+  with_company(() => {
+    was = read_file(saved)
+    write_file("holds.csv", holds_header + "acme,close,,,,")
+    preview = output_of("--today 2027-01-01 run --holds holds.csv --dry-run")
+    expect read_file(saved) == was
+    expect preview[0] == "DRY RUN: nothing was recorded, so don't act on this."
+    expect preview[1..] == amend("acme,close,,,,")
+  })
+}
