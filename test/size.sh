@@ -1,0 +1,49 @@
+#!/bin/sh
+# Runs a large company through every command: 20,000 people who each change team once, 22,000
+# stores and 500 overlapping holds. Set PEOPLE to try another size.
+set -eu
+people=${PEOPLE:-20000}
+teams=$((people / 20))
+holds=$((teams / 2))
+
+awk -v people="$people" -v teams="$teams" -v holds="$holds" 'BEGIN {
+  print "store,kind,owner" > "stores.csv"
+  print "date,person,action,team" > "moves.csv"
+  print "hold,action,kind,name,from,to" > "place.csv"
+  print "hold,action,kind,name,from,to" > "close.csv"
+  for (p = 0; p < people; p++) {
+    print "p" p "@co,mailbox,p" p > "stores.csv"
+    print "2015-01-01,p" p ",join,everyone" > "moves.csv"
+    print "2015-01-01,p" p ",join,t" p % teams > "moves.csv"
+    print 2016 + p % 9 "-06-30,p" p ",leave,t" p % teams > "moves.csv"
+    print 2016 + p % 9 "-07-01,p" p ",join,t" (p * 7 + 1) % teams > "moves.csv"
+  }
+  for (t = 0; t < teams; t++) {
+    print "S:/t" t ",folder,t" t > "stores.csv"
+    print "S:/shared" t ",folder," (t % 10 ? "t" t : "everyone") > "stores.csv"
+  }
+  for (h = 0; h < holds; h++) {
+    for (t = 0; t < 4; t++) print "h" h ",place,team,t" (h * 2 + t) % teams ",2015-01-01," > "place.csv"
+    for (p = 0; p < 10; p++) print "h" h ",place,person,p" h * 10 + p ",2020-01-01," > "place.csv"
+    print "h" h ",close,,,," > "close.csv"
+  }
+}'
+
+expect_count() {
+  count=$(grep -c -- "$1" out || true)
+  [ "$count" = "$2" ] || { echo "expected $2 lines with '$1', but got $count"; exit 1; }
+}
+
+stores=$((people + teams * 2))
+"$PROGRAM" init > out
+"$PROGRAM" --today 2027-01-01 run --inventory stores.csv --moves moves.csv --holds place.csv > out
+expect_count ' preserve ' "$stores"
+"$PROGRAM" --today 2027-01-08 run > out
+expect_count 'issued 2027-01-01' "$stores"
+seq "$stores" | xargs "$PROGRAM" confirm > out
+"$PROGRAM" explain > out
+expect_count ', confirmed ' "$stores"
+"$PROGRAM" run --holds close.csv > out
+expect_count ' preserve ' 0
+"$PROGRAM" pending > out
+expect_count ' release ' "$stores"
