@@ -107,7 +107,7 @@ pub fn read_moves(edit register: Register, text: Str) {
       else => fail row.refusal("`action` must be join, leave or exit")
     }
 
-    register.staff.record(person, Move { day: row.day("date"), change })
+    register.record_move(person, Move { day: row.day("date"), change })
   }
 }
 

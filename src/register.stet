@@ -1,17 +1,17 @@
 // Everything that the command remembers from one run to the next.
 import json { Json }
 import time { Date }
-import ./coverage { Coverage, coverage_of, is_held }
-import ./holds { Holds, StoreName }
+import ./coverage { Coverage, coverage_of, covers, is_held }
+import ./holds { HoldName, Holds, StoreName, Target }
 import ./inventory { Inventory, Kind, Store }
 import ./ledger { Ledger, orders }
 import ./names { Spellings }
-import ./staff { Staff }
+import ./staff { Move, Staff }
 
 pub type Register {
   pub spellings: Spellings,
   pub holds: Holds,
-  pub staff: Staff,
+  pub readonly staff: Staff,
   pub readonly inventory: Inventory,
   pub readonly ledgers: Map<StoreName, Ledger>,
   pub readonly last_number: Int,  // instructions are numbered from 1, across all stores
@@ -37,6 +37,17 @@ pub fn Register.new() -> Register {
 pub fn Register.add_store(edit self, name: Str, kind: Kind, owner: Text) {
   @inventory.add(name, kind, owner)
   _ = @ledgers.get_or_insert(name, Ledger.new())
+}
+
+pub fn Register.record_move(edit self, person: Str, move: Move) {
+  // Leaving never takes records of that day or earlier out of any hold, in any store.
+  claim every store: Store, hold: HoldName, target: Target, day: Int {
+    if day <= move.day and covers(old @holds, old @staff, store, hold, target, day) {
+      covers(@holds, @staff, store, hold, target, day)
+    }
+  }
+
+  @staff.record(person, move)
 }
 
 pub fn Register.find_store(self, typed: Str) -> Store? {

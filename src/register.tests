@@ -2,9 +2,7 @@
 // slow and disorderly: they act in any order, even on withdrawn instructions, and confirm later.
 import random
 import ./days { Day, Days }
-import ./holds { Target }
 import ./ledger { Instruction }
-import ./staff { Move }
 
 const today = Date { year: 2027, month: 1, day: 8 }
 const people: List<Text> = ["ann", "bob"]
@@ -122,7 +120,7 @@ fn change_something(edit rng: random.Rng, edit register: Register, edit model: M
     6..=9 => {
       changes: List<staff.Change> = [:join(team), :join(team), :leave(team), :exit]
       move = Move { day: first, change: changes[rng.below(4)] }
-      register.staff.record(person, move)
+      register.record_move(person, move)
       model.moves.push((person, move))
     }
     10 => {
