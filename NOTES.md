@@ -22,3 +22,21 @@
 4. Every day that an open hold covers is preserved, and every preserved day is traceable to a hold.
 5. An instruction is chased until it's confirmed, or withdrawn and replaced.
 6. A run is recorded whole or not at all, and no instruction goes out that wasn't recorded.
+
+## Other rules
+- Names are matched without regard to case or surrounding spaces, and are shown as first spelled. So
+  two stores whose names differ only in case are one store. A mailbox and a folder can't share a name.
+- A run reads the inventory, then the moves, then the holds in their file's order, and only then
+  issues instructions. One bad row refuses the whole run. Other columns are ignored.
+- A `lift` or a `close` acts whenever it's read, so an old file that's given again undoes a later `place`.
+- Lifting something that the hold never named, or closing an unknown hold, is refused.
+- A `place` on a closed hold opens it again with all that it named before, and the run warns of that.
+- A hold may name a person, team or store that isn't known yet. Each run warns until it is.
+- Moves may come in any order and are never erased. To undo a mistaken leave, add a join on its date.
+- A leave with no earlier join adds no days. Each run warns of it while a hold names that team.
+- A store that an inventory leaves out stays held, and that run warns of it.
+- Instructions cover future days too. So a leave that's dated ahead frees the days after it at once.
+- A hold on days that are already preserved issues nothing. A reminder names the holds of today.
+- An overdue instruction is chased on every run, and so is one whose issue date is in the future.
+- Confirming twice changes nothing, and a confirmation can't be taken back.
+- Today is the date in UTC, unless `--today` gives another. It only dates and chases instructions.
