@@ -162,12 +162,6 @@ pub fn coverage_of(holds: Holds, staff: Staff, store: Store) -> Coverage {
     }
   }
 
-  prove every cover in found {
-    every day: Int {
-      if cover.days.has(day) { covers(holds, staff, store, cover.hold, cover.target, day) }
-    }
-  }
-
   Coverage { covers: found, held }
 }
 

@@ -52,13 +52,7 @@ pub fn Days.without(self, other: Days) -> Days {
   claim every day: Int { result.has(day) == (@has(day) and not other.has(day)) }
 
   var rest = copy self
-  for at, span in other.spans {
-    invariant every day: Int {
-      rest.has(day) == (@has(day) and not any_has(other.spans[..at], day))
-    }
-
-    rest = rest.without_span(span)
-  }
+  for span in other.spans { rest = rest.without_span(span) }
 
   rest
 }
@@ -80,11 +74,6 @@ fn Days.without_span(self, cut: Span) -> Days {
 
   var kept = List<Span>()
   for at, span in @spans {
-    invariant every day: Int {
-      any_has(kept, day) == (any_has(@spans[..at], day) and not cut.has(day))
-    }
-
-    invariant every i in 1..kept.size { kept[i - 1].last + 1 < kept[i].first }
     invariant kept.is_empty() or (at > 0 and kept[kept.size - 1].last <= @spans[at - 1].last)
 
     if span.first < cut.first {

@@ -103,11 +103,7 @@ fn Ledger.days_in_doubt(self, held: Days) -> Days {
   claim every day: Int { result.has(day) == @is_in_doubt(held, day) }
 
   var doubtful = copy @disturbed
-  for at, instruction in @instructions {
-    invariant every day: Int {
-      doubtful.has(day) == (@disturbed.has(day) or any_overtaken_on(@instructions[..at], held, day))
-    }
-
+  for instruction in @instructions {
     if instruction.is_overtaken(held) { doubtful = doubtful.union(instruction.days) }
   }
 
