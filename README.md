@@ -81,9 +81,9 @@ A hold on a person covers their mailboxes, and each team's folders for the days 
 ## What's only tested
 
 Reading the files and matching names, that a leave ends a stay, that a run brings each store in line
-just once, the numbering, chasing, warnings and all printed text. Random histories are compared with
-a day-by-day model, in which staff act late and out of order. Crashes, disk failures and two commands
-at once are simulated.
+just once, the number and the holds written on an instruction, chasing, warnings and all printed text.
+Random histories are compared with a day-by-day model, in which staff act late and out of order.
+Crashes, disk failures and two commands at once are simulated.
 
 A run for 20,000 people and 500 holds takes a second or two. One for 100,000 people, with 500 folders
 that they all share, takes 30 to 90 seconds and about 600 MB.
