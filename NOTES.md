@@ -28,6 +28,7 @@
   two stores whose names differ only in case are one store. A mailbox and a folder can't share a name.
 - A run reads the inventory, then the moves, then the holds in their file's order, and only then
   issues instructions. One bad row refuses the whole run. Other columns are ignored.
+- An option that's given twice is refused, so a run takes at most one file of each kind.
 - A `lift` or a `close` acts whenever it's read, so an old file that's given again undoes a later `place`.
 - Lifting something that the hold never named, or closing an unknown hold, is refused.
 - A `place` on a closed hold opens it again with all that it named before, and the run warns of that.

@@ -158,7 +158,8 @@ fn report_failure(failure: Failure) -> u8 {
 }
 
 fn main() -> u8 {
-  options = cli.read<Options>("holds") catch e { return cli.report(e) }
+  // If only the last of two holds files were read, it could release what the first one holds.
+  options = cli.read<Options>("holds", reject_repeats: true) catch e { return cli.report(e) }
   print(perform(options)) catch e {
     return match e {
       Failure(failure) => report_failure(failure)

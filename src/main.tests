@@ -281,3 +281,16 @@ test "a dry run shows what a run would issue, and records nothing" with scenario
     expect preview[1..] == amend("acme,close,,,,")
   })
 }
+
+test "a file option that's given twice is refused, and not read just once" with scenarios {
+  with_company(() => {
+    was = read_file(saved)
+    write_file("a.csv", holds_header + "beta,place,team,sales,,")
+    write_file("b.csv", holds_header + "acme,close,,,,")
+    option = each("--holds", "--moves", "--inventory")
+    outcome = run_command("run {option} a.csv {option} b.csv")
+    expect outcome.exit_code == 2 and outcome.stdout == ""
+    expect outcome.stderr.contains(option) and outcome.stderr.contains("was given twice")
+    expect read_file(saved) == was
+  })
+}
