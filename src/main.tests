@@ -294,3 +294,74 @@ test "a file option that's given twice is refused, and not read just once" with 
     expect read_file(saved) == was
   })
 }
+
+test "a release is chased too, whatever files the run is given" with scenarios {
+  with_company(() => {
+    _ = output_of("confirm 1 2")
+    _ = amend("acme,lift,team,sales,,2026-01-31")
+    write_file("holds.csv", holds_header)
+    write_file("moves.csv", moves_header)
+    files = each("", " --holds holds.csv")
+      + each("", " --moves moves.csv")
+      + each("", " --inventory stores.csv")
+    expect output_of("--today 2027-01-08 run{files}") == [
+      "No new instructions.",
+      "Overdue, so please carry out and confirm:",
+      "  #3 release folder S:/Deals: 2026-01-01 to 2026-01-31, issued 2027-01-01",
+    ]
+  })
+}
+
+test "a run that issues and warns still chases, but not what it withdraws" with scenarios {
+  with_company(() => {
+    write_file("moves.csv", moves_header + "2026-09-30,ann,exit,\n2026-05-01,bob,join,sales")
+    expect output_of("--today 2027-01-08 run --moves moves.csv") == [
+      "Withdrawn and replaced, so don't carry these out:",
+      "  #1 preserve mailbox ann@co: 2026-03-01 onward (for acme)",
+      "New instructions:",
+      "  #3 preserve mailbox ann@co: 2026-03-01 to 2026-09-30 (for acme)",
+      "  #4 release mailbox ann@co: 2026-10-01 onward",
+      "Overdue, so please carry out and confirm:",
+      "  #2 preserve folder S:/Deals: 2026-01-01 onward (for acme), issued 2027-01-01",
+      "Warnings:",
+      "  acme names team sales, whose member bob has no mailbox in the inventory",
+    ]
+  })
+}
+
+test "every span of a long instruction is printed" with scenarios {
+  with_company(() => {
+    _ = output_of("confirm 1 2")
+    years = List.filled_by(100, at => 1900 + at)
+    rows = years.map(year => "beta,place,store,ann@co,{year}-02-28,{year}-03-01").join("\n")
+    spans = years.map(year => "{year}-02-28 to {year}-03-01").join(", ")
+    expect amend(rows) == ["New instructions:", "  #3 preserve mailbox ann@co: {spans} (for beta)"]
+    _ = output_of("confirm 3")
+    expect amend("beta,close,,,,") == ["New instructions:", "  #4 release mailbox ann@co: {spans}"]
+  })
+}
+
+test "a store that's wholly free is still explained, but not one that was never held"
+    with scenarios {
+  with_company(() => {
+    _ = output_of("--today 2027-01-01 confirm 1 2")
+    _ = amend("acme,close,,,,")
+    _ = output_of("--today 2027-01-02 confirm 3")
+    write_file("stores.csv", "store,kind,owner\nbob@co,mailbox,bob")
+    _ = output_of("run --inventory stores.csv")
+    expect output_of("explain") == [
+      "mailbox ann@co (ann)",
+      "  to be preserved: nothing",
+      "  #1 preserve mailbox ann@co: 2026-03-01 onward (for acme), issued 2027-01-01, confirmed 2027-01-01",
+      "  #3 release mailbox ann@co: 2026-03-01 onward, issued 2027-01-01, confirmed 2027-01-02",
+      "folder S:/Deals (sales)",
+      "  to be preserved: nothing",
+      "  #2 preserve folder S:/Deals: 2026-01-01 onward (for acme), issued 2027-01-01, confirmed 2027-01-01",
+      "  #4 release folder S:/Deals: 2026-01-01 onward, issued 2027-01-01, waiting",
+    ]
+    expect output_of("explain bob@co") == ["mailbox bob@co (bob)", "  to be preserved: nothing"]
+
+    _ = output_of("--register other init")
+    expect output_of("--register other explain") == ["No store has ever been held."]
+  })
+}
