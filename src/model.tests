@@ -1,0 +1,111 @@
+// A slow, plain model of what's held, which works a day at a time, and random steps to try on it.
+// It shares types with the real code, and no logic.
+import random
+import ./days { Day }
+import ./holds { Target }
+import ./inventory { Kind }
+import ./staff { Change, Move }
+
+const people: List<Text> = ["ann", "bob"]
+const teams: List<Text> = ["sales", "legal"]
+const mailboxes: List<Text> = ["m1", "m2"]
+const folders: List<Text> = ["f1", "f2"]
+pub const hold_names: List<Text> = ["acme", "beta"]
+pub const day_count = 8
+
+// One row of an input file.
+pub type Step =
+  | place(hold: Text, Target, first: Day, last: Day)
+  | lift(hold: Text, Target, first: Day, last: Day)
+  | close(hold: Text)
+  | move(person: Text, Move)
+  | list(store: Text, Kind, owner: Text)
+
+fn pick(edit rng: random.Rng, names: [Text]) -> Text { names[rng.below(names.size)] }
+
+pub fn draw_step(edit rng: random.Rng) -> Step {
+  hold = pick(edit rng, hold_names)
+  person = pick(edit rng, people)
+  team = pick(edit rng, teams)
+  first = Day(rng.below(day_count))
+  last = Day(first + rng.below(day_count - first))
+  target: Target = match rng.below(5) {
+    0 | 1 => :person(person)
+    2 | 3 => :team(team)
+    else => :store(pick(edit rng, mailboxes + folders))
+  }
+
+  changes: List<Change> = [:join(team), :join(team), :leave(team), :exit]
+  match rng.below(12) {
+    0..=2 => :place(hold, target, first, last)
+    3 | 4 => :lift(hold, target, first, last)
+    5 => :close(hold)
+    6..=9 => :move(person, Move { day: first, change: changes[rng.below(4)] })
+    10 => :list(pick(edit rng, mailboxes), :mailbox, person)
+    else => :list(pick(edit rng, folders), :folder, team)
+  }
+}
+
+pub type Model {
+  moves: List<(Text, Move)> = [],
+  named: Set<(Text, Target, Int)> = Set(),  // hold, target and day
+  closed: Set<Text> = Set(),
+  owners: Set<(Text, Text)> = Set(),  // store and owner
+}
+
+pub fn Model.new() -> Model { Model {} }
+
+pub fn Model.apply(edit self, step: Step) {
+  match step {
+    :place(hold, target, first, last) => {
+      _ = @closed.swap_remove(hold)
+      for day in first..=last { _ = @named.add((hold, target, Int(day))) }
+    }
+    :lift(hold, target, first, last) => for day in first..=last {
+      _ = @named.swap_remove((hold, target, Int(day)))
+    }
+    :close(hold) => _ = @closed.add(hold)
+    :move(person, move) => @moves.push((person, move))
+    :list(store, _, owner) => _ = @owners.add((store, owner))
+  }
+}
+
+// Walks through the calendar. A leave takes effect that night, unless they joined that same day.
+fn Model.is_member(self, person: Text, team: Text, day: Day) -> Bool {
+  var is_in = false
+  for date in 0..=day {
+    has_joined = @moves.has((person, Move { day: date, change: :join(team) }))
+    if has_joined { is_in = true }
+    has_left = @moves.has((person, Move { day: date, change: :leave(team) }))
+      or @moves.has((person, Move { day: date, change: :exit }))
+    if has_left and not has_joined and date < day { is_in = false }
+  }
+
+  is_in
+}
+
+pub fn Model.covers(self, hold: Text, store: Text, day: Day) -> Bool {
+  var targets: List<Target> = [:store(store)]
+  for person in people {
+    for team in teams {
+      is_member = @is_member(person, team, day)
+      if @owners.has((store, person)) { targets.push(:person(person)) }
+      if @owners.has((store, team)) { targets.push(:team(team)) }
+      if is_member and @owners.has((store, person)) { targets.push(:team(team)) }
+      if is_member and @owners.has((store, team)) { targets.push(:person(person)) }
+    }
+  }
+
+  not @closed.has(hold) and targets.any(target => @named.has((hold, target, Int(day))))
+}
+
+pub fn Model.held(self) -> Set<(Text, Int)> {
+  var held = Set<(Text, Int)>()
+  for (store, _) in @owners {
+    for day in 0..day_count {
+      if hold_names.any(hold => @covers(hold, store, day)) { _ = held.add((store, Int(day))) }
+    }
+  }
+
+  held
+}
