@@ -1,8 +1,12 @@
 // These tests run the real main on a simulated machine.
+import random
 import server/scenarios {
   CommandResult, check_all_or_nothing, check_concurrent, read_file, run_command, start_command,
   write_file,
 }
+import ./desk { Desk, all_days, cells_of, dates, january, spelled }
+import ./holds { Target }
+import ./model { Step, day_count, draw_step }
 
 const holds_header = "hold,action,kind,name,from,to\n"
 const moves_header = "date,person,action,team\n"
@@ -363,5 +367,117 @@ test "a store that's wholly free is still explained, but not one that was never 
 
     _ = output_of("--register other init")
     expect output_of("--register other explain") == ["No store has ever been held."]
+  })
+}
+
+type Files { holds: Text = "", moves: Text = "", inventory: Text = "" }
+
+fn amendment_row(hold: Str, action: Str, target: Target, first: Int, last: Int) -> Text {
+  (kind, name) = cells_of(target)
+  from = if first == 0 { "" } else { dates[first] }
+  to = if last == day_count - 1 { "" } else { dates[last] }
+  "{hold},{action},{kind},{name},{from},{to}\n"
+}
+
+fn Files.add(edit self, step: Step) {
+  match step {
+    :place(hold, target, first, last) =>
+      @holds.add(amendment_row(hold, "place", target, first, last))
+    :lift(hold, target, first, last) => @holds.add(amendment_row(hold, "lift", target, first, last))
+    :close(hold) => @holds.add("{hold},close,,,,\n")
+    :move(person, moved) => @moves.add(match moved.change {
+      :join(team) => "{dates[moved.day]},{person},join,{team}\n"
+      :leave(team) => "{dates[moved.day]},{person},leave,{team}\n"
+      :exit => "{dates[moved.day]},{person},exit,\n"
+    })
+    :list(store, kind, owner) => @inventory.add("{store},{kind.name},{owner}\n")
+  }
+}
+
+// Writes the files that have any rows, and returns the options that name them.
+fn Files.write(self) -> Text {
+  var options = ""
+  for (name, header, rows) in [
+    ("holds", holds_header, @holds[..]),
+    ("moves", moves_header, @moves[..]),
+    ("inventory", "store,kind,owner\n", @inventory[..]),
+  ] {
+    if rows.is_empty() { continue }
+    write_file("{name}.csv", header + rows)
+    options.add(" --{name} {name}.csv")
+  }
+
+  options
+}
+
+fn play_run(edit rng: random.Rng, edit desk: Desk, today: Int) {
+  var files = Files {}, next = copy desk, is_refused = false
+  for _ in 0..rng.below(9) {
+    step = draw_step(edit rng)
+
+    // The model's first and last days are open ends, and a move needs a date.
+    if step is :move(_, moved) and not (0 < moved.day < day_count - 1) { continue }
+    if next.model.refuses(step) and rng.below(10) > 0 { continue }
+    if next.model.refuses(step) { is_refused = true }
+    files.add(step)
+    next.apply(step)
+  }
+
+  chase_after = rng.below(9)
+  command = "--today {january(today)} run --chase-after {chase_after}{files.write()}"
+  if is_refused {
+    outcome = run_command(command)
+    expect outcome.exit_code == 1 and outcome.stdout == ""
+    return
+  }
+
+  desk = next
+  expected = desk.changes(today, Set()) + desk.overdue(today, chase_after)
+  printed = output_of(command)
+  expect printed[..printed.find("Warnings:") else printed.size] == expected
+}
+
+// Each set of the model's days, by how it's printed.
+const days_by_spelling: Map<Text, List<Int>> = Map.of(
+  List.filled_by(1 << day_count, bits => all_days.filter(day => ((bits >> day) & 1) == 1)),
+  days => (spelled(days), days),
+)
+
+fn expect_explained(desk: Desk) {
+  var history = List<Text>(), traces = Set<(Text, Int, Text, Text)>(), store = ""
+  for line in output_of("explain") {
+    if not line.starts_with(" ") { store = line.words().list()[1] }
+    if line.trim().cut_text(" holds ") is (hold, some(reason))
+        and reason.cut_text(", through ") is (days, some(target)) {
+      for day in days_by_spelling[days] { _ = traces.add((store, day, hold, target)) }
+    } else {
+      history.push(line)
+    }
+  }
+
+  expect history == desk.history()
+  expect traces == desk.traces()
+}
+
+test "in a random history, every command prints what the model says" (seed: u64) with scenarios {
+  scenarios.run(main, autostart: false, () => {
+    var rng = random.new(seed), desk = Desk.new()
+    _ = output_of("init")
+    for round in 1..=12 {
+      today = round + rng.below(4)  // This sometimes goes back.
+      play_run(edit rng, edit desk, today)
+
+      numbers = List.filled_by(desk.slip_count(), at => at + 1).filter(_ => rng.below(4) == 0)
+      if not numbers.is_empty() {
+        operands = numbers.map(number => "{number}").join(" ")
+        expect output_of("--today {january(today)} confirm {operands}")
+          == desk.confirm(numbers, today)
+      }
+
+      if round % 4 == 0 {
+        expect output_of("pending") == desk.pending()
+        expect_explained(desk)
+      }
+    }
   })
 }

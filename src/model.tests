@@ -49,15 +49,25 @@ pub fn draw_step(edit rng: random.Rng) -> Step {
 pub type Model {
   moves: List<(Text, Move)> = [],
   named: Set<(Text, Target, Int)> = Set(),  // hold, target and day
+  placed: Set<(Text, Target)> = Set(),      // even if all of its days have been lifted
   closed: Set<Text> = Set(),
   owners: Set<(Text, Text)> = Set(),  // store and owner
 }
 
 pub fn Model.new() -> Model { Model {} }
 
+pub fn Model.refuses(self, step: Step) -> Bool {
+  match step {
+    :lift(hold, target, _, _) => not @placed.has((hold, target))
+    :close(hold) => not @placed.any(((known, _)) => known == hold)
+    else => false
+  }
+}
+
 pub fn Model.apply(edit self, step: Step) {
   match step {
     :place(hold, target, first, last) => {
+      _ = @placed.add((hold, target))
       _ = @closed.swap_remove(hold)
       for day in first..=last { _ = @named.add((hold, target, Int(day))) }
     }
@@ -84,7 +94,8 @@ fn Model.is_member(self, person: Text, team: Text, day: Day) -> Bool {
   is_in
 }
 
-pub fn Model.covers(self, hold: Text, store: Text, day: Day) -> Bool {
+// The targets through which the hold covers this day of the store.
+pub fn Model.reasons(self, hold: Text, store: Text, day: Day) -> List<Target> {
   var targets: List<Target> = [:store(store)]
   for person in people {
     for team in teams {
@@ -96,7 +107,11 @@ pub fn Model.covers(self, hold: Text, store: Text, day: Day) -> Bool {
     }
   }
 
-  not @closed.has(hold) and targets.any(target => @named.has((hold, target, Int(day))))
+  targets.filter(target => not @closed.has(hold) and @named.has((hold, target, Int(day))))
+}
+
+pub fn Model.covers(self, hold: Text, store: Text, day: Day) -> Bool {
+  not @reasons(hold, store, day).is_empty()
 }
 
 pub fn Model.held(self) -> Set<(Text, Int)> {

@@ -1,0 +1,201 @@
+// A model of what the records staff should be told, word for word. It keeps a slip for each
+// instruction, and calls none of the real code.
+import ./holds { Target }
+import ./model { Model, Step, day_count, hold_names }
+
+// The model's days, across a leap day. The first also stands for all the days before it, and the
+// last for all those after it.
+pub const dates: List<Text> = [
+  "2024-02-26", "2024-02-27", "2024-02-28", "2024-02-29", "2024-03-01", "2024-03-02", "2024-03-03",
+  "2024-03-04",
+]
+
+pub const all_days: List<Int> = List.filled_by(day_count, day => day)
+
+// Commands are run on days of January.
+pub fn january(day: Int) -> Text { "2027-01-{day.zero_pad(2)}" }
+
+pub fn spelled(days: [Int]) -> Text {
+  var spans = List<Text>()
+  for run in all_days.split_where(day => not days.has(day)) {
+    first = run.first() else continue
+    last = run[run.size - 1]
+    spans.push(match (first == 0, last == day_count - 1) {
+      (true, true) => "all dates"
+      (true, false) => "up to {dates[last]}"
+      (false, true) => "{dates[first]} onward"
+      (false, false) => "{dates[first]} to {dates[last]}"
+    })
+  }
+
+  spans.join(", ")
+}
+
+fn under(heading: Str, lines: [Text]) -> List<Text> {
+  if lines.is_empty() { return [] }
+  var all = lines.map(line => "  {line}")
+  all.insert(0, heading)
+  all
+}
+
+type Slip {
+  number: Int,
+  is_release: Bool,
+  store: Text,
+  days: List<Int>,
+  holds: List<Text>,
+  issued: Int,
+  withdrawn: Int? = none,
+  confirmed: Int? = none,
+}
+
+fn Slip.is_waiting(self) -> Bool { @withdrawn is none and @confirmed is none }
+
+fn Slip.wrong_days(self, held: Set<(Text, Int)>) -> List<Int> {
+  @days.filter(day => held.has((@store, day)) == @is_release)
+}
+
+type Listing { kind: Text, owners: List<Text> = [] }
+
+pub type Desk {
+  pub readonly model: Model = Model.new(),
+  stores: Map<Text, Listing> = Map(),
+  slips: List<Slip> = [],
+  told: Set<(Text, Int)> = Set(),  // the days of stores that were held after the last command
+}
+
+pub fn Desk.new() -> Desk { Desk {} }
+
+pub fn Desk.slip_count(self) -> Int { @slips.size }
+
+pub fn Desk.apply(edit self, step: Step) {
+  @model.apply(step)
+  if step is :list(store, kind, owner) {
+    _ = @stores.get_or_insert(store, Listing { kind: kind.name }).owners.push_unique(owner)
+  }
+}
+
+fn Desk.holds_on(self, store: Text, days: [Int]) -> List<Text> {
+  hold_names.filter(hold => days.any(day => @model.covers(hold, store, day)))
+}
+
+fn Desk.line(self, slip: Slip, holds: [Text]) -> Text {
+  action = if slip.is_release { "release" } else { "preserve" }
+  reason = if holds.is_empty() { "" } else { " (for {holds.join(", ")})" }
+  "#{slip.number} {action} {@stores[slip.store].kind} {slip.store}: {spelled(slip.days)}{reason}"
+}
+
+// `doubtful` is the days of stores that staff may or may not be preserving.
+pub fn Desk.changes(edit self, today: Int, take doubtful: Set<(Text, Int)>) -> List<Text> {
+  held = @model.held()
+  var withdrawn = List<Slip>(), unsure = doubtful
+  for edit slip in @slips {
+    if slip.is_waiting() and not slip.wrong_days(held).is_empty() {
+      slip.withdrawn = today
+      withdrawn.push(slip)
+      for day in slip.days { _ = unsure.add((slip.store, day)) }
+    }
+  }
+
+  earlier = @slips.size
+  for store in @stores.keys() {
+    for is_release in [false, true] {
+      days = all_days.filter(day => {
+        held.has((store, day)) != is_release
+          and (@told.has((store, day)) == is_release or unsure.has((store, day)))
+      })
+
+      if days.is_empty() { continue }
+      holds = @holds_on(store, days)
+      @slips.push(Slip { number: @slips.size + 1, is_release, store, days, holds, issued: today })
+    }
+  }
+
+  @told = held
+  issued = @slips[earlier..].map(slip => @line(slip, slip.holds))
+  under(
+    "Withdrawn and replaced, so don't carry these out:",
+    withdrawn.map(slip => @line(slip, slip.holds)),
+  ) + if issued.is_empty() { ["No new instructions."] } else { under("New instructions:", issued) }
+}
+
+pub fn Desk.confirm(edit self, numbers: [Int], today: Int) -> List<Text> {
+  var lines = List<Text>(), doubtful = Set<(Text, Int)>()
+  for number in numbers.sorted() {
+    slip = copy @slips[number - 1]
+    var line = @line(slip, slip.holds)
+    if slip.withdrawn is some(day) { line.add(", withdrawn {january(day)}") }
+    if slip.withdrawn is not none and slip.is_release {
+      line.add(", so CHECK WHETHER HELD RECORDS WERE DESTROYED")
+    }
+
+    lines.push(line)
+    if slip.confirmed is not none { continue }
+    @slips[number - 1].confirmed = today
+    for day in slip.wrong_days(@told) { _ = doubtful.add((slip.store, day)) }
+  }
+
+  under("Confirmed:", lines) + @changes(today, doubtful)
+}
+
+fn Desk.reminders(self, is_wanted: fn(Slip) -> Bool) -> List<Text> {
+  @slips
+    .filter(slip => slip.is_waiting() and is_wanted(slip))
+    .map(slip => "{@line(slip, @holds_on(slip.store, slip.days))}, issued {january(slip.issued)}")
+}
+
+pub fn Desk.overdue(self, today: Int, chase_after: Int) -> List<Text> {
+  under(
+    "Overdue, so please carry out and confirm:",
+    @reminders(slip => today >= slip.issued + chase_after or today < slip.issued),
+  )
+}
+
+pub fn Desk.pending(self) -> List<Text> {
+  lines = @reminders(_ => true)
+  if lines.is_empty() { ["No instructions are waiting."] } else { under("Waiting:", lines) }
+}
+
+// What `explain` prints, but for the lines that trace days to holds.
+pub fn Desk.history(self) -> List<Text> {
+  if @slips.is_empty() { return ["No store has ever been held."] }
+  var all = List<Text>()
+  for store, listing in @stores {
+    slips = @slips.filter(slip => slip.store == store)
+    if slips.is_empty() { continue }
+    days = all_days.filter(day => @told.has((store, day)))
+    all.push("{listing.kind} {store} ({listing.owners.join(", ")})")
+    all.push("  to be preserved: {if days.is_empty() { "nothing" } else { spelled(days) }}")
+    for slip in slips {
+      var line = "  {@line(slip, slip.holds)}, issued {january(slip.issued)}"
+      if slip.withdrawn is some(day) { line.add(", withdrawn {january(day)}") }
+      if slip.confirmed is some(day) { line.add(", confirmed {january(day)}") }
+      all.push(if slip.is_waiting() { "{line}, waiting" } else { line })
+    }
+  }
+
+  all
+}
+
+// Each store, day, hold and target that those lines should give.
+pub fn Desk.traces(self) -> Set<(Text, Int, Text, Text)> {
+  var traces = Set<(Text, Int, Text, Text)>()
+  for (store, day) in @told {
+    for hold in hold_names {
+      for target in @model.reasons(hold, store, day) {
+        (kind, name) = cells_of(target)
+        _ = traces.add((store, day, hold, "{kind} {name}"))
+      }
+    }
+  }
+
+  traces
+}
+
+pub fn cells_of(target: Target) -> (Text, Text) {
+  match target {
+    :person(name) => ("person", name)
+    :team(name) => ("team", name)
+    :store(name) => ("store", name)
+  }
+}
