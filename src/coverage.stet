@@ -165,8 +165,16 @@ pub fn coverage_of(holds: Holds, staff: Staff, store: Store) -> Coverage {
   Coverage { covers: found, held }
 }
 
+pub spec fn Coverage.has_hold_on(self, hold: Str, days: Days) -> Bool {
+  any cover in @covers {
+    cover.hold == hold and any day: Int { days.has(day) and cover.days.has(day) }
+  }
+}
+
 // The holds that cover any of these days.
 pub fn Coverage.holds_on(self, days: Days) -> List<HoldName> {
+  claim every hold: HoldName { result.has(hold) == @has_hold_on(hold, days) }
+
   var names = @covers
     .filter(cover => not cover.days.intersection(days).is_empty())
     .map(cover => cover.hold)

@@ -21,6 +21,12 @@ pub fn Instruction.is_waiting(self) -> Bool { @confirmed is none and @withdrawn 
 
 // One that's dated in the future is chased too, or a mistyped year would silence it.
 pub fn Instruction.is_overdue(self, today: Date, chase_after: Int) -> Bool {
+  claim result
+    == (@confirmed is none
+      and @withdrawn is none
+      and (today.day_number() >= @issued.day_number() + chase_after
+        or today.day_number() < @issued.day_number()))
+
   @is_waiting() and not (0 <= time.days_between(@issued, today) < chase_after)
 }
 
@@ -69,6 +75,13 @@ pub spec fn Ledger.is_consistent(self) -> Bool {
   }
 }
 
+pub spec fn Instruction.is_fresh(self, coverage: Coverage, today: Date) -> Bool {
+  @is_waiting()
+    and @issued == today
+    and not @days.is_empty()
+    and every hold: HoldName { @holds.has(hold) == coverage.has_hold_on(hold, @days) }
+}
+
 // Returns an instruction for these days, or nothing if there are none.
 fn issue(
   action: Action,
@@ -77,8 +90,12 @@ fn issue(
   today: Date,
   edit last_number: Int,
 ) -> List<Instruction> {
+  claim result.size <= 1 and last_number == old last_number + result.size
   claim every instruction in result {
-    instruction.is_waiting() and instruction.action == action and instruction.days == days
+    instruction.is_fresh(coverage, today)
+      and instruction.number == last_number
+      and instruction.action == action
+      and instruction.days == days
   }
 
   claim every any_action: Action, day: Int {
@@ -129,9 +146,26 @@ pub fn Ledger.settle(edit self, coverage: Coverage, today: Date, edit last_numbe
       == (held.has(day) and (not (old @preserved).has(day) or (old self).is_in_doubt(held, day)))
   }
 
-  // Any other instruction stands as it was.
+  // An overtaken instruction is withdrawn and otherwise kept. Any other stands as it was.
   claim every at, instruction in earlier {
-    instruction.is_overtaken(held) or @instructions[at] == instruction
+    if instruction.is_overtaken(held) {
+      @instructions[at] == Instruction { ..instruction, withdrawn: today }
+    } else {
+      @instructions[at] == instruction
+    }
+  }
+
+  // Nothing is withdrawn without being replaced: each of its days is in a new instruction.
+  claim every day: Int {
+    if any_overtaken_on(earlier, held, day) {
+      orders(@instructions[earlier.size..], if held.has(day) { :preserve } else { :release }, day)
+    }
+  }
+
+  // A new one takes the next number, and names just the holds that cover any of its days.
+  claim last_number == old last_number + @instructions.size - earlier.size
+  claim every at, instruction in @instructions[earlier.size..] {
+    instruction.number == old last_number + at + 1 and instruction.is_fresh(coverage, today)
   }
 
   doubtful = @days_in_doubt(coverage.held)
