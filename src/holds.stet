@@ -31,12 +31,14 @@ pub fn Holds.new() -> Holds { Holds {} }
 
 pub fn Holds.is_open(self, hold: Str) -> Bool { @open_by_name.get(hold) == true }
 
+// The hold has this target for this day. A closed hold keeps its days, since it may open again.
+pub spec fn Holds.has_day(self, hold: Str, target: Target, day: Int) -> Bool {
+  @terms.get(target) is some(by_hold) and by_hold.get(hold) is some(days) and days.has(day)
+}
+
 // The hold is open, and names this target for this day.
 pub spec fn Holds.names(self, hold: Str, target: Target, day: Int) -> Bool {
-  @is_open(hold)
-    and @terms.get(target) is some(by_hold)
-    and by_hold.get(hold) is some(days)
-    and days.has(day)
+  @is_open(hold) and @has_day(hold, target, day)
 }
 
 // Adds to a hold, which may be new. A closed hold opens again, with all that it had.
@@ -47,6 +49,17 @@ pub fn Holds.place(edit self, hold: Str, target: Target, days: Days) {
 
   claim every any_hold: HoldName, any_target: Target, day: Int {
     if (old self).names(any_hold, any_target, day) { @names(any_hold, any_target, day) }
+  }
+
+  // It adds just what was asked for, and opens no other hold.
+  claim every any_hold: HoldName, any_target: Target, day: Int {
+    @has_day(any_hold, any_target, day)
+      == ((old self).has_day(any_hold, any_target, day)
+        or (any_hold == hold and any_target == target and days.has(day)))
+  }
+
+  claim every any_hold: HoldName {
+    @is_open(any_hold) == ((old self).is_open(any_hold) or any_hold == hold)
   }
 
   @open_by_name[hold] = true
@@ -63,6 +76,17 @@ pub fn Holds.lift(edit self, hold: Str, target: Target, days: Days) {
         and not (any_hold == hold and any_target == target and days.has(day)))
   }
 
+  // The same goes for the days that closed holds keep, and no hold opens or closes.
+  claim if succeeds {
+    every any_hold: HoldName, any_target: Target, day: Int {
+      @has_day(any_hold, any_target, day)
+        == ((old self).has_day(any_hold, any_target, day)
+          and not (any_hold == hold and any_target == target and days.has(day)))
+    }
+  }
+
+  claim identical(@open_by_name, old @open_by_name)
+
   if not @open_by_name.has(hold) { fail Refusal.unknown_hold }
   edit by_hold = @terms.get(target) else fail Refusal.unknown_target
   edit named = by_hold.get(hold) else fail Refusal.unknown_target
@@ -72,6 +96,11 @@ pub fn Holds.lift(edit self, hold: Str, target: Target, days: Days) {
 pub fn Holds.close(edit self, hold: Str) {
   claim every any_hold: HoldName, target: Target, day: Int {
     @names(any_hold, target, day) == ((old self).names(any_hold, target, day) and any_hold != hold)
+  }
+
+  claim identical(@terms, old @terms)
+  claim every any_hold: HoldName {
+    @is_open(any_hold) == ((old self).is_open(any_hold) and any_hold != hold)
   }
 
   if not @open_by_name.has(hold) { fail Refusal.unknown_hold }

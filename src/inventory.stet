@@ -29,6 +29,16 @@ pub fn Inventory.add(edit self, name: Str, kind: Kind, owner: Text) {
     if (old self).lists(any_name, any_kind, any_owner) { @lists(any_name, any_kind, any_owner) }
   }
 
+  // It lists nothing else, and refuses only a change of kind.
+  claim every any_name: StoreName, any_kind: Kind, any_owner: Text {
+    if @lists(any_name, any_kind, any_owner) {
+      (old self).lists(any_name, any_kind, any_owner)
+        or (any_name == name and any_kind == kind and any_owner == owner)
+    }
+  }
+
+  claim fails == ((old @stores).get(name) is some(known) and known.kind != kind)
+
   edit store = @stores.get_or_insert(name, Store { name, kind, owners: [] })
   if store.kind != kind { fail OtherKind { known: store.kind } }
   _ = store.owners.push_unique(owner)

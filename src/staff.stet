@@ -81,6 +81,10 @@ pub spec fn Staff.is_member(self, person: Str, team: Str, day: Int) -> Bool {
   @moves.get(person) is some(moves) and is_in_team(moves, team, day)
 }
 
+pub spec fn Staff.has_move(self, person: Str, move: Move) -> Bool {
+  @moves.get(person) is some(moves) and moves.has(move)
+}
+
 // A move that's already known changes nothing, so a file can be given again.
 pub fn Staff.record(edit self, person: Str, move: Move) {
   // No move takes anyone out of a team for the day of that move or any day before it.
@@ -97,8 +101,49 @@ pub fn Staff.record(edit self, person: Str, move: Move) {
 
   claim if move.change is :join(team) { @is_member(person, team, move.day) }
 
+  // It remembers this move, and neither forgets nor invents another.
+  claim every anyone: Person, any_move: Move {
+    @has_move(anyone, any_move)
+      == ((old self).has_move(anyone, any_move) or (anyone == person and any_move == move))
+  }
+
+  // Only a join puts someone in a team: that team, from that day on.
+  claim every team: Team, day: Int {
+    if @is_member(person, team, day) and not (old self).is_member(person, team, day) {
+      move.change == :join(team) and day >= move.day
+    }
+  }
+
+  // Only a leave of that team, or an exit, takes them out.
+  claim every team: Team, day: Int {
+    if (old self).is_member(person, team, day) and not @is_member(person, team, day) {
+      move.change == :leave(team) or move.change is :exit
+    }
+  }
+
+  // And it does take them out, unless they join again.
+  claim every team: Team, day: Int {
+    if (move.change == :leave(team) or move.change is :exit)
+        and day > move.day
+        and @is_member(person, team, day) {
+      any back: Move {
+        @has_move(person, back) and back.change == :join(team) and move.day <= back.day <= day
+      }
+    }
+  }
+
   if move.change is :join(team) { _ = @rosters.get_or_insert(team, Set()).add(person) }
   _ = @moves.get_or_insert(person, []).push_unique(move)
+}
+
+// Nobody drops out of a team that they joined until a leave or an exit is on record.
+pub proof fn a_stay_lasts(staff: Staff, person: Person, team: Team, joined: Day, day: Day) {
+  require staff.has_move(person, Move { day: joined, change: :join(team) }) and joined <= day
+  claim staff.is_member(person, team, day) or any end: Move {
+    staff.has_move(person, end)
+      and (end.change == :leave(team) or end.change is :exit)
+      and joined < end.day < day
+  }
 }
 
 pub fn Staff.days_in(self, person: Str, team: Str) -> Days {
