@@ -3,12 +3,13 @@
 import csv
 import time { Date }
 import unicode
+import ./coverage { covers }
 import ./days { Day, Days, earliest, latest }
-import ./holds { Refusal, StoreName, Target }
-import ./inventory { Kind, OtherKind }
+import ./holds { HoldName, Refusal, StoreName, Target }
+import ./inventory { Kind, OtherKind, Store }
 import ./names { NameKind }
 import ./register { Register }
-import ./staff { Change, Move }
+import ./staff { Change, Move, Person, Team, only_a_leave_takes_out }
 
 pub data BadLine { line: Int, problem: Text }
 
@@ -75,8 +76,22 @@ fn read_rows(text: Str, columns: [Str]) -> List<Row> {
 
 // Returns the stores that the file lists.
 pub fn read_inventory(edit register: Register, text: Str) -> Set<StoreName> {
+  claim register.only_adds_stores_to(old register)
+
+  // No inventory takes any day of any store out of a hold.
+  claim every name, was in (old register).inventory.stores {
+    register.inventory.stores.get(name) is some(store)
+      and every hold: HoldName, target: Target, day: Int {
+        if covers(old register.holds, old register.staff, was, hold, target, day) {
+          covers(register.holds, register.staff, store, hold, target, day)
+        }
+      }
+  }
+
   var listed = Set<StoreName>()
   for row in read_rows(text, ["store", "kind", "owner"]) {
+    invariant register.only_adds_stores_to(old register)
+
     store = row.name("store", :store, edit register)
     kind = Kind.from_name(row.cell("kind").lower_ascii())
       else fail row.refusal("`kind` must be mailbox or folder")
@@ -97,7 +112,26 @@ pub fn read_inventory(edit register: Register, text: Str) -> Set<StoreName> {
 }
 
 pub fn read_moves(edit register: Register, text: Str) {
+  claim register.only_adds_moves_to(old register)
+
+  // A day comes out of a hold only by a new leave or exit that's dated before it, and that
+  // parts the hold's person or team from the store's owner.
+  claim if succeeds {
+    every store: Store, hold: HoldName, target: Target, day: Int {
+      if covers(old register.holds, old register.staff, store, hold, target, day) {
+        covers(register.holds, register.staff, store, hold, target, day)
+          or any person: Person, team: Team {
+            register.staff.has_new_leave(old register.staff, person, team, day)
+              and ((target == :team(team) and store.owners.has(person))
+                or (target == :person(person) and store.owners.has(team)))
+          }
+      }
+    }
+  }
+
   for row in read_rows(text, ["date", "person", "action", "team"]) {
+    invariant register.only_adds_moves_to(old register)
+
     person = row.name("person", :person, edit register)
     change: Change = match row.cell("action").lower_ascii() {
       "join" => :join(row.name("team", :team, edit register))
@@ -109,6 +143,8 @@ pub fn read_moves(edit register: Register, text: Str) {
 
     register.record_move(person, Move { day: row.day("date"), change })
   }
+
+  proof only_a_leave_takes_out(old register.staff, register.staff)
 }
 
 fn Row.target(self, edit register: Register) -> Target {
@@ -143,6 +179,10 @@ fn amend_hold(edit register: Register, hold: Str, row: Row) {
 }
 
 pub fn read_holds(edit register: Register, text: Str) {
+  claim identical(register.staff, old register.staff)
+  claim identical(register.inventory, old register.inventory)
+  claim register.has_ledgers_of(old register)
+
   for row in read_rows(text, ["hold", "action", "kind", "name", "from", "to"]) {
     hold = row.name("hold", :hold, edit register)
     amend_hold(edit register, hold, row) catch Refusal(refusal) {

@@ -23,7 +23,16 @@ pub spec fn Inventory.lists(self, name: Str, kind: Kind, owner: Text) -> Bool {
   @stores.get(name) is some(store) and store.kind == kind and store.owners.has(owner)
 }
 
+pub spec fn Inventory.remembers(self, earlier: Inventory) -> Bool {
+  every name, was in earlier.stores {
+    @stores.get(name) is some(store)
+      and store.kind == was.kind
+      and every owner in was.owners { store.owners.has(owner) }
+  }
+}
+
 pub fn Inventory.add(edit self, name: Str, kind: Kind, owner: Text) {
+  claim @remembers(old self)
   claim if succeeds { @lists(name, kind, owner) }
   claim every any_name: StoreName, any_kind: Kind, any_owner: Text {
     if (old self).lists(any_name, any_kind, any_owner) { @lists(any_name, any_kind, any_owner) }

@@ -34,7 +34,30 @@ pub fn Register.new() -> Register {
   }
 }
 
+// Stores and owners have only been added. Each ledger is as it was, or is blank for a new store.
+pub spec fn Register.only_adds_stores_to(self, earlier: Register) -> Bool {
+  identical(@holds, earlier.holds)
+    and identical(@staff, earlier.staff)
+    and @inventory.remembers(earlier.inventory)
+    and @has_ledgers_of(earlier)
+}
+
+pub spec fn Register.has_ledgers_of(self, earlier: Register) -> Bool {
+  @last_number == earlier.last_number
+    and (every name, ledger in earlier.ledgers { @ledgers.get(name) == ledger })
+    and every name, ledger in @ledgers { earlier.ledgers.has(name) or ledger.is_blank() }
+}
+
+// Moves have only been added.
+pub spec fn Register.only_adds_moves_to(self, earlier: Register) -> Bool {
+  identical(self, Register { ..earlier, spellings: @spellings, staff: @staff })
+    and @staff.remembers(earlier.staff)
+}
+
 pub fn Register.add_store(edit self, name: Str, kind: Kind, owner: Text) {
+  claim @only_adds_stores_to(old self)
+  claim if succeeds { @inventory.lists(name, kind, owner) }
+
   @inventory.add(name, kind, owner)
   _ = @ledgers.get_or_insert(name, Ledger.new())
 }
@@ -46,6 +69,8 @@ pub fn Register.record_move(edit self, person: Str, move: Move) {
       covers(@holds, @staff, store, hold, target, day)
     }
   }
+
+  claim @only_adds_moves_to(old self) and @staff.has_move(person, move)
 
   @staff.record(person, move)
 }

@@ -85,6 +85,31 @@ pub spec fn Staff.has_move(self, person: Str, move: Move) -> Bool {
   @moves.get(person) is some(moves) and moves.has(move)
 }
 
+pub spec fn Staff.remembers(self, earlier: Staff) -> Bool {
+  every person: Person, move: Move {
+    if earlier.has_move(person, move) { @has_move(person, move) }
+  }
+}
+
+// A leave or an exit that's dated before this day has been reported since then.
+pub spec fn Staff.has_new_leave(self, earlier: Staff, person: Str, team: Str, day: Int) -> Bool {
+  any move: Move {
+    @has_move(person, move)
+      and not earlier.has_move(person, move)
+      and (move.change is :exit or (move.change is :leave(left) and left == team))
+      and move.day < day
+  }
+}
+
+pub proof fn only_a_leave_takes_out(earlier: Staff, later: Staff) {
+  require later.remembers(earlier)
+  claim every person: Person, team: Team, day: Int {
+    if earlier.is_member(person, team, day) {
+      later.is_member(person, team, day) or later.has_new_leave(earlier, person, team, day)
+    }
+  }
+}
+
 // A move that's already known changes nothing, so a file can be given again.
 pub fn Staff.record(edit self, person: Str, move: Move) {
   // No move takes anyone out of a team for the day of that move or any day before it.
