@@ -131,33 +131,49 @@ fn Ledger.days_in_doubt(self, held: Days) -> Days {
   doubtful
 }
 
+// The new releases cover exactly the days that have become free, and the new preserves those that
+// are newly held. Each also takes its share of the days in doubt.
+spec fn Ledger.orders_changes_since(self, earlier: Ledger) -> Bool {
+  @instructions.size >= earlier.instructions.size and every day: Int {
+    issued = @instructions[earlier.instructions.size..]
+    was_held = earlier.preserved.has(day)
+    is_in_doubt = earlier.is_in_doubt(@preserved, day)
+    orders(issued, :release, day) == (not @preserved.has(day) and (was_held or is_in_doubt))
+      and orders(issued, :preserve, day) == (@preserved.has(day) and (not was_held or is_in_doubt))
+  }
+}
+
+// An overtaken instruction is withdrawn and otherwise kept. Any other stands as it was.
+spec fn Ledger.keeps_instructions_of(self, earlier: Ledger, today: Date) -> Bool {
+  @instructions.size >= earlier.instructions.size
+    and every at, instruction in earlier.instructions {
+      if instruction.is_overtaken(@preserved) {
+        @instructions[at] == Instruction { ..instruction, withdrawn: today }
+      } else {
+        @instructions[at] == instruction
+      }
+    }
+}
+
+pub spec fn Ledger.follows(self, earlier: Ledger, today: Date) -> Bool {
+  opaque
+  @orders_changes_since(earlier) and @keeps_instructions_of(earlier, today)
+}
+
+// The new instructions have numbers above `low`, up to and including `high`.
+pub spec fn Ledger.is_numbered_between(self, earlier: Ledger, low: Int, high: Int) -> Bool {
+  every at, instruction in @instructions {
+    at < earlier.instructions.size or low < instruction.number <= high
+  }
+}
+
 // Brings the store in line with the holds. A waiting instruction that's now wrong for any day is
 // withdrawn. Nobody knows whether it was carried out, so all of its days are ordered afresh.
 pub fn Ledger.settle(edit self, coverage: Coverage, today: Date, edit last_number: Int) {
   spec held = coverage.held
   spec earlier = old @instructions
   claim @preserved == held and @is_consistent() and @disturbed.is_empty()
-  claim @instructions.size >= earlier.size
-
-  // A release covers exactly the days that have become free, and a preserve those newly held.
-  claim every day: Int {
-    orders(@instructions[earlier.size..], :release, day)
-      == (not held.has(day) and ((old @preserved).has(day) or (old self).is_in_doubt(held, day)))
-  }
-
-  claim every day: Int {
-    orders(@instructions[earlier.size..], :preserve, day)
-      == (held.has(day) and (not (old @preserved).has(day) or (old self).is_in_doubt(held, day)))
-  }
-
-  // An overtaken instruction is withdrawn and otherwise kept. Any other stands as it was.
-  claim every at, instruction in earlier {
-    if instruction.is_overtaken(held) {
-      @instructions[at] == Instruction { ..instruction, withdrawn: today }
-    } else {
-      @instructions[at] == instruction
-    }
-  }
+  claim @follows(old self, today)
 
   // Nothing is withdrawn without being replaced: each of its days is in a new instruction.
   claim every day: Int {
@@ -189,6 +205,20 @@ fn Instruction.is_confirmed_late(self, numbers: Set<Int>) -> Bool {
   numbers.has(@number) and @confirmed is none and @withdrawn is not none
 }
 
+// Just the instructions with these numbers are confirmed, and an earlier confirmation stands.
+pub spec fn Ledger.confirms(self, earlier: Ledger, numbers: Set<Int>, today: Date) -> Bool {
+  @preserved == earlier.preserved
+    and @instructions.size == earlier.instructions.size
+    and every at, instruction in earlier.instructions {
+      if numbers.has(instruction.number) {
+        @instructions[at]
+          == Instruction { ..instruction, confirmed: instruction.confirmed else today }
+      } else {
+        @instructions[at] == instruction
+      }
+    }
+}
+
 // Records that staff carried out the instructions with these numbers. One that was withdrawn may
 // have undone its replacement, so the next `settle` orders those days afresh.
 pub fn Ledger.confirm(edit self, numbers: Set<Int>, today: Date) {
@@ -199,15 +229,7 @@ pub fn Ledger.confirm(edit self, numbers: Set<Int>, today: Date) {
       })
   }
 
-  claim @preserved == old @preserved and @instructions.size == old @instructions.size
-  claim every at, instruction in old @instructions {
-    if numbers.has(instruction.number) {
-      @instructions[at]
-        == Instruction { ..instruction, confirmed: instruction.confirmed else today }
-    } else {
-      @instructions[at] == instruction
-    }
-  }
+  claim @confirms(old self, numbers, today)
 
   var undone = Days.empty()
   for at, instruction in @instructions {

@@ -82,6 +82,14 @@ pub fn Register.find_store(self, typed: Str) -> Store? {
 pub fn Register.coverage(self, store: Store) -> Coverage { coverage_of(@holds, @staff, store) }
 
 pub fn Register.confirm(edit self, numbers: [Int], today: Date) {
+  claim fails == any number in numbers { number < 1 or number > old @last_number }
+  claim identical(self, Register { ..old self, ledgers: @ledgers })
+  claim if succeeds {
+    every name, was in old @ledgers {
+      @ledgers.get(name) is some(ledger) and ledger.confirms(was, Set.of(numbers), today)
+    }
+  }
+
   if numbers.first_where(number => not (1 <= number <= @last_number)) is some(number) {
     fail UnknownInstruction { number }
   }
@@ -91,6 +99,7 @@ pub fn Register.confirm(edit self, numbers: [Int], today: Date) {
 }
 
 spec fn is_in_line(ledger: Ledger, holds: Holds, staff: Staff, store: Store) -> Bool {
+  opaque
   every day: Int {
     held = is_held(holds, staff, store, day)
     ledger.preserved.has(day) == held
@@ -116,6 +125,9 @@ fn settle_store(
   edit last_number: Int,
 ) {
   claim is_in_line(ledger, holds, staff, store)
+  claim ledger.follows(old ledger, today)
+  claim last_number >= old last_number
+  claim ledger.is_numbered_between(old ledger, old last_number, last_number)
 
   ledger.settle(coverage_of(holds, staff, store), today, edit last_number)
 }
@@ -124,8 +136,29 @@ fn settle_store(
 pub fn Register.settle(edit self, today: Date) {
   claim @is_settled()
   claim identical(self, Register { ..old self, ledgers: @ledgers, last_number: @last_number })
+  claim every name, was in old @ledgers {
+    @ledgers.get(name) is some(ledger)
+      and ledger.follows(was, today)
+      and ledger.is_numbered_between(was, old @last_number, @last_number)
+  }
 
   for name, store in @inventory.stores {
+    invariant @last_number >= old @last_number
+    invariant identical(self, Register { ..old self, ledgers: @ledgers, last_number: @last_number })
+    invariant every done, listed in @inventory.stores {
+      _rest.has(done)
+        or (@ledgers.get(done) is some(now) and is_in_line(now, @holds, @staff, listed))
+    }
+
+    invariant every other, was in old @ledgers {
+      @ledgers.get(other) is some(now)
+        and if _rest.has(other) {
+          now == was
+        } else {
+          now.follows(was, today) and now.is_numbered_between(was, old @last_number, @last_number)
+        }
+    }
+
     edit ledger = @ledgers.get(name) else panic("every store has a ledger")
     settle_store(edit ledger, @holds, @staff, store, today, edit @last_number)
   }
