@@ -66,10 +66,6 @@ pub Ledger is Json
 
 pub fn Ledger.new() -> Ledger { Ledger {} }
 
-pub spec fn Ledger.is_blank(self) -> Bool {
-  @preserved.is_empty() and @instructions.is_empty() and @disturbed.is_empty()
-}
-
 // No waiting instruction goes against `preserved`, so staff can carry them out in any order.
 pub spec fn Ledger.is_consistent(self) -> Bool {
   every instruction in @instructions {

@@ -96,6 +96,15 @@ fn take_in(file: cli.File?, read: fn(Str) fails BadLine) {
 }
 
 fn run(folder: Path, date: Date, options: Run) -> Text {
+  // From the register that was loaded to the one that's saved, only the changed days are ordered.
+  claim before storage.save(_, saved) {
+    last storage.load returned loaded and saved.follows(loaded, date)
+  }
+
+  claim storage.save.calls.size <= 1
+  claim if options.dry_run { storage.save never called }
+  claim if succeeds and not options.dry_run { storage.save returned _ }
+
   var listed: Set<StoreName>? = none
   (before, after) = change_register(folder, date, options.dry_run, (edit register) => {
     take_in(options.inventory, text => listed = intake.read_inventory(edit register, text))
@@ -116,6 +125,12 @@ fn run(folder: Path, date: Date, options: Run) -> Text {
 }
 
 fn confirm(folder: Path, date: Date, numbers: [Int]) -> Text {
+  claim before storage.save(_, saved) {
+    last storage.load returned loaded and saved.confirms_just(loaded, numbers, date)
+  }
+
+  claim if succeeds { storage.save returned _ }
+
   (before, after) = change_register(folder, date, is_dry_run: false, (edit register) => {
     register.confirm(numbers, date) catch UnknownInstruction(e) {
       fail Failure.refused("there's no instruction #{e.number}, so nothing was confirmed")

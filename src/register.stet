@@ -45,7 +45,7 @@ pub spec fn Register.only_adds_stores_to(self, earlier: Register) -> Bool {
 pub spec fn Register.has_ledgers_of(self, earlier: Register) -> Bool {
   @last_number == earlier.last_number
     and (every name, ledger in earlier.ledgers { @ledgers.get(name) == ledger })
-    and every name, ledger in @ledgers { earlier.ledgers.has(name) or ledger.is_blank() }
+    and every name, ledger in @ledgers { earlier.ledgers.has(name) or ledger == Ledger.new() }
 }
 
 // Moves have only been added.
@@ -81,9 +81,24 @@ pub fn Register.find_store(self, typed: Str) -> Store? {
 
 pub fn Register.coverage(self, store: Store) -> Coverage { coverage_of(@holds, @staff, store) }
 
+// Of the earlier instructions, these are now confirmed, and no other confirmation has changed.
+pub spec fn Register.confirms_just(self, earlier: Register, numbers: [Int], today: Date) -> Bool {
+  every name, was in earlier.ledgers {
+    @ledgers.get(name) is some(ledger) and every at, instruction in was.instructions {
+      ledger.instructions.get(at) is some(now)
+        and if numbers.has(instruction.number) {
+          now.confirmed == (instruction.confirmed else today)
+        } else {
+          now.confirmed == instruction.confirmed
+        }
+    }
+  }
+}
+
 pub fn Register.confirm(edit self, numbers: [Int], today: Date) {
   claim fails == any number in numbers { number < 1 or number > old @last_number }
   claim identical(self, Register { ..old self, ledgers: @ledgers })
+  claim if succeeds { @confirms_just(old self, numbers, today) }
   claim if succeeds {
     every name, was in old @ledgers {
       @ledgers.get(name) is some(ledger) and ledger.confirms(was, Set.of(numbers), today)
@@ -116,6 +131,15 @@ pub spec fn Register.is_settled(self) -> Bool {
   }
 }
 
+// No ledger is lost, and each one has had just the changes since then ordered in it.
+pub spec fn Register.follows(self, earlier: Register, today: Date) -> Bool {
+  (every name, _ in earlier.ledgers { @ledgers.has(name) }) and every name, ledger in @ledgers {
+    was = earlier.ledgers.get(name) else Ledger.new()
+    ledger.follows(was, today)
+      and ledger.is_numbered_between(was, earlier.last_number, @last_number)
+  }
+}
+
 fn settle_store(
   edit ledger: Ledger,
   holds: Holds,
@@ -136,11 +160,8 @@ fn settle_store(
 pub fn Register.settle(edit self, today: Date) {
   claim @is_settled()
   claim identical(self, Register { ..old self, ledgers: @ledgers, last_number: @last_number })
-  claim every name, was in old @ledgers {
-    @ledgers.get(name) is some(ledger)
-      and ledger.follows(was, today)
-      and ledger.is_numbered_between(was, old @last_number, @last_number)
-  }
+  claim @follows(old self, today)
+  claim @confirms_just(old self, [], today)
 
   for name, store in @inventory.stores {
     invariant @last_number >= old @last_number
