@@ -105,6 +105,22 @@ fn run(folder: Path, date: Date, options: Run) -> Text {
   claim if options.dry_run { storage.save never called }
   claim if succeeds and not options.dry_run { storage.save returned _ }
 
+  // Instructions and reminders are written only from the register that has been saved.
+  claim before report.changes(_, shown) {
+    options.dry_run or (last storage.save(_, saved) returned _ and identical(saved, shown))
+  }
+
+  claim before report.overdue(shown, _, _) {
+    options.dry_run or (last storage.save(_, saved) returned _ and identical(saved, shown))
+  }
+
+  // Every run chases, whatever files it was given.
+  claim if succeeds {
+    any report.overdue(_, today, chase_after) returned chased {
+      today == date and chase_after == options.chase_after and result.contains(chased)
+    }
+  }
+
   var listed: Set<StoreName>? = none
   (before, after) = change_register(folder, date, options.dry_run, (edit register) => {
     take_in(options.inventory, text => listed = intake.read_inventory(edit register, text))
@@ -130,6 +146,9 @@ fn confirm(folder: Path, date: Date, numbers: [Int]) -> Text {
   }
 
   claim if succeeds { storage.save returned _ }
+  claim before report.changes(_, shown) {
+    last storage.save(_, saved) returned _ and identical(saved, shown)
+  }
 
   (before, after) = change_register(folder, date, is_dry_run: false, (edit register) => {
     register.confirm(numbers, date) catch UnknownInstruction(e) {

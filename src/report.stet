@@ -8,10 +8,29 @@ import ./register { Register }
 
 type Entry { store: read Store, instruction: read Instruction }
 
+spec fn lists(found: [Entry], store: Str, instruction: Instruction) -> Bool {
+  any entry in found {
+    entry.store.name == store and entry.instruction == instruction
+  }
+}
+
 // The instructions of every store that pass the test, in the order that they were issued.
 fn entries(register: Register, is_wanted: fn(Instruction) -> Bool) -> List<Entry> {
+  claim every name, ledger in register.ledgers {
+    every instruction in ledger.instructions {
+      lists(result, name, instruction) == is_wanted(instruction)
+    }
+  }
+
   var found = List<Entry>()
   for name, ledger in register.ledgers {
+    invariant every entry in found { is_wanted(entry.instruction) }
+    invariant every done, its in register.ledgers {
+      _rest.has(done) or every instruction in its.instructions {
+        if is_wanted(instruction) { lists(found, done, instruction) }
+      }
+    }
+
     store = register.inventory.stores.get(name) else panic("every ledger has a store")
     for instruction in ledger.instructions {
       if is_wanted(instruction) { found.push(Entry { store, instruction }) }
@@ -59,22 +78,34 @@ pub fn warnings(before: Register, after: Register, listed: Set<StoreName>?) -> T
 }
 
 // A reminder names the holds that cover its days now, since the first ones may have closed.
-fn reminders(register: Register, is_wanted: fn(Instruction) -> Bool) -> List<Text> {
-  entries(register, is_wanted).map(entry => {
+fn reminders(register: Register, waiting: [Entry]) -> List<Text> {
+  claim result.size == waiting.size
+
+  waiting.map(entry => {
     holds = register.coverage(entry.store).holds_on(entry.instruction.days)
     "{describe(entry.store, entry.instruction, holds)}, issued {entry.instruction.issued}"
   })
 }
 
+fn entries_to_chase(register: Register, today: Date, chase_after: Int) -> List<Entry> {
+  claim every name, ledger in register.ledgers {
+    every instruction in ledger.instructions {
+      lists(result, name, instruction) == instruction.is_overdue(today, chase_after)
+    }
+  }
+
+  entries(register, each => each.is_overdue(today, chase_after))
+}
+
 pub fn overdue(register: Register, today: Date, chase_after: Int) -> Text {
   section(
     "Overdue, so please carry out and confirm:",
-    reminders(register, each => each.is_overdue(today, chase_after)),
+    reminders(register, entries_to_chase(register, today, chase_after)),
   )
 }
 
 pub fn pending(register: Register) -> Text {
-  lines = reminders(register, each => each.is_waiting())
+  lines = reminders(register, entries(register, each => each.is_waiting()))
   if lines.is_empty() { "No instructions are waiting.\n" } else { section("Waiting:", lines) }
 }
 
