@@ -39,5 +39,6 @@
 - Instructions cover future days too. So a leave that's dated ahead frees the days after it at once.
 - A hold on days that are already preserved issues nothing. A reminder names the holds of today.
 - An overdue instruction is chased on every run, and so is one whose issue date is in the future.
+- `pending` and `explain` first flush the register to the disk, and show nothing if that fails.
 - Confirming twice changes nothing, and a confirmation can't be taken back.
 - Today is the date in UTC, unless `--today` gives another. It only dates and chases instructions.

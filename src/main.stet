@@ -10,7 +10,13 @@ import ./report
 import ./storage
 
 // Only a settled register can be saved, and nothing else writes a file.
-claim never uses files except [files.read, storage.create, storage.lock, storage.save]
+claim never uses files except [
+  files.read,
+  io.sync_parent,
+  storage.create,
+  storage.lock,
+  storage.save,
+]
 
 // Tracks legal holds, and tells the records staff what to preserve and what to release.
 data Options {
@@ -176,8 +182,8 @@ fn perform(options: Options) -> Text {
     }
     :run(run_options) => run(folder, date, run_options)
     :confirm(numbers) => confirm(folder, date, numbers)
-    :pending => report.pending(storage.load(folder))
-    :explain(store) => explain(storage.load(folder), store)
+    :pending => report.pending(storage.load_durably(folder))
+    :explain(store) => explain(storage.load_durably(folder), store)
   }
 }
 

@@ -1,8 +1,8 @@
 // These tests run the real main on a simulated machine.
 import random
 import server/scenarios {
-  CommandResult, check_all_or_nothing, check_concurrent, read_file, run_command, start_command,
-  write_file,
+  CommandResult, check_all_or_nothing, check_concurrent, power_loss, read_file, run_command,
+  set_disk_fault, start_command, write_file,
 }
 import ./desk { Desk, all_days, cells_of, dates, january, spelled }
 import ./holds { Target }
@@ -114,6 +114,39 @@ test "whatever fails, a run is recorded whole or not at all" with scenarios {
   with_company(() => {
     write_file("a.csv", holds_header + "acme,close,,,,\nbeta,place,person,ann,,")
     check_all_or_nothing("--today 2027-01-02 run --holds a.csv")
+  })
+}
+
+test "whatever fails, a confirmation and its repairs are recorded whole or not at all"
+    with scenarios {
+  with_company(() => {
+    _ = amend("acme,close,,,,")
+    check_all_or_nothing("--today 2027-01-02 confirm 1 3")
+  })
+}
+
+test "after a failed save, nothing is shown that a power cut can take back" with scenarios {
+  with_company(() => {
+    write_file("a.csv", holds_header + "acme,close,,,,")
+
+    // The second sync comes after the new register has taken the old one's name.
+    set_disk_fault(each(:full, :error_after(0), :error_after(1)))
+    outcome = run_command("run --holds a.csv")
+    expect outcome.exit_code == 3 and outcome.stdout == ""
+    set_disk_fault(:ok)
+
+    command = each("pending", "explain")
+    shown = output_of(command)
+    power_loss()
+    expect output_of(command) == shown
+  })
+}
+
+test "a register that can't be made durable isn't shown" with scenarios {
+  with_company(() => {
+    set_disk_fault(:error)
+    outcome = run_command(each("pending", "explain"))
+    expect outcome.exit_code == 2 and outcome.stdout == ""
   })
 }
 

@@ -28,6 +28,18 @@ pub fn load(folder: Path) -> Register {
   json.decode_saved<Register>(saved) catch e { fail Problem.unreadable("{e}") }
 }
 
+// For a command that shows instructions and saves nothing. A save that failed, was killed or is
+// still going may have replaced the file in a way that a power cut would undo.
+pub fn load_durably(folder: Path) -> Register {
+  claim if succeeds {
+    after load(_) returned _ { io.sync_parent returned _ }
+  }
+
+  register = load(folder)
+  io.sync_parent("{folder}/register.json") catch e { fail read_problem(e) }
+  register
+}
+
 pub fn save(folder: Path, register: Register) {
   proved require register.is_settled()
   claim if succeeds { io.save returned _ }
