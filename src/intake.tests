@@ -36,6 +36,36 @@ test "a spreadsheet's export is read, however its names are spelled" {
   expect coverage.holds_on(coverage.held) == ["Acme"]
 }
 
+test "every column that has a name matches it, however each file spells it" {
+  var register = Register.new()
+  _ = read_inventory(edit register, inventory_header + "Box,mailbox,Zoë\nDeals,FOLDER,Sales")
+  read_moves(
+    edit register,
+    moves_header + "2026-02-01,ZOË,join,SALES\n2026-03-31,zoe\u{308}\u{a0},LEAVE,sales",
+  )
+  (named, in_box, in_deals) = each(
+    ("Person,zoË", "all dates", "2026-02-01 to 2026-03-31"),
+    ("Team,\u{a0}sALES", "2026-02-01 to 2026-03-31", "all dates"),
+    ("Store,BOX", "all dates", ""),
+  )
+  read_holds(edit register, holds_header + "Acme,Place\u{a0},{named},,")
+  expect register.coverage(register.inventory.stores["Box"]).held.describe() == in_box
+  expect register.coverage(register.inventory.stores["Deals"]).held.describe() == in_deals
+
+  read_holds(edit register, holds_header + "ACME,close,,,,")
+  expect not register.holds.is_open("Acme")
+}
+
+test "a close with any other cell filled in is refused, since it may mean a part" {
+  cells = each("team,,,", ",a,,", ",,2026-01-01,", ",,,2026-01-01")
+  expect hold_problem("h,place,team,a,,\nh,close,{cells}").starts_with("3: close ends the whole")
+}
+
+test "a short row is refused, and not read as open-ended" {
+  expect hold_problem("h,place,team,a,,\nh,lift,team,a,2026-01-01")
+    == "3: a row has a different number of cells than the header"
+}
+
 test "a bad hold is refused with its line" {
   expect hold_problem(",place,team,a,,") == "2: `hold` is blank"
   expect hold_problem("h,add,team,a,,") == "2: `action` must be place, lift or close"

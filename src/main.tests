@@ -1,8 +1,8 @@
 // These tests run the real main on a simulated machine.
 import random
 import server/scenarios {
-  CommandResult, check_all_or_nothing, check_concurrent, power_loss, read_file, run_command,
-  set_disk_fault, start_command, write_file,
+  CommandResult, check_all_or_nothing, check_concurrent, move_clock, power_loss, read_file,
+  run_command, set_disk_fault, start_command, write_file,
 }
 import ./desk { Desk, all_days, cells_of, dates, january, spelled }
 import ./holds { Target }
@@ -400,6 +400,51 @@ test "a store that's wholly free is still explained, but not one that was never 
 
     _ = output_of("--register other init")
     expect output_of("--register other explain") == ["No store has ever been held."]
+  })
+}
+
+test "with no --today, instructions are dated and chased by the clock" with scenarios {
+  with_company(() => {
+    _ = output_of("confirm 1 2")
+    write_file("holds.csv", holds_header + "beta,place,store,ann@co,,")
+    _ = output_of("run --holds holds.csv")
+    move_clock(6 * 24h)
+    expect output_of("run") == ["No new instructions."]
+    move_clock(24h)
+    expect output_of("run").last()
+      == "  #3 preserve mailbox ann@co: up to 2026-02-28 (for beta), issued 2027-03-01"
+  })
+}
+
+test "names with quotes, backslashes and accents survive being saved" with scenarios {
+  with_company(() => {
+    _ = output_of("confirm 1 2")
+    write_file("stores.csv", "store,kind,owner\n" + `"S:\É, ""old""",folder,R&D`)
+    _ = output_of("run --inventory stores.csv")
+    _ = amend(`"Ünal v. ""Co""",place,team,r&d,,`)
+    expect output_of("pending") == [
+      "Waiting:",
+      `  #3 preserve folder S:\É, "old": all dates (for Ünal v. "Co"), issued 2027-01-01`,
+    ]
+  })
+}
+
+test "a register with a field that isn't known is refused, and not read as having no holds"
+    with scenarios {
+  with_company(() => {
+    damaged = (read_file(saved) else panic("it was saved")).replace(`"terms"`, `"termz"`)
+    write_file(saved, damaged)
+    outcome = run_command("run")
+    expect outcome.exit_code == 2 and outcome.stdout == ""
+    expect read_file(saved) == damaged
+  })
+}
+
+test "a register that couldn't be started is reported as not saved" with scenarios {
+  scenarios.run(main, autostart: false, () => {
+    set_disk_fault(each(:full, :error))
+    outcome = run_command("init")
+    expect outcome.exit_code == 3 and outcome.stdout == ""
   })
 }
 
