@@ -300,6 +300,14 @@ test "each run warns of what an open hold can't reach, until that's mended" with
   })
 }
 
+test "a run with no files warns too" with scenarios {
+  with_company(() => {
+    warned = amend("beta,place,store,S:/Old,,")
+    expect warned.last() == "  beta names store S:/Old, which isn't in the inventory"
+    expect output_of("--today 2027-01-01 run") == warned
+  })
+}
+
 test "opening a closed hold again is pointed out" with scenarios {
   with_company(() => {
     _ = amend("acme,close,,,,")

@@ -1,0 +1,61 @@
+import time { Date }
+import ./days { Days }
+import ./staff { Change, Move }
+
+const today = Date { year: 2027, month: 1, day: 8 }
+
+fn holding_sales() -> Register {
+  var register = Register.new()
+  register.holds.place("acme", :team("sales"), Days.always())
+  register
+}
+
+test "every hold is warned of every member who has no mailbox" {
+  var register = holding_sales()
+  register.holds.place("beta", :team("sales"), Days.always())
+  for person in ["ann", "bob", "cy", "di"] {
+    register.record_move(person, Move { day: 10, change: :join("sales") })
+  }
+
+  register.add_store("bob@co", :mailbox, "bob")
+  register.add_store("S:/Di", :folder, "di")  // This is a team of the same name.
+  var expected = List<Text>()
+  for hold in ["acme", "beta"] {
+    for person in ["ann", "cy", "di"] {
+      expected.push(
+        "{hold} names team sales, whose member {person} has no mailbox in the inventory"
+      )
+    }
+  }
+
+  expect in_holds(register) == expected
+}
+
+// Ann leaves sales on day 20, and makes this join too.
+fn gaps_with_join(day: days.Day, team: Text) -> List<Text> {
+  var register = holding_sales()
+  for person in ["ann", "bob"] { register.add_store("{person}@co", :mailbox, person) }
+  register.record_move("bob", Move { day: 0, change: :join("sales") })
+  register.record_move("ann", Move { day: 20, change: :leave("sales") })
+  register.record_move("ann", Move { day, change: :join(team) })
+  in_holds(register)
+}
+
+test "a leave is explained only by a join of the same team, on that day or earlier" {
+  warning = "acme names team sales, which ann left on 1970-01-21 with no earlier join"
+  expect gaps_with_join(20, "sales").is_empty()
+  expect gaps_with_join(21, "sales") == [warning]
+  expect gaps_with_join(10, "legal") == [warning]
+}
+
+test "an inventory is warned of leaving out just the stores that are still held" {
+  var register = holding_sales()
+  for store in ["held", "listed"] { register.add_store(store, :folder, "sales") }
+  for store in ["freed", "never"] { register.add_store(store, :folder, "legal") }
+  register.holds.place("beta", :store("freed"), Days.always())
+  register.settle(today)
+  register.holds.close("beta")
+  register.settle(today)
+  expect in_inventory(register, Set.of(["listed"]))
+    == ["held is still held, but this inventory doesn't list it"]
+}
