@@ -32,7 +32,18 @@ fn entries(register: Register, is_wanted: fn(Instruction) -> Bool) -> List<Entry
     }
 
     store = register.inventory.stores.get(name) else panic("every ledger has a store")
-    for instruction in ledger.instructions {
+    spec earlier = found
+    for at, instruction in ledger.instructions {
+      // Without these three, the proof is slow and sometimes isn't found.
+      invariant every entry in found { is_wanted(entry.instruction) }
+      invariant every any_store: StoreName, each: Instruction {
+        if lists(earlier, any_store, each) { lists(found, any_store, each) }
+      }
+
+      invariant every done in ledger.instructions[..at] {
+        if is_wanted(done) { lists(found, name, done) }
+      }
+
       if is_wanted(instruction) { found.push(Entry { store, instruction }) }
     }
   }
