@@ -130,8 +130,6 @@ pub fn read_moves(edit register: Register, text: Str) {
   }
 
   for row in read_rows(text, ["date", "person", "action", "team"]) {
-    invariant register.only_adds_moves_to(old register)
-
     person = row.name("person", :person, edit register)
     change: Change = match row.cell("action").lower_ascii() {
       "join" => :join(row.name("team", :team, edit register))

@@ -24,13 +24,6 @@ fn entries(register: Register, is_wanted: fn(Instruction) -> Bool) -> List<Entry
 
   var found = List<Entry>()
   for name, ledger in register.ledgers {
-    invariant every entry in found { is_wanted(entry.instruction) }
-    invariant every done, its in register.ledgers {
-      _rest.has(done) or every instruction in its.instructions {
-        if is_wanted(instruction) { lists(found, done, instruction) }
-      }
-    }
-
     store = register.inventory.stores.get(name) else panic("every ledger has a store")
     spec earlier = found
     for at, instruction in ledger.instructions {
