@@ -68,22 +68,48 @@ A hold on a person covers their mailboxes, and each team's folders for the days 
 
 ## What's proved
 
-- Whenever the register is saved, the days that it lists as to be preserved in each store are just
-  those that an open hold covers, and no waiting release includes such a day.
-- Each of those days is traced to exactly the holds that cover it.
-- No staff move takes records of that day or earlier out of a hold. Placing a hold takes nothing
-  from any hold, and lifting or closing one leaves the others alone.
-- When a store is brought in line, its release covers exactly the days that have become free, and its
-  preserve those that are newly held. Each also repeats its share of a withdrawn instruction's days.
-  A waiting instruction is withdrawn only if it has become wrong.
-- A change is reported as done only after it has been saved, and a dry run never saves.
+The proofs begin once a row has been read and its names matched. They end at the register that's
+handed over to be saved, and at the choice of instructions to chase.
+
+- **What's held.** Whenever the register is saved, the days that it lists as to be preserved in each
+  store are just those that an open hold covers, and no waiting release includes such a day. Each of
+  those days is traced to exactly the holds that cover it.
+- **Holds.** A `place` adds just the days that it names to that hold, and opens no other. A `lift`
+  takes out just the days that it names, and a `close` ends just that hold.
+- **Moves.** A move affects only that person. A join puts them in that team, from that day and no
+  earlier. They stay until a leave of that team or an exit, which ends the stay unless they join again
+  on that day or later. No move takes records of that day or earlier out of a hold.
+- **Whole files.** Taking in a moves file or an inventory leaves the holds and the instructions as they
+  were. An inventory takes no day out of a hold. A moves file takes one out only by a new leave or exit
+  that's dated before it, of the person and the team that tied the hold to that store.
+- **Instructions.** In each store, a run releases exactly the days that have become free, and preserves
+  those that are newly held. Each also repeats its share of a withdrawn instruction's days. A waiting
+  instruction is withdrawn just when it has become wrong, and each of its days is then ordered afresh.
+  A run changes nothing else about an earlier instruction.
+- **Confirming.** `confirm` saves a confirmation for just the numbers that it's given, and never
+  changes an earlier one.
+- **Chasing.** The instructions that are picked to be chased are just the waiting ones that are overdue
+  or dated in the future, whether preserves or releases. No run that succeeds skips its reminders.
+- **Saving.** A run saves once at most, and a dry run never does. Apart from a dry run, new instructions
+  are reported only from a register that has been saved.
 
 ## What's only tested
 
-Reading the files and matching names, that a leave ends a stay, that a run brings each store in line
-just once, the number and the holds written on an instruction, chasing, warnings and all printed text.
-Random histories are compared with a day-by-day model, in which staff act late and out of order.
-Crashes, disk failures and two commands at once are simulated.
+- Reading the files: that each row is taken in as it's written, and that names are matched.
+- All printed text, including that each picked instruction gets a line with all of its days, which
+  instructions are listed as new, withdrawn or pending, and which stores `explain` shows.
+- That no two instructions share a number, and that `confirm` issues the right repairs. The number and
+  the holds on a new instruction, and the days to repair, are proved only for one store at a time.
+- The warnings, and that a saved register reads back the same.
+- That a run or a confirmation is recorded whole or not at all, and that a power cut can't take back what
+  `pending` or `explain` has shown. Crashes, disk failures and two commands at once are simulated.
+
+Random histories are compared with a day-by-day model. In one test, staff act late and out of order.
+In another, the history is given to the command as CSV files, and all that it prints but the warnings
+is compared with the model.
+
+A register is checked as it's read, and refused if it has an unknown field, spans that are out of
+order, or a store with no ledger. Damage that leaves it well formed, such as a changed date, isn't noticed.
 
 A run for 20,000 people and 500 holds takes a second or two. One for 100,000 people, with 500 folders
 that they all share, takes 30 to 90 seconds and about 600 MB.
