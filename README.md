@@ -79,9 +79,10 @@ handed over to be saved, and at the choice of instructions to chase.
 - **Moves.** A move affects only that person. A join puts them in that team, from that day and no
   earlier. They stay until a leave of that team or an exit, which ends the stay unless they join again
   on that day or later. No move takes records of that day or earlier out of a hold.
-- **Whole files.** Taking in a moves file or an inventory leaves the holds and the instructions as they
-  were. An inventory takes no day out of a hold. A moves file takes one out only by a new leave or exit
-  that's dated before it, of the person and the team that tied the hold to that store.
+- **Whole files.** Taking in a moves file or an inventory leaves the holds as they were, and the
+  instructions too, until the run goes on to issue new ones. An inventory takes no day out of a hold.
+  A moves file takes one out only by a new leave or exit that's dated before it, of the person and the
+  team that tied the hold to that store.
 - **Instructions.** In each store, a run releases exactly the days that have become free, and preserves
   those that are newly held. Each also repeats its share of a withdrawn instruction's days. A waiting
   instruction is withdrawn just when it has become wrong, and each of its days is then ordered afresh.
