@@ -227,6 +227,32 @@ test "a new hold withdraws a waiting release, and repairs it if it's carried out
   })
 }
 
+test "a withdrawn release is repeated until its days are confirmed as preserved" with scenarios {
+  with_company(() => {
+    _ = output_of("confirm 1 2")
+    _ = amend("acme,close,,,,")
+    write_file("holds.csv", holds_header + "beta,place,store,ann@co,,")
+    lost = start_command("--today 2027-01-01 run --holds holds.csv")
+    lost.close_output()
+    expect lost.wait_for_exit(1m) == 3
+
+    notice: List<Text> = [
+      "Withdrawn and replaced, so don't carry these out:",
+      "  #3 release mailbox ann@co: 2026-03-01 onward",
+    ]
+    expect output_of("--today 2027-01-01 run --holds holds.csv")
+      == notice + ["No new instructions."]
+    expect output_of("confirm 4")[2..] == notice + ["No new instructions."]
+    expect output_of("pending")
+      == notice
+        + ["Waiting:", "  #5 preserve mailbox ann@co: all dates (for beta), issued 2027-01-01"]
+
+    _ = output_of("confirm 5")
+    expect output_of("run") == ["No new instructions."]
+    expect output_of("pending") == ["No instructions are waiting."]
+  })
+}
+
 test "a confirmation during a run is kept" with scenarios {
   with_company(() => {
     write_file("a.csv", holds_header + "acme,close,,,,")
