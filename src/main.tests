@@ -522,7 +522,8 @@ fn Files.write(self) -> Text {
   options
 }
 
-fn play_run(edit rng: random.Rng, edit desk: Desk, today: Int) {
+// Returns what the run printed.
+fn play_run(edit rng: random.Rng, edit desk: Desk, today: Int) -> List<Text> {
   var files = Files {}, next = copy desk, is_refused = false
   for _ in 0..rng.below(9) {
     step = draw_step(edit rng)
@@ -540,13 +541,14 @@ fn play_run(edit rng: random.Rng, edit desk: Desk, today: Int) {
   if is_refused {
     outcome = run_command(command)
     expect outcome.exit_code == 1 and outcome.stdout == ""
-    return
+    return []
   }
 
   desk = next
   expected = desk.changes(today, Set()) + desk.overdue(today, chase_after)
   printed = output_of(command)
   expect printed[..printed.find("Warnings:") else printed.size] == expected
+  printed
 }
 
 // Each set of the model's days, by how it's printed.
@@ -577,7 +579,7 @@ test "in a random history, every command prints what the model says" (seed: u64)
     _ = output_of("init")
     for round in 1..=12 {
       today = round + rng.below(4)  // This sometimes goes back.
-      play_run(edit rng, edit desk, today)
+      _ = play_run(edit rng, edit desk, today)
 
       numbers = List.filled_by(desk.slip_count(), at => at + 1).filter(_ => rng.below(4) == 0)
       if not numbers.is_empty() {
@@ -589,6 +591,59 @@ test "in a random history, every command prints what the model says" (seed: u64)
       if round % 4 == 0 {
         expect output_of("pending") == desk.pending()
         expect_explained(desk)
+      }
+    }
+  })
+}
+
+type Paper { is_release: Bool, store: Text, days: List<Int> }
+
+// The instructions that staff have seen, and don't know to be withdrawn or done.
+type Tray { papers: Map<Int, Paper> = Map() }
+
+fn Tray.read(edit self, printed: [Text]) {
+  var heading = ""
+  for line in printed {
+    if not line.starts_with(" ") { heading = line }
+    if not line.starts_with("  #") { continue }
+    (start, some(rest)) = line.cut_text(": ") else panic("an instruction has days")
+    words = start.words().list()
+    number = words[0].trim_prefix("#").to_int() else panic("an instruction has a number")
+    if heading.starts_with("Withdrawn") or heading.starts_with("Confirmed") {
+      _ = @papers.swap_remove(number)
+    } else {
+      days = days_by_spelling[rest.cut_text(", issued ").0.cut_text(" (for ").0]
+      @papers[number] = Paper { is_release: words[1] == "release", store: words[3], days }
+    }
+  }
+}
+
+test "whatever was lost before it, any output leaves staff with no release of a held day" (
+  seed: u64,
+) with scenarios {
+  scenarios.run(main, autostart: false, () => {
+    var rng = random.new(seed), desk = Desk.new(), tray = Tray {}
+    _ = output_of("init")
+    for round in 0..60 {
+      today = 1 + round / 2
+      done = tray.papers.keys().filter(_ => rng.below(2) == 0)
+      printed = match rng.below(6) {
+        0 => output_of("pending")
+        1 if not done.is_empty() => {
+          tray.papers.retain((number, _) => not done.has(number))
+          _ = desk.confirm(done, today)
+          operands = done.map(number => "{number}").join(" ")
+          output_of("--today {january(today)} confirm {operands}")
+        }
+        else => play_run(edit rng, edit desk, today)
+      }
+
+      is_lost = rng.below(3) == 0
+      if is_lost or printed.is_empty() { continue }
+      tray.read(printed)
+      held = desk.model.held()
+      for _, paper in tray.papers {
+        expect not (paper.is_release and paper.days.any(day => held.has((paper.store, day))))
       }
     }
   })
