@@ -13,9 +13,6 @@
   so the person stays in the team, which preserves more.
 - **A store that changes hands** keeps its earlier owners, for all dates, since an inventory doesn't
   say when it changed. So an owner that was listed by mistake can't be taken off. Is that needed?
-- **A withdrawal is announced once,** by the command that makes it. If that output is lost, `pending`
-  lists the replacements, but only `explain` shows that the old release was withdrawn. Should a
-  withdrawn release be repeated until staff acknowledge it?
 
 ## Rules that must always hold
 1. Nothing is released while any open hold covers it. That includes a release that was issued

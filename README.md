@@ -47,7 +47,9 @@ The last run frees everything but June, which beta still holds:
 | `explain [STORE]` | Traces each preserved day to its holds, and lists past instructions. |
 
 If a change makes a waiting instruction wrong, it's withdrawn and replaced. Confirm a withdrawn one
-only if it was carried out anyway, and the command will issue whatever puts that right.
+only if it was carried out anyway, and the command will issue whatever puts that right. In case an
+output was lost, `run`, `confirm` and `pending` repeat that a release is withdrawn for as long as a
+preserve of any of its days is waiting.
 
 The exit code is 1 if the input was refused, 2 for a wrong option or a file that can't be read, and
 3 if saving or printing failed. After 1 or 2, nothing was recorded.

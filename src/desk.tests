@@ -85,14 +85,36 @@ fn Desk.line(self, slip: Slip, holds: [Text]) -> Text {
   "#{slip.number} {action} {@stores[slip.store].kind} {slip.store}: {spelled(slip.days)}{reason}"
 }
 
+// `news` is the numbers of the slips that this command withdrew.
+fn Desk.withdrawals(self, news: [Int]) -> List<Text> {
+  var awaited = Set<(Text, Int)>()
+  for slip in @slips {
+    if slip.is_waiting() and not slip.is_release {
+      for day in slip.days { _ = awaited.add((slip.store, day)) }
+    }
+  }
+
+  shown = @slips.filter(slip => {
+    news.has(slip.number)
+      or (slip.is_release
+        and slip.confirmed is none
+        and slip.days.any(day => awaited.has((slip.store, day))))
+  })
+
+  under(
+    "Withdrawn and replaced, so don't carry these out:",
+    shown.map(slip => @line(slip, slip.holds)),
+  )
+}
+
 // `doubtful` is the days of stores that staff may or may not be preserving.
 pub fn Desk.changes(edit self, today: Int, take doubtful: Set<(Text, Int)>) -> List<Text> {
   held = @model.held()
-  var withdrawn = List<Slip>(), unsure = doubtful
+  var withdrawn = List<Int>(), unsure = doubtful
   for edit slip in @slips {
     if slip.is_waiting() and not slip.wrong_days(held).is_empty() {
       slip.withdrawn = today
-      withdrawn.push(slip)
+      withdrawn.push(slip.number)
       for day in slip.days { _ = unsure.add((slip.store, day)) }
     }
   }
@@ -113,10 +135,8 @@ pub fn Desk.changes(edit self, today: Int, take doubtful: Set<(Text, Int)>) -> L
 
   @told = held
   issued = @slips[earlier..].map(slip => @line(slip, slip.holds))
-  under(
-    "Withdrawn and replaced, so don't carry these out:",
-    withdrawn.map(slip => @line(slip, slip.holds)),
-  ) + if issued.is_empty() { ["No new instructions."] } else { under("New instructions:", issued) }
+  @withdrawals(withdrawn)
+    + if issued.is_empty() { ["No new instructions."] } else { under("New instructions:", issued) }
 }
 
 pub fn Desk.confirm(edit self, numbers: [Int], today: Int) -> List<Text> {
@@ -153,7 +173,8 @@ pub fn Desk.overdue(self, today: Int, chase_after: Int) -> List<Text> {
 
 pub fn Desk.pending(self) -> List<Text> {
   lines = @reminders(_ => true)
-  if lines.is_empty() { ["No instructions are waiting."] } else { under("Waiting:", lines) }
+  if lines.is_empty() { return ["No instructions are waiting."] }
+  @withdrawals([]) + under("Waiting:", lines)
 }
 
 // What `explain` prints, but for the lines that trace days to holds.

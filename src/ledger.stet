@@ -82,6 +82,17 @@ pub spec fn Instruction.is_fresh(self, coverage: Coverage, today: Date) -> Bool 
     and every hold: HoldName { @holds.has(hold) == coverage.has_hold_on(hold, @days) }
 }
 
+// The withdrawn releases that would undo a waiting preserve. Staff may have missed the withdrawal,
+// and can only be known to have seen it once they confirm a preserve that was shown with it.
+pub fn Ledger.releases_to_recall(self) -> List<Int> {
+  preserves = @instructions.filter(each => each.is_waiting() and each.action is :preserve)
+  @instructions
+    .filter(each => each.action is :release and each.withdrawn is not none)
+    .filter(each => each.confirmed is none)
+    .filter(each => preserves.any(preserve => not preserve.days.intersection(each.days).is_empty()))
+    .map(each => each.number)
+}
+
 // Returns an instruction for these days, or nothing if there are none.
 fn issue(
   action: Action,

@@ -58,18 +58,32 @@ fn section(heading: Str, lines: [Text]) -> Text {
   "{heading}\n" + lines.map(line => "  {line}\n").join("")
 }
 
-// What a run changed.
-pub fn changes(before: Register, after: Register) -> Text {
-  were_waiting =
-    Set.of(entries(before, each => each.is_waiting()).map(entry => entry.instruction.number))
-  withdrawn = entries(after, each => each.withdrawn is not none and were_waiting.has(each.number))
-  issued = entries(after, each => each.number > before.last_number)
-  if issued.is_empty() { return "No new instructions.\n" }
+// The instructions that `is_news` picks from the withdrawn ones, and the releases to recall.
+fn withdrawals(register: Register, is_news: fn(Instruction) -> Bool) -> Text {
+  var recalled = Set<Int>()
+  for _, ledger in register.ledgers { recalled.extend(ledger.releases_to_recall()) }
+
+  withdrawn = entries(register, each => {
+    each.withdrawn is not none and (is_news(each) or recalled.has(each.number))
+  })
 
   section(
     "Withdrawn and replaced, so don't carry these out:",
     withdrawn.map(entry => entry.as_issued()),
-  ) + section("New instructions:", issued.map(entry => entry.as_issued()))
+  )
+}
+
+// What a run changed.
+pub fn changes(before: Register, after: Register) -> Text {
+  were_waiting =
+    Set.of(entries(before, each => each.is_waiting()).map(entry => entry.instruction.number))
+  issued = entries(after, each => each.number > before.last_number).map(entry => entry.as_issued())
+  withdrawals(after, each => were_waiting.has(each.number))
+    + if issued.is_empty() {
+      "No new instructions.\n"
+    } else {
+      section("New instructions:", issued)
+    }
 }
 
 // `listed` is the stores in this run's inventory, if it had one.
@@ -110,7 +124,8 @@ pub fn overdue(register: Register, today: Date, chase_after: Int) -> Text {
 
 pub fn pending(register: Register) -> Text {
   lines = reminders(register, entries(register, each => each.is_waiting()))
-  if lines.is_empty() { "No instructions are waiting.\n" } else { section("Waiting:", lines) }
+  if lines.is_empty() { return "No instructions are waiting.\n" }
+  withdrawals(register, _ => false) + section("Waiting:", lines)
 }
 
 fn late_note(instruction: Instruction) -> Text {
