@@ -56,6 +56,20 @@ test "every column that has a name matches it, however each file spells it" {
   expect not register.holds.is_open("Acme")
 }
 
+test "a character that nobody can see doesn't take records out of a hold" {
+  var register = Register.new()
+  _ = read_inventory(
+    edit register,
+    inventory_header
+      + "Box,mailbox,ann\nDeals,folder,Deal\u{a0}Team\nBids,folder,Deal Team\u{200b}",
+  )
+  read_moves(edit register, moves_header + "2026-02-01,\u{feff}ann,join,Deal  Te\u{ad}am")
+  read_holds(edit register, holds_header + "acme,place,team,Deal Team,,")
+  expect register.inventory.stores.values().map(store => register.coverage(store).held.describe())
+    == ["2026-02-01 onward", "all dates", "all dates"]
+  expect move_problem("2026-02-01,\u{200b},join,a") == "2: `person` is blank"
+}
+
 test "a close with any other cell filled in is refused, since it may mean a part" {
   cells = each("team,,,", ",a,,", ",,2026-01-01,", ",,,2026-01-01")
   expect hold_problem("h,place,team,a,,\nh,close,{cells}").starts_with("3: close ends the whole")
