@@ -1,0 +1,41 @@
+import random
+
+const spaces: List<Text> = [" ", "  ", "\u{a0}", "\u{2009}", "\u{202f}", "\u{3000}"]
+
+const invisibles: List<Text> = [
+  "\u{ad}",
+  "\u{34f}",
+  "\u{200b}",
+  "\u{200c}",
+  "\u{200d}",
+  "\u{2060}",
+  "\u{fe0f}",
+  "\u{feff}",
+]
+
+// Another way to write the name, which a reader would take for the same.
+fn disguise(edit rng: random.Rng, name: Str) -> Text {
+  var typed = ""
+  for char in unicode.nfd(" {name} ").chars {
+    if rng.below(4) == 0 { typed.add(invisibles[rng.below(invisibles.size)]) }
+    if char == ' ' {
+      typed.add(spaces[rng.below(spaces.size)])
+    } else {
+      typed.push_char(if rng.below(2) == 0 { unicode.upper_char(char) } else { char })
+    }
+  }
+
+  if rng.below(2) == 0 { unicode.nfc(typed) } else { typed }
+}
+
+test "names match just when they read the same" (seed: u64) {
+  names: List<Text> = ["zoë lee", "zoe lee", "zoëlee", "zoë-lee", "zoë", "r & d"]
+  var rng = random.new(seed), spellings = Spellings.new()
+  for kind in [NameKind.hold, NameKind.person, NameKind.team] {
+    first = names.map(name => disguise(edit rng, name))
+    for typed in first { expect spellings.learn(kind, typed) == typed }
+    for at, name in names {
+      expect spellings.learn(kind, disguise(edit rng, name)) == first[at]
+    }
+  }
+}
