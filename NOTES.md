@@ -26,6 +26,8 @@
 ## Other rules
 - Names are matched without regard to case or surrounding spaces, and are shown as first spelled. So
   two stores whose names differ only in case are one store. A mailbox and a folder can't share a name.
+- In the name of a hold, a person or a team, invisible characters are ignored, and any run of spaces
+  counts as one. But two such spellings that a register already has as separate names stay separate.
 - A run reads the inventory, then the moves, then the holds in their file's order, and only then
   issues instructions. One bad row refuses the whole run. Other columns are ignored.
 - An option that's given twice is refused, so a run takes at most one file of each kind.

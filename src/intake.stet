@@ -7,7 +7,7 @@ import ./coverage { covers }
 import ./days { Day, Days, earliest, latest }
 import ./holds { HoldName, Refusal, StoreName, Target }
 import ./inventory { Kind, OtherKind, Store }
-import ./names { NameKind }
+import ./names { NameKind, as_read }
 import ./register { Register }
 import ./staff { Change, Move, Person, Team, only_a_leave_takes_out }
 
@@ -24,7 +24,7 @@ fn Row.cell(self, column: Str) -> Text {
 
 fn Row.name(self, column: Str, kind: NameKind, edit register: Register) -> Text {
   name = @cell(column)
-  if name.is_empty() { fail @refusal("`{column}` is blank") }
+  if as_read(name).is_empty() { fail @refusal("`{column}` is blank") }
 
   // A line break in a name could pass for an instruction in the output.
   if name.char_list().any(char => char.is_unsafe_to_print()) {

@@ -463,6 +463,15 @@ test "names with quotes, backslashes and accents survive being saved" with scena
   })
 }
 
+test "a name that an older register saved with a no-break space is matched" with scenarios {
+  with_company(() => {
+    older = (read_file(saved) else panic("it was saved")).replace("sales", "sales\u{a0}uk")
+    write_file(saved, older)
+    expect amend("acme,lift,team,Sales UK,,2026-01-31").last()
+      == "  #4 release folder S:/Deals: 2026-01-01 to 2026-01-31"
+  })
+}
+
 test "a register with a field that isn't known is refused, and not read as having no holds"
     with scenarios {
   with_company(() => {

@@ -12,14 +12,39 @@ pub Spellings is Json
 pub fn Spellings.new() -> Spellings { Spellings {} }
 
 pub fn Spellings.learn(edit self, kind: NameKind, typed: Str) -> Text {
+  if @find(kind, typed) is some(known) { return known }
   @first_by_key.get_or_insert(key(kind, typed), typed)
 }
 
 pub fn Spellings.find(self, kind: NameKind, typed: Str) -> Text? {
-  @first_by_key.get(key(kind, typed))
+  @first_by_key.get(exact_key(kind, typed)) else @first_by_key.get(key(kind, typed))
 }
 
-fn key(kind: NameKind, typed: Str) -> Text { "{kind.name}:{unicode.name_key(typed)}" }
+// An older register has only exact keys. They stay, and are tried first, so that none of its names
+// comes to mean another.
+pub fn Spellings.add_missing_keys(edit self) {
+  for entry in @first_by_key.entry_list() {
+    kind = NameKind.from_name(entry.key.cut(':').0) else continue
+    _ = @first_by_key.get_or_insert(key(kind, entry.value), entry.value)
+  }
+}
+
+// The name without its invisible characters, and with one plain space between its words.
+pub fn as_read(typed: Str) -> Text {
+  var visible = ""
+  for char in typed.chars {
+    if not unicode.is_default_ignorable(char) { visible.push_char(char) }
+  }
+
+  unicode.words(visible).join(" ")
+}
+
+fn exact_key(kind: NameKind, typed: Str) -> Text { "{kind.name}:{unicode.name_key(typed)}" }
+
+// Two folders may really differ by a space, and staff have to be told of both.
+fn key(kind: NameKind, typed: Str) -> Text {
+  if kind is :store { exact_key(kind, typed) } else { exact_key(kind, as_read(typed)) }
+}
 
 test "a name keeps its first spelling, within its kind" {
   var spellings = Spellings.new()

@@ -39,3 +39,23 @@ test "names match just when they read the same" (seed: u64) {
     }
   }
 }
+
+test "stores that differ by a space stay apart" {
+  var spellings = Spellings.new()
+  for name in ["S:/a b", "S:/a  b", "S:/a\u{a0}b"] { expect spellings.learn(:store, name) == name }
+}
+
+test "an older register's names are matched, and those that it told apart stay apart" {
+  var spellings = Spellings {
+    first_by_key: Map.of_pairs([
+      ("team:a\u{a0}b", "A\u{a0}B"),
+      ("hold:x\u{200b}", "X\u{200b}"),
+      ("hold:x", "X"),
+    ]),
+  }
+
+  spellings.add_missing_keys()
+  expect spellings.learn(:team, "a b") == "A\u{a0}B"
+  expect spellings.learn(:hold, "x\u{200b}") == "X\u{200b}"
+  expect spellings.learn(:hold, "x") == "X"
+}

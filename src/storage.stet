@@ -25,7 +25,9 @@ pub fn lock(folder: Path) -> io.Lock {
 
 pub fn load(folder: Path) -> Register {
   saved = io.read("{folder}/register.json") catch e { fail read_problem(e) }
-  json.decode_saved<Register>(saved) catch e { fail Problem.unreadable("{e}") }
+  var register = json.decode_saved<Register>(saved) catch e { fail Problem.unreadable("{e}") }
+  register.spellings.add_missing_keys()
+  register
 }
 
 // For a command that shows instructions and saves nothing. A save that failed, was killed or is
