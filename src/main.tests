@@ -326,6 +326,33 @@ test "each run warns of what an open hold can't reach, until that's mended" with
   })
 }
 
+test "a leave that's ignored because of an earlier one is warned of, until that's mended"
+    with scenarios {
+  with_company(() => {
+    _ = output_of("confirm 1 2")
+    ending = each("leave,sales", "exit,")
+    _ = move("2026-06-30,ann,{ending}")
+    expect move("2026-12-31,ann,{ending}") == [
+      "No new instructions.",
+      "Warnings:",
+      "  acme names team sales, which ann left on 2026-12-31 with no join since leaving on 2026-06-30",
+    ]
+    expect move("2026-06-30,ann,join,sales")[2..] == [
+      "New instructions:",
+      "  #4 preserve mailbox ann@co: 2026-07-01 to 2026-12-31 (for acme)",
+      "  #5 release mailbox ann@co: 2027-01-01 onward",
+    ]
+  })
+}
+
+test "a hold on a person is warned of their leave with no join" with scenarios {
+  with_company(() => {
+    _ = amend("beta,place,person,ann,,")
+    expect move("2026-02-01,ann,leave,legal").last()
+      == "  beta names person ann, who left team legal on 2026-02-01 with no earlier join"
+  })
+}
+
 test "a run with no files warns too" with scenarios {
   with_company(() => {
     warned = amend("beta,place,store,S:/Old,,")
