@@ -1,5 +1,6 @@
+import random
 import time { Date }
-import ./days { Days }
+import ./days { Day, Days }
 import ./staff { Change, Move }
 
 const today = Date { year: 2027, month: 1, day: 8 }
@@ -32,7 +33,7 @@ test "every hold is warned of every member who has no mailbox" {
 }
 
 // Ann leaves sales on day 20, and makes this join too.
-fn gaps_with_join(day: days.Day, team: Text) -> List<Text> {
+fn gaps_with_join(day: Day, team: Text) -> List<Text> {
   var register = holding_sales()
   for person in ["ann", "bob"] { register.add_store("{person}@co", :mailbox, person) }
   register.record_move("bob", Move { day: 0, change: :join("sales") })
@@ -58,4 +59,41 @@ test "an inventory is warned of leaving out just the stores that are still held"
   register.settle(today)
   expect in_inventory(register, Set.of(["listed"]))
     == ["held is still held, but this inventory doesn't list it"]
+}
+
+fn gaps_after(moves: [Move], target: Target) -> List<Text> {
+  var register = Register.new()
+  register.holds.place("acme", target, Days.always())
+  register.add_store("ann@co", :mailbox, "ann")
+  register.add_store("S:/Deals", :folder, "sales")
+  for move in moves { register.record_move("ann", move) }
+  in_holds(register)
+}
+
+test "a history is warned of just when it shows that a part of a stay is missing" (seed: u64) {
+  var rng = random.new(seed), moves = List<Move>()
+  endings: List<Change> = [:leave("sales"), :exit]
+  stay_count = 1 + rng.below(4)
+  for stay in 0..stay_count {
+    moves.push(Move { day: Day(stay * 10), change: :join("sales") })
+    moves.push(Move { day: Day(stay * 10 + 2 + rng.below(8)), change: endings[rng.below(2)] })
+  }
+
+  // One stay was also reported to end too early, or its join is missing.
+  var faulty = copy moves
+  at = rng.below(stay_count) * 2
+  (start, end) = (moves[at], moves[at + 1])
+  if end.change is :leave(_) and rng.below(2) == 0 {
+    _ = faulty.remove(at)
+  } else {
+    early = Day(start.day + 1 + rng.below(end.day - start.day - 1))
+    faulty.push(Move { day: early, change: if rng.below(2) == 0 { end.change } else { :exit } })
+  }
+
+  rng.shuffle(edit moves)
+  rng.shuffle(edit faulty)
+  for target in [Target.team("sales"), Target.person("ann")] {
+    expect gaps_after(moves, target).is_empty()
+    expect gaps_after(faulty, target).any(gap => gap.contains("on {date_of(end.day)} with no"))
+  }
 }
