@@ -36,7 +36,8 @@
 - A `place` on a closed hold opens it again with all that it named before, and the run warns of that.
 - A hold may name a person, team or store that isn't known yet. Each run warns until it is.
 - Moves may come in any order and are never erased. To undo a mistaken leave, add a join on its date.
-- A leave with no earlier join adds no days. Each run warns of it while a hold names that team.
+- A leave of a team that the person isn't in adds no days, and nor does a second exit with no join
+  since the first. Each run warns of it while a hold names that team or that person.
 - A store that an inventory leaves out stays held, and that run warns of it.
 - Instructions cover future days too. So a leave that's dated ahead frees the days after it at once.
 - A hold on days that are already preserved issues nothing. A reminder names the holds of today.

@@ -3,7 +3,7 @@
 import ./days { date_of }
 import ./holds { StoreName, Target, Term }
 import ./register { Register }
-import ./staff { Person, Team }
+import ./staff { Person, StrayLeave, Team }
 
 fn mailbox_owners(register: Register) -> Set<Person> {
   var owners = Set<Person>()
@@ -49,6 +49,19 @@ fn live_terms(register: Register, target: Target) -> List<Term> {
   register.holds.open_terms(target).filter(term => not term.days.is_empty())
 }
 
+fn leave_gaps(register: Register, leave: StrayLeave) -> List<Text> {
+  lack = match leave.already_left {
+    none => "no earlier join"
+    some(day) => "no join since leaving on {date_of(day)}"
+  }
+
+  when = "on {date_of(leave.day)} with {lack}"
+  live_terms(register, :team(leave.team))
+      .map(term => "{term.hold} names team {leave.team}, which {leave.person} left {when}")
+    + live_terms(register, :person(leave.person))
+      .map(term => "{term.hold} names person {leave.person}, who left team {leave.team} {when}")
+}
+
 pub fn in_holds(register: Register) -> List<Text> {
   with_mailbox = mailbox_owners(register)
   var gaps = List<Text>()
@@ -60,13 +73,7 @@ pub fn in_holds(register: Register) -> List<Text> {
     }
   }
 
-  for (person, team, day) in register.staff.leaves_without_joins() {
-    for term in live_terms(register, :team(team)) {
-      gaps.push(
-        "{term.hold} names team {team}, which {person} left on {date_of(day)} with no earlier join"
-      )
-    }
-  }
+  for leave in register.staff.stray_leaves() { gaps.append(leave_gaps(register, leave)) }
 
   gaps
 }

@@ -97,3 +97,13 @@ test "a history is warned of just when it shows that a part of a stay is missing
     expect gaps_after(faulty, target).any(gap => gap.contains("on {date_of(end.day)} with no"))
   }
 }
+
+test "an exit after a leave, or after a return to another team, isn't warned of" {
+  between: List<Move> = each(
+    [Move { day: 20, change: :leave("sales") }],
+    [Move { day: 20, change: :leave("sales") }, Move { day: 25, change: :exit }],
+    [Move { day: 20, change: :exit }, Move { day: each(20, 30), change: :join("legal") }],
+  )
+  moves = between + [Move { day: 10, change: :join("sales") }, Move { day: 30, change: :exit }]
+  expect gaps_after(moves, :team("sales")).is_empty()
+}

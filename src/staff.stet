@@ -207,17 +207,53 @@ pub fn Staff.members_of(self, team: Str) -> List<Person> {
   roster.keys()
 }
 
-// Each of these shows that someone was in a team, but not since when.
-pub fn Staff.leaves_without_joins(self) -> List<(Person, Team, Day)> {
-  var found = List<(Person, Team, Day)>()
-  for person, moves in @moves {
-    for move in moves {
-      if move.change is :leave(team)
-          and not moves.any(other => other.joins(team) and other.day <= move.day) {
-        found.push((person, team, move.day))
+// The person left the team on this day, so they were in it, but no join says since when.
+pub data StrayLeave {
+  person: Person,
+  team: Team,
+  day: Day,
+  already_left: Day?,  // the end of their last stay before it
+}
+
+// The last day of the latest stay that began on or before this day.
+fn end_of_stay(moves: [Move], team: Str, day: Day) -> Day? {
+  joined =
+    try moves.filter(move => move.joins(team) and move.day <= day).map(move => move.day).max()
+  last_day_in_team(moves, team, joined)
+}
+
+fn exits_without_return(moves: [Move], exited: Day, until: Day) -> Bool {
+  moves.has(Move { day: exited, change: :exit })
+    and not moves.any(move => move.change is :join(_) and exited <= move.day <= until)
+}
+
+fn Staff.stray_leaves_of(self, person: Str, moves: [Move]) -> List<StrayLeave> {
+  var found = List<StrayLeave>()
+  for move in moves {
+    day = move.day
+    match move.change {
+      :join(_) => {}
+      :leave(team) => {
+        end = end_of_stay(moves, team, day)
+        if end is some(last) and last >= day { continue }
+        _ = found.push_unique(StrayLeave { person, team, day, already_left: end })
+      }
+      // An exit names no team, so it's stray only for those that the exit before it ended.
+      :exit => for team in @teams_of(person) {
+        end = end_of_stay(moves, team, day) else continue
+        if end < day and exits_without_return(moves, end, day) {
+          _ = found.push_unique(StrayLeave { person, team, day, already_left: end })
+        }
       }
     }
   }
+
+  found
+}
+
+pub fn Staff.stray_leaves(self) -> List<StrayLeave> {
+  var found = List<StrayLeave>()
+  for person, moves in @moves { found.append(@stray_leaves_of(person, moves)) }
 
   found
 }
