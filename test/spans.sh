@@ -1,0 +1,33 @@
+#!/bin/sh
+# One store is held for 8,000 separate days. Each command should take a second or so, and would
+# take minutes if its time grew with the cube of the spans.
+set -eu
+spans=8000
+
+# Prints the row once for each of the days, with DAY and N filled in.
+rows() {
+  awk -v spans="$spans" -v row="$1" 'BEGIN {
+    for (n = 0; n < spans; n++) {
+      line = row
+      gsub("DAY", sprintf("%d-%02d-10", 1500 + int(n / 12), n % 12 + 1), line)
+      gsub("N", n, line)
+      print line
+    }
+  }'
+}
+
+# Runs these rows of holds and moves in a new register, and counts the spans to be preserved.
+expect_spans() {
+  name=$1
+  printf 'hold,action,kind,name,from,to\n%s\n' "$3" > holds.csv
+  printf 'date,person,action,team\n%s\n' "${4:-}" > moves.csv
+  "$PROGRAM" --register "$name" init > out
+  timeout 60 "$PROGRAM" --register "$name" run \
+    --inventory stores.csv --moves moves.csv --holds holds.csv > out \
+    || { echo "$name: the run failed, or took over a minute"; exit 1; }
+  count=$(grep '#1 preserve' out | grep -o ' to [0-9]' | wc -l)
+  [ "$count" -eq "$2" ] || { echo "$name: expected $2 spans, but got $count"; exit 1; }
+}
+
+printf 'store,kind,owner\nbox,mailbox,ann\n' > stores.csv
+expect_spans one-hold "$spans" "$(rows h,place,store,box,DAY,DAY)"
