@@ -31,3 +31,7 @@ expect_spans() {
 
 printf 'store,kind,owner\nbox,mailbox,ann\n' > stores.csv
 expect_spans one-hold "$spans" "$(rows h,place,store,box,DAY,DAY)"
+expect_spans many-holds "$spans" "$(rows hN,place,store,box,DAY,DAY)"
+expect_spans many-lifts "$spans" "$(echo h,place,store,box,,; rows h,lift,store,box,DAY,DAY)"
+expect_spans many-stays "$spans" h,place,team,t,, \
+  "$(rows DAY,ann,join,t; rows DAY,ann,leave,t | sed 's/-10,/-20,/')"
