@@ -66,7 +66,29 @@ pub fn Days.intersection(self, other: Days) -> Days {
 pub fn Days.union(self, other: Days) -> Days {
   claim every day: Int { result.has(day) == (@has(day) or other.has(day)) }
 
-  Days.always().without(Days.always().without(self).without(other))
+  @complement().without(other).complement()
+}
+
+// Every day of the calendar that isn't in this set.
+fn Days.complement(self) -> Days {
+  claim every day: Int {
+    result.has(day) == (earliest <= day <= latest and not @has(day))
+  }
+
+  var gaps = List<Span>(), next: Int = earliest
+  for at, span in @spans {
+    invariant next == if at == 0 { earliest } else { @spans[at - 1].last + 1 }
+    invariant gaps.is_empty() or gaps[gaps.size - 1].last + 1 < next
+    invariant every day: Int {
+      any_has(gaps, day) == (earliest <= day < next and not any_has(@spans[..at], day))
+    }
+
+    if next < span.first { gaps.push(Span { first: next, last: span.first - 1 }) }
+    next = span.last + 1
+  }
+
+  if next <= latest { gaps.push(Span { first: next, last: latest }) }
+  Days { spans: gaps }
 }
 
 fn Days.without_span(self, cut: Span) -> Days {
