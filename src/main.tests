@@ -510,6 +510,24 @@ test "a register with a field that isn't known is refused, and not read as havin
   })
 }
 
+test "a register that's damaged but well formed is refused, and releases nothing" with scenarios {
+  with_company(() => {
+    (part, damage) = each(
+      (`"open_by_name":{"acme":true},`, ""),
+      (`{"acme":{"spans":[{"first":20454`, `{"acme":{"spans":[{"first":20954`),
+      (`"day":20513`, `"day":20913`),
+      (`"last_number":2`, `"last_number":1`),
+    )
+    damaged = (read_file(saved) else panic("it was saved")).replace(part, damage)
+    write_file(saved, damaged)
+    expect run_command(each("run", "confirm 1", "pending", "explain")) == failure(
+      2,
+      "the register can't be read: it contradicts itself, so restore it from a backup",
+    )
+    expect read_file(saved) == damaged
+  })
+}
+
 test "a register that couldn't be started is reported as not saved" with scenarios {
   scenarios.run(main, autostart: false, () => {
     set_disk_fault(each(:full, :error))
