@@ -24,6 +24,9 @@ pub fn lock(folder: Path) -> io.Lock {
 }
 
 pub fn load(folder: Path) -> Register {
+  // Whatever is in the file, loading it makes no preserved day free.
+  claim if succeeds { result.is_settled() }
+
   saved = io.read("{folder}/register.json") catch e { fail read_problem(e) }
   var register = json.decode_saved<Register>(saved) catch e { fail Problem.unreadable("{e}") }
   register.spellings.add_missing_keys()
