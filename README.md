@@ -112,7 +112,8 @@ In another, the history is given to the command as CSV files, and all that it pr
 is compared with the model.
 
 A register is checked as it's read, and refused if it has an unknown field, spans that are out of
-order, or a store with no ledger. Damage that leaves it well formed, such as a changed date, isn't noticed.
+order, or a store with no ledger, or if its preserved days aren't those that its holds cover. Damage
+that changes no covered day, such as a changed date of confirmation, may not be noticed.
 
 A run for 20,000 people and 500 holds takes a second or two. One for 100,000 people, with 500 folders
 that they all share, takes 30 to 90 seconds and about 600 MB.

@@ -75,6 +75,12 @@ pub spec fn Ledger.is_consistent(self) -> Bool {
   }
 }
 
+pub fn Ledger.agrees_with(self, held: Days) -> Bool {
+  claim result == (@preserved == held and @is_consistent())
+
+  @preserved == held and not @instructions.any(instruction => instruction.is_overtaken(held))
+}
+
 pub spec fn Instruction.is_fresh(self, coverage: Coverage, today: Date) -> Bool {
   @is_waiting()
     and @issued == today

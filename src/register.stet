@@ -131,6 +131,27 @@ pub spec fn Register.is_settled(self) -> Bool {
   }
 }
 
+fn is_store_intact(ledger: Ledger, holds: Holds, staff: Staff, store: Store) -> Bool {
+  claim if result { is_in_line(ledger, holds, staff, store) }
+
+  ledger.agrees_with(coverage_of(holds, staff, store).held)
+}
+
+// Every register that's saved passes this, so one that doesn't has been damaged. A version that
+// changes what a hold covers has to allow for those that were saved before it.
+pub fn Register.is_intact(self) -> Bool {
+  claim if result { @is_settled() }
+
+  var issued = 0
+  for name, store in @inventory.stores {
+    ledger = @ledgers.get(name) else panic("every store has a ledger")
+    if not is_store_intact(ledger, @holds, @staff, store) { return false }
+    issued += ledger.instructions.size
+  }
+
+  issued == @last_number
+}
+
 // No ledger is lost, and each one has had just the changes since then ordered in it.
 pub spec fn Register.follows(self, earlier: Register, today: Date) -> Bool {
   (every name, _ in earlier.ledgers { @ledgers.has(name) }) and every name, ledger in @ledgers {

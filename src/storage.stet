@@ -30,6 +30,10 @@ pub fn load(folder: Path) -> Register {
   saved = io.read("{folder}/register.json") catch e { fail read_problem(e) }
   var register = json.decode_saved<Register>(saved) catch e { fail Problem.unreadable("{e}") }
   register.spellings.add_missing_keys()
+  if not register.is_intact() {
+    fail Problem.unreadable("it contradicts itself, so restore it from a backup")
+  }
+
   register
 }
 
