@@ -66,36 +66,42 @@ fn mailbox_links(staff: Staff, person: Text) -> List<Link> {
   links
 }
 
-fn folder_links(staff: Staff, team: Text) -> List<Link> {
+// A team may be the whole company, so this leaves out the members that no hold has named.
+fn folder_links(holds: Holds, staff: Staff, team: Text) -> List<Link> {
   claim every target: Target, day: Int {
     is_linked(result, target, day) == match target {
-      :person(person) => staff.is_member(person, team, day)
+      :person(person) => holds.has_ever_named(target) and staff.is_member(person, team, day)
       :team(name) => name == team and earliest <= day <= latest
       :store(_) => false
     }
   }
 
   var links = staff.members_of(team)
+    .filter(person => holds.has_ever_named(:person(person)))
     .map(person => Link { target: :person(person), days: staff.days_in(person, team) })
   links.push(Link { target: :team(team), days: Days.always() })
   links
 }
 
-fn links_of(staff: Staff, store: Store) -> List<Link> {
+fn links_of(holds: Holds, staff: Staff, store: Store) -> List<Link> {
   claim every target: Target, day: Int {
-    is_linked(result, target, day) == reaches(staff, store, target, day)
+    if holds.has_ever_named(target) {
+      is_linked(result, target, day) == reaches(staff, store, target, day)
+    }
   }
 
   var links: List<Link> = [Link { target: :store(store.name), days: Days.always() }]
   for at, owner in store.owners {
     invariant every target: Target, day: Int {
-      is_linked(links, target, day)
-        == reaches(staff, Store { ..store, owners: store.owners[..at] }, target, day)
+      if holds.has_ever_named(target) {
+        is_linked(links, target, day)
+          == reaches(staff, Store { ..store, owners: store.owners[..at] }, target, day)
+      }
     }
 
     links.append(match store.kind {
       :mailbox => mailbox_links(staff, owner)
-      :folder => folder_links(staff, owner)
+      :folder => folder_links(holds, staff, owner)
     })
   }
 
@@ -123,7 +129,7 @@ fn covers_of(holds: Holds, staff: Staff, store: Store) -> List<Cover> {
     is_listed(result, hold, target, day) == covers(holds, staff, store, hold, target, day)
   }
 
-  links = links_of(staff, store)
+  links = links_of(holds, staff, store)
   var found = List<Cover>()
   for at, link in links {
     invariant every hold: HoldName, target: Target, day: Int {

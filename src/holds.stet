@@ -128,6 +128,14 @@ pub fn Holds.open_terms(self, target: Target) -> List<Term> {
   open
 }
 
+pub fn Holds.has_ever_named(self, target: Target) -> Bool {
+  claim every hold: HoldName, day: Int {
+    if @names(hold, target, day) { result }
+  }
+
+  @terms.has(target)
+}
+
 // Everything that any hold has ever named.
 pub fn Holds.targets(self) -> List<Target> { @terms.keys() }
 
