@@ -109,6 +109,12 @@ test "a bad inventory is refused with its line" {
     == "3: a is already the name of a folder"
 }
 
+test "a column that isn't used may be repeated, but not one that is" {
+  expect inventory_problem("store,kind,owner,Note,note,note\na,folder,b,,,") == "accepted"
+  expect inventory_problem("store,kind,owner,Owner\na,folder,b,c")
+    == "1: two columns have the same name"
+}
+
 test "a damaged file is read or refused, and never panics" (position: u16, new_byte: u8?) {
   var rows = copy "h,place,team,a,2026-01-01,\nh,lift,team,a,,2026-05-01\nh,close,,,,\n".bytes
   at = Int(position) % rows.size
