@@ -1,3 +1,5 @@
+import random
+
 const holds_header = "hold,action,kind,name,from,to\n"
 const moves_header = "date,person,action,team\n"
 const inventory_header = "store,kind,owner\n"
@@ -113,6 +115,19 @@ test "a column that isn't used may be repeated, but not one that is" {
   expect inventory_problem("store,kind,owner,Note,note,note\na,folder,b,,,") == "accepted"
   expect inventory_problem("store,kind,owner,Owner\na,folder,b,c")
     == "1: two columns have the same name"
+}
+
+test "other columns change nothing, whatever they're called and wherever they are" (seed: u64) {
+  others: List<Text> = ["", " ", "note", "Note", "owners", "\"a, b\""]
+  var rng = random.new(seed), columns: List<(Text, Text)> = [("store", "a"), ("owner", "b")]
+  for _ in 0..rng.below(6) {
+    columns.push((others[rng.below(others.size)], others[rng.below(others.size)]))
+  }
+
+  rng.shuffle(edit columns)
+  text = [columns.map(column => column.0).join(","), columns.map(column => column.1).join(",")]
+  expect read_rows(text.join("\n"), ["store", "owner"])
+    == [Row { line: 2, cells: Map.of_pairs([("store", "a"), ("owner", "b")]) }]
 }
 
 test "a damaged file is read or refused, and never panics" (position: u16, new_byte: u8?) {
