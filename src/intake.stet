@@ -46,24 +46,29 @@ fn Row.period(self) -> Days {
   Days.between(first, last)
 }
 
+fn position_of(column: Str, header: [Text], line: Int) -> Int {
+  if header.count(name => name == column) > 1 {
+    fail BadLine { line, problem: "two columns have the same name" }
+  }
+
+  header.find(column) else fail BadLine { line, problem: "there's no `{column}` column" }
+}
+
 // The columns may come in any order, and others are ignored.
 fn read_rows(text: Str, columns: [Str]) -> List<Row> {
   var rows = List<Row>()
   {
-    var reader = csv.named_reader(text, ',')
-    reader.rename_columns(name => name.trim().lower_ascii())
-    for column in columns {
-      if not reader.names.has(column) {
-        fail BadLine { line: 1, problem: "there's no `{column}` column" }
-      }
-    }
-
+    var reader = csv.reader(text, ',')
+    header = if reader.next() { reader.row.map(name => name.trim().lower_ascii()) } else { [] }
+    positions = columns.map(column => position_of(column, header, reader.line))
     while reader.next() {
+      if reader.row.size != header.size {
+        fail csv.ParseError { line: reader.line, kind: :wrong_cell_count }
+      }
+
       if reader.row.all(cell => cell.is_blank()) { continue }
       var cells = Map<Text, Text>()
-      for column in columns {
-        cells[column] = unicode.trim(reader.get(column) else panic("the header has this column"))
-      }
+      for at, column in columns { cells[column] = unicode.trim(reader.row[positions[at]]) }
 
       rows.push(Row { line: reader.line, cells })
     }

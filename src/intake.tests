@@ -82,6 +82,11 @@ test "a short row is refused, and not read as open-ended" {
     == "3: a row has a different number of cells than the header"
 }
 
+test "a long row is refused too, since a comma in a name may have split it" {
+  expect inventory_problem(inventory_header + "a,mailbox,Lee, Ann")
+    == "2: a row has a different number of cells than the header"
+}
+
 test "a bad hold is refused with its line" {
   expect hold_problem(",place,team,a,,") == "2: `hold` is blank"
   expect hold_problem("h,add,team,a,,") == "2: `action` must be place, lift or close"
