@@ -84,13 +84,14 @@ handed over to be saved, and at the choice of instructions to chase.
 - **Whole files.** Taking in a moves file or an inventory leaves the holds as they were, and the
   instructions too, until the run goes on to issue new ones. An inventory takes no day out of a hold.
   A moves file takes one out only by a new leave or exit that's dated before it, of the person and the
-  team that tied the hold to that store.
+  team that tied the hold to that store. A run with no holds file leaves the holds as they were, and one
+  with no moves file leaves who was in which team.
 - **Instructions.** In each store, a run releases exactly the days that have become free, and preserves
   those that are newly held. Each also repeats its share of a withdrawn instruction's days. A waiting
   instruction is withdrawn just when it has become wrong, and each of its days is then ordered afresh.
   A run changes nothing else about an earlier instruction.
 - **Confirming.** `confirm` saves a confirmation for just the numbers that it's given, and never
-  changes an earlier one.
+  changes an earlier one. It leaves the holds, the moves and the inventory as they were.
 - **Chasing.** The instructions that are picked to be chased are just the waiting ones that are overdue
   or dated in the future, whether preserves or releases. No run that succeeds skips its reminders.
 - **Saving.** A run saves once at most, and a dry run never does. Apart from a dry run, new instructions

@@ -107,6 +107,13 @@ fn run(folder: Path, date: Date, options: Run) -> Text {
     last storage.load returned loaded and saved.follows(loaded, date)
   }
 
+  // Only a holds file changes the holds, and only a moves file changes who was in which team.
+  claim before storage.save(_, saved) {
+    last storage.load returned loaded
+      and (options.holds is not none or identical(saved.holds, loaded.holds))
+      and (options.moves is not none or identical(saved.staff, loaded.staff))
+  }
+
   claim storage.save.calls.size <= 1
   claim if options.dry_run { storage.save never called }
   claim if succeeds and not options.dry_run { storage.save returned _ }
@@ -149,6 +156,14 @@ fn run(folder: Path, date: Date, options: Run) -> Text {
 fn confirm(folder: Path, date: Date, numbers: [Int]) -> Text {
   claim before storage.save(_, saved) {
     last storage.load returned loaded and saved.confirms_just(loaded, numbers, date)
+  }
+
+  // A confirmation frees no day, and holds no new one.
+  claim before storage.save(_, saved) {
+    last storage.load returned loaded
+      and identical(saved.holds, loaded.holds)
+      and identical(saved.staff, loaded.staff)
+      and identical(saved.inventory, loaded.inventory)
   }
 
   claim if succeeds { storage.save returned _ }
