@@ -13,6 +13,18 @@
   so the person stays in the team, which preserves more.
 - **A store that changes hands** keeps its earlier owners, for all dates, since an inventory doesn't
   say when it changed. So an owner that was listed by mistake can't be taken off. Is that needed?
+- **Two leaving dates for one stay.** The earlier one ends it, and each run warns of the later. So a
+  date that's corrected from June to December leaves July onward released until someone adds a join.
+  Should the later date count at once?
+- **A misspelled owner.** A folder that's listed for "sails" escapes a hold on "sales" with no warning.
+  Should a run warn of a held team with no folder, or of a folder whose team nobody has joined? Either
+  would also warn, on every run, of teams that really are like that.
+- **Stores that differ only in case,** such as /d/Sales and /d/sales, are one store, and instructions
+  name just the first. Does any of your systems tell them apart? If so, the second isn't preserved.
+- **An old holds file that's given again** acts again, so its `lift` or `close` undoes a later `place`
+  and releases those days. Should rows carry a date or a number, so that an old one can be refused?
+- **A replacement waits afresh.** An unconfirmed preserve that's replaced on its sixth day isn't chased
+  until the thirteenth. Should it be chased from the date of the first?
 
 ## Rules that must always hold
 1. Nothing is released while any open hold covers it. That includes a release that was issued
@@ -31,7 +43,6 @@
 - A run reads the inventory, then the moves, then the holds in their file's order, and only then
   issues instructions. One bad row refuses the whole run. Other columns are ignored.
 - An option that's given twice is refused, so a run takes at most one file of each kind.
-- A `lift` or a `close` acts whenever it's read, so an old file that's given again undoes a later `place`.
 - Lifting something that the hold never named, or closing an unknown hold, is refused.
 - A `place` on a closed hold opens it again with all that it named before, and the run warns of that.
 - A hold may name a person, team or store that isn't known yet. Each run warns until it is.

@@ -101,7 +101,8 @@ handed over to be saved, and at the choice of instructions to chase.
 
 - Reading the files: that each row is taken in as it's written, and that names are matched.
 - All printed text, including that each picked instruction gets a line with all of its days, which
-  instructions are listed as new, withdrawn or pending, and which stores `explain` shows.
+  instructions are listed as new, withdrawn or pending, which withdrawals are repeated, and which
+  stores `explain` shows.
 - That no two instructions share a number, and that `confirm` issues the right repairs. The number and
   the holds on a new instruction, and the days to repair, are proved only for one store at a time.
 - The warnings, and that a saved register reads back the same.
@@ -110,11 +111,13 @@ handed over to be saved, and at the choice of instructions to chase.
 
 Random histories are compared with a day-by-day model. In one test, staff act late and out of order.
 In another, the history is given to the command as CSV files, and all that it prints but the warnings
-is compared with the model.
+is compared with the model. In a third, some of that output is lost, and staff must be left with no
+release of a held day once they read any later output of `run`, `confirm` or `pending`.
 
 A register is checked as it's read, and refused if it has an unknown field, spans that are out of
 order, or a store with no ledger, or if its preserved days aren't those that its holds cover. Damage
 that changes no covered day, such as a changed date of confirmation, may not be noticed.
 
 A run for 20,000 people and 500 holds takes a second or two. One for 100,000 people, with 500 folders
-that they all share, takes 30 to 90 seconds and about 600 MB.
+that they all share, takes 10 to 20 seconds and about 600 MB. At that size, even `explain STORE` takes
+some 6 seconds, to check the register.
