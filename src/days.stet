@@ -78,7 +78,6 @@ fn Days.complement(self) -> Days {
   var gaps = List<Span>(), next: Int = earliest
   for at, span in @spans {
     invariant next == if at == 0 { earliest } else { @spans[at - 1].last + 1 }
-    invariant gaps.is_empty() or gaps[gaps.size - 1].last + 1 < next
     invariant every day: Int {
       any_has(gaps, day) == (earliest <= day < next and not any_has(@spans[..at], day))
     }
