@@ -1,28 +1,11 @@
 # Notes
 
 ## Open questions
-- **A leave that's reported late.** SPEC.md says that leaving never takes "earlier records" out of a
-  hold. That's read as records up to and including the last day in the team. So a leave that's
-  reported in June and dated 31 March frees the days from 1 April, unless something else holds them.
-  Should the days up to the report stay held too?
-- **What a hold on a team reaches.** It covers the team's folders, and each member's mailbox for just
-  the days that they were a member. Should it cover a member's mailbox for the hold's whole period?
-- **What a hold on a person reaches.** It covers their mailboxes, and the folders of each team for
-  the days that they were in it, since their records may be there too. Is that wider than wanted?
-- **A join and a leave on the same day** could be a one-day stay or a return. It's read as a return,
-  so the person stays in the team, which preserves more.
-- **A store that changes hands** keeps its earlier owners, for all dates, since an inventory doesn't
-  say when it changed. So an owner that was listed by mistake can't be taken off. Is that needed?
-- **Two leaving dates for one stay.** The earlier one ends it, and each run warns of the later. So a
-  date that's corrected from June to December leaves July onward released until someone adds a join.
-  Should the later date count at once?
 - **A misspelled owner.** A folder that's listed for "sails" escapes a hold on "sales" with no warning.
   Should a run warn of a held team with no folder, or of a folder whose team nobody has joined? Either
   would also warn, on every run, of teams that really are like that.
 - **Stores that differ only in case,** such as /d/Sales and /d/sales, are one store, and instructions
   name just the first. Does any of your systems tell them apart? If so, the second isn't preserved.
-- **An old holds file that's given again** acts again, so its `lift` or `close` undoes a later `place`
-  and releases those days. Should rows carry a date or a number, so that an old one can be refused?
 - **A replacement waits afresh.** An unconfirmed preserve that's replaced on its sixth day isn't chased
   until the thirteenth. Should it be chased from the date of the first?
 
@@ -46,7 +29,14 @@
 - Lifting something that the hold never named, or closing an unknown hold, is refused.
 - A `place` on a closed hold opens it again with all that it named before, and the run warns of that.
 - A hold may name a person, team or store that isn't known yet. Each run warns until it is.
+- An old holds file that's given again acts again. Its rows carry no date.
+- A hold on a team reaches its folders, and a member's mailboxes for just the days that they were in
+  it. A hold on a person reaches their mailboxes, and a team's folders for just those days too.
+- A store keeps its earlier owners, for all dates, even one that was listed by mistake.
 - Moves may come in any order and are never erased. To undo a mistaken leave, add a join on its date.
+- A leave that's reported late frees the days after its date, unless something else holds them.
+- A join and a leave on one day is a return, so the person stays in the team.
+- The earlier of two leaving dates ends a stay.
 - A leave of a team that the person isn't in adds no days, and nor does a second exit with no join
   since the first. Each run warns of it while a hold names that team or that person.
 - A store that an inventory leaves out stays held, and that run warns of it.

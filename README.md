@@ -68,6 +68,20 @@ They're CSV with the headers above, and need only have what's new. Dates include
 A hold on a team covers its folders, and each member's mailboxes for the days that they were in it.
 A hold on a person covers their mailboxes, and each team's folders for the days that they were in it.
 
+**Don't give a holds file twice.** Its rows carry no date, so it acts again. An old `lift` or `close`
+would undo a later `place`, and release those days. `--dry-run` shows what a file would do.
+
+**To correct a leaving date,** give the right one. The earlier of two dates ends a stay, so if the
+right one is later, also add a `join` on the wrong date, which cancels that leave. For an `exit`, add
+one for each team that the person was in. If the right one is earlier, add no join: the wrong one
+then changes nothing, though runs go on warning of it.
+
+    date,person,action,team
+    2026-06-30,ann,join,sales
+    2026-12-31,ann,leave,sales
+
+Those rows move Ann's leave from 30 June to 31 December.
+
 ## What's proved
 
 The proofs begin once a row has been read and its names matched. They end at the register that's
