@@ -10,6 +10,7 @@ import ./model { Step, day_count, draw_step }
 
 const holds_header = "hold,action,kind,name,from,to\n"
 const moves_header = "date,person,action,team\n"
+const inventory_header = "store,kind,owner\n"
 const saved = "legal-holds/register.json"
 
 // Runs a command that has to succeed, and returns the lines that it prints.
@@ -536,6 +537,65 @@ test "a register that couldn't be started is reported as not saved" with scenari
   })
 }
 
+// Runs on this day of January.
+fn run_with(files: Files, day: Int = 1, is_dry_run: Bool = false) -> List<Text> {
+  flag = if is_dry_run { " --dry-run" } else { "" }
+  output_of("--today {january(day)} run{flag}{files.write()}")
+}
+
+fn with_empty_register(scene: fn()) {
+  scenarios.run(main, autostart: false, () => {
+    expect output_of("init") == ["Started an empty register."]
+    scene()
+  })
+}
+
+fn warnings_in(printed: [Text]) -> List<Text> {
+  heading = printed.find("Warnings:") else return []
+  printed[heading + 1..].map(line => "{line.trim()}")
+}
+
+test "a folder whose owner is misspelled doesn't escape a hold silently" with scenarios {
+  with_empty_register(() => {
+    files = Files {
+      inventory: "ann@co,mailbox,ann\nS:/Deals,folder,sails\n",
+      moves: "2026-01-01,ann,join,sales\n2026-03-31,bob,leave,sales\n2026-04-30,cy,leave,sales\n",
+      holds: "acme,place,team,sales,2026-01-01,\n",
+    }
+
+    expect run_with(files, is_dry_run: true) == [
+      "DRY RUN: nothing was recorded, so don't act on this.",
+      "New instructions:",
+      "  #1 preserve mailbox ann@co: 2026-01-01 onward (for acme)",
+      "Warnings:",
+      "  acme names team sales, which bob left on 2026-03-31 with no earlier join",
+      "  acme names team sales, which cy left on 2026-04-30 with no earlier join",
+      "  acme names team sales, which has no folder in the inventory",
+      "  folder S:/Deals is listed for team sails, which nobody has joined",
+    ]
+  })
+}
+
+test "a held team is warned of on every run until it has a folder" with scenarios {
+  with_empty_register(() => {
+    warning = "acme names team sales, which has no folder in the inventory"
+    files = Files {
+      inventory: "desk@co,mailbox,sales",  // This is a person of the same name.
+      moves: "2020-01-01,sales,join,sales",
+      holds: "acme,place,team,sales,2999-01-01,2999-01-01",
+    }
+
+    expect warnings_in(run_with(files)) == [warning]
+    expect warnings_in(run_with(Files {})) == [warning]
+    mended = each(
+      Files { inventory: "desk@co,mailbox,sales\nS:/Deals,folder,SALES" },
+      Files { holds: "acme,lift,team,sales,," },
+      Files { holds: "acme,close,,,," },
+    )
+    for next in [mended, Files {}] { expect warnings_in(run_with(next)).is_empty() }
+  })
+}
+
 type Files { holds: Text = "", moves: Text = "", inventory: Text = "" }
 
 fn amendment_row(hold: Str, action: Str, target: Target, first: Int, last: Int) -> Text {
@@ -566,7 +626,7 @@ fn Files.write(self) -> Text {
   for (name, header, rows) in [
     ("holds", holds_header, @holds[..]),
     ("moves", moves_header, @moves[..]),
-    ("inventory", "store,kind,owner\n", @inventory[..]),
+    ("inventory", inventory_header, @inventory[..]),
   ] {
     if rows.is_empty() { continue }
     write_file("{name}.csv", header + rows)
