@@ -171,6 +171,24 @@ pub fn Desk.overdue(self, today: Int, chase_after: Int) -> List<Text> {
   )
 }
 
+// `steps` is the rows of this run's files, which have all been applied.
+pub fn Desk.folder_warnings(self, steps: [Step]) -> List<Text> {
+  var lines = List<Text>()
+  for (hold, team) in @model.held_teams() {
+    if not @stores.any((_, listing) => listing.kind == "folder" and listing.owners.has(team)) {
+      lines.push("{hold} names team {team}, which has no folder in the inventory")
+    }
+  }
+
+  for step in steps {
+    if step is :list(store, :folder, team) and not @model.was_ever_joined(team) {
+      _ = lines.push_unique("folder {store} is listed for team {team}, which nobody has joined")
+    }
+  }
+
+  lines
+}
+
 pub fn Desk.pending(self) -> List<Text> {
   lines = @reminders(_ => true)
   if lines.is_empty() { return ["No instructions are waiting."] }

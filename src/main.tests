@@ -596,6 +596,31 @@ test "a held team is warned of on every run until it has a folder" with scenario
   })
 }
 
+test "each folder that a misspelling keeps out of a hold is named in a warning" (seed: u64)
+    with scenarios {
+  with_empty_register(() => {
+    var rng = random.new(seed), inventory = "ann@co,mailbox,ann\n"
+    owners: List<Text> = ["sales", "SALES", "sails", "sale", "ann"]
+    folders = List.filled_by(1 + rng.below(4), at => "S:/{at}")
+    for folder in folders {
+      inventory.add("{folder},folder,{owners[rng.below(owners.size)]}\n")
+    }
+
+    // All of the folders really belong to sales, so either hold should reach them.
+    target = if rng.below(2) == 0 { "team,sales" } else { "person,ann" }
+    printed = run_with(Files {
+      inventory,
+      moves: "2026-01-01,ann,join,sales",
+      holds: "acme,place,{target},,",
+    })
+
+    for folder in folders {
+      is_preserved = printed.any(line => line.contains("preserve folder {folder}:"))
+      expect warnings_in(printed).any(warning => warning.contains(folder)) != is_preserved
+    }
+  })
+}
+
 type Files { holds: Text = "", moves: Text = "", inventory: Text = "" }
 
 fn amendment_row(hold: Str, action: Str, target: Target, first: Int, last: Int) -> Text {
@@ -638,7 +663,7 @@ fn Files.write(self) -> Text {
 
 // Returns what the run printed.
 fn play_run(edit rng: random.Rng, edit desk: Desk, today: Int) -> List<Text> {
-  var files = Files {}, next = copy desk, is_refused = false
+  var files = Files {}, steps = List<Step>(), next = copy desk, is_refused = false
   for _ in 0..rng.below(9) {
     step = draw_step(edit rng)
 
@@ -648,6 +673,7 @@ fn play_run(edit rng: random.Rng, edit desk: Desk, today: Int) -> List<Text> {
     if next.model.refuses(step) { is_refused = true }
     files.add(step)
     next.apply(step)
+    steps.push(step)
   }
 
   chase_after = rng.below(9)
@@ -662,6 +688,11 @@ fn play_run(edit rng: random.Rng, edit desk: Desk, today: Int) -> List<Text> {
   expected = desk.changes(today, Set()) + desk.overdue(today, chase_after)
   printed = output_of(command)
   expect printed[..printed.find("Warnings:") else printed.size] == expected
+
+  // The model leaves out the other warnings, which come first.
+  warnings = warnings_in(printed)
+  first = warnings.find_where(warning => warning.contains("folder")) else warnings.size
+  expect warnings[first..] == desk.folder_warnings(steps)
   printed
 }
 

@@ -94,6 +94,26 @@ fn Model.is_member(self, person: Text, team: Text, day: Day) -> Bool {
   is_in
 }
 
+pub fn Model.was_ever_joined(self, team: Text) -> Bool {
+  @moves.any(((_, move)) => move.change == :join(team))
+}
+
+// Each open hold with each team that it names for any day. Teams come in the order first named.
+pub fn Model.held_teams(self) -> List<(Text, Text)> {
+  var found = List<(Text, Text)>()
+  for (_, target) in @placed {
+    :team(team) = target else continue
+    for (hold, other) in @placed {
+      has_days = @named.any(((by, named, _)) => by == hold and named == target)
+      if other == target and has_days and not @closed.has(hold) {
+        _ = found.push_unique((hold, team))
+      }
+    }
+  }
+
+  found
+}
+
 // The targets through which the hold covers this day of the store.
 pub fn Model.reasons(self, hold: Text, store: Text, day: Day) -> List<Target> {
   var targets: List<Target> = [:store(store)]
