@@ -1,9 +1,6 @@
 # Notes
 
 ## Open questions
-- **A misspelled owner.** A folder that's listed for "sails" escapes a hold on "sales" with no warning.
-  Should a run warn of a held team with no folder, or of a folder whose team nobody has joined? Either
-  would also warn, on every run, of teams that really are like that.
 - **Stores that differ only in case,** such as /d/Sales and /d/sales, are one store, and instructions
   name just the first. Does any of your systems tell them apart? If so, the second isn't preserved.
 - **A replacement waits afresh.** An unconfirmed preserve that's replaced on its sixth day isn't chased
@@ -17,6 +14,7 @@
 4. Every day that an open hold covers is preserved, and every preserved day is traceable to a hold.
 5. An instruction is chased until it's confirmed, or withdrawn and replaced.
 6. A run is recorded whole or not at all, and no instruction goes out that wasn't recorded.
+7. A held team with no folder is warned of on every run.
 
 ## Other rules
 - Names are matched without regard to case or surrounding spaces, and are shown as first spelled. So
@@ -40,6 +38,12 @@
 - A leave of a team that the person isn't in adds no days, and nor does a second exit with no join
   since the first. Each run warns of it while a hold names that team or that person.
 - A store that an inventory leaves out stays held, and that run warns of it.
+- Every run warns of each open hold that names a team for any day, if no inventory has ever listed a
+  folder for that team.
+- A run warns of each folder that its own inventory lists for a team that nobody has ever joined,
+  counting that run's moves.
+- The warnings about folders come last, kind by kind in the order above, each once. No warning changes
+  an instruction or the exit code.
 - Instructions cover future days too. So a leave that's dated ahead frees the days after it at once.
 - A hold on days that are already preserved issues nothing. A reminder names the holds of today.
 - An overdue instruction is chased on every run, and so is one whose issue date is in the future.

@@ -124,9 +124,10 @@ handed over to be saved, and at the choice of instructions to chase.
   `pending` or `explain` has shown. Crashes, disk failures and two commands at once are simulated.
 
 Random histories are compared with a day-by-day model. In one test, staff act late and out of order.
-In another, the history is given to the command as CSV files, and all that it prints but the warnings
-is compared with the model. In a third, some of that output is lost, and staff must be left with no
-release of a held day once they read any later output of `run`, `confirm` or `pending`.
+In another, the history is given to the command as CSV files, and all that it prints is compared with
+the model, though of the warnings only those of a team with no folder or a folder with no members. In a
+third, some of that output is lost, and staff must be left with no release of a held day once they
+read any later output of `run`, `confirm` or `pending`.
 
 A register is checked as it's read, and refused if it has an unknown field, spans that are out of
 order, or a store with no ledger, or if its preserved days aren't those that its holds cover. Damage

@@ -2,13 +2,14 @@
 // warnings and not refusals, so that one gap doesn't delay preserving everything else.
 import ./days { date_of }
 import ./holds { StoreName, Target, Term }
+import ./inventory { Kind, Listing }
 import ./register { Register }
 import ./staff { Person, StrayLeave, Team }
 
-fn mailbox_owners(register: Register) -> Set<Person> {
-  var owners = Set<Person>()
+fn owners_of(register: Register, kind: Kind) -> Set<Text> {
+  var owners = Set<Text>()
   for _, store in register.inventory.stores {
-    if store.kind is :mailbox { owners.extend(store.owners) }
+    if store.kind == kind { owners.extend(store.owners) }
   }
 
   owners
@@ -63,7 +64,7 @@ fn leave_gaps(register: Register, leave: StrayLeave) -> List<Text> {
 }
 
 pub fn in_holds(register: Register) -> List<Text> {
-  with_mailbox = mailbox_owners(register)
+  with_mailbox = owners_of(register, :mailbox)
   var gaps = List<Text>()
   for target in register.holds.targets() {
     for term in live_terms(register, target) {
@@ -88,4 +89,27 @@ pub fn in_inventory(register: Register, listed: Set<StoreName>) -> List<Text> {
   }
 
   gaps
+}
+
+// The team's folders may have been listed under a misspelling of its name.
+pub fn teams_without_folders(register: Register) -> List<Text> {
+  with_folder = owners_of(register, :folder)
+  var gaps = List<Text>()
+  for target in register.holds.targets() {
+    if target is :team(team) and not with_folder.has(team) {
+      for term in live_terms(register, target) {
+        gaps.push("{term.hold} names team {team}, which has no folder in the inventory")
+      }
+    }
+  }
+
+  gaps
+}
+
+// A team that nobody has joined may be a misspelling of one that's held.
+pub fn folders_without_members(register: Register, listed: [Listing]) -> List<Text> {
+  gaps = listed
+    .filter(row => row.kind is :folder and not register.staff.was_ever_joined(row.owner))
+    .map(row => "folder {row.store} is listed for team {row.owner}, which nobody has joined")
+  Set.of(gaps).keys()
 }

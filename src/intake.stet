@@ -5,8 +5,8 @@ import time { Date }
 import unicode
 import ./coverage { covers }
 import ./days { Day, Days, earliest, latest }
-import ./holds { HoldName, Refusal, StoreName, Target }
-import ./inventory { Kind, OtherKind, Store }
+import ./holds { HoldName, Refusal, Target }
+import ./inventory { Kind, Listing, OtherKind, Store }
 import ./names { NameKind, as_read }
 import ./register { Register }
 import ./staff { Change, Move, Person, Team, only_a_leave_takes_out }
@@ -79,8 +79,8 @@ fn read_rows(text: Str, columns: [Str]) -> List<Row> {
   rows
 }
 
-// Returns the stores that the file lists.
-pub fn read_inventory(edit register: Register, text: Str) -> Set<StoreName> {
+// Returns the file's rows.
+pub fn read_inventory(edit register: Register, text: Str) -> List<Listing> {
   claim register.only_adds_stores_to(old register)
 
   // No inventory takes any day of any store out of a hold.
@@ -93,7 +93,7 @@ pub fn read_inventory(edit register: Register, text: Str) -> Set<StoreName> {
       }
   }
 
-  var listed = Set<StoreName>()
+  var listed = List<Listing>()
   for row in read_rows(text, ["store", "kind", "owner"]) {
     invariant register.only_adds_stores_to(old register)
 
@@ -110,7 +110,7 @@ pub fn read_inventory(edit register: Register, text: Str) -> Set<StoreName> {
       fail row.refusal("{store} is already the name of a {e.known.name}")
     }
 
-    _ = listed.add(store)
+    listed.push(Listing { store, kind, owner })
   }
 
   listed

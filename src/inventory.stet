@@ -10,6 +10,9 @@ pub data Store { name: StoreName, kind: Kind, owners: List<Text> }
 
 pub fn Store.describe(self) -> Text { "{@kind.name} {@name}" }
 
+// One row of an inventory file, with its names matched.
+pub data Listing { store: StoreName, kind: Kind, owner: Text }
+
 pub data OtherKind { known: Kind }
 
 pub type Inventory { pub readonly stores: Map<StoreName, Store> = Map() }

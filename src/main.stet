@@ -3,8 +3,8 @@ import cli
 import io
 import system
 import time { Date }
-import ./holds { StoreName }
 import ./intake { BadLine }
+import ./inventory { Listing }
 import ./register { Register, UnknownInstruction }
 import ./report
 import ./storage
@@ -134,7 +134,7 @@ fn run(folder: Path, date: Date, options: Run) -> Text {
     }
   }
 
-  var listed: Set<StoreName>? = none
+  var listed: List<Listing>? = none
   (before, after) = change_register(folder, date, options.dry_run, (edit register) => {
     take_in(options.inventory, text => listed = intake.read_inventory(edit register, text))
     take_in(options.moves, text => intake.read_moves(edit register, text))

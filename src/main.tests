@@ -39,7 +39,11 @@ fn with_company(scene: fn()) {
   scenarios.run(main, autostart: false, () => {
     write_file("stores.csv", "store,kind,owner\nann@co,mailbox,ann\nS:/Deals,folder,sales\n")
     expect output_of("init") == ["Started an empty register."]
-    expect output_of("run --inventory stores.csv") == ["No new instructions."]
+    expect output_of("run --inventory stores.csv") == [
+      "No new instructions.",
+      "Warnings:",
+      "  folder S:/Deals is listed for team sales, which nobody has joined",
+    ]
     expect move("2026-03-01,ann,join,sales") == ["No new instructions."]
     expect amend("acme,place,team,sales,2026-01-01,") == [
       "New instructions:",
@@ -308,6 +312,7 @@ test "each run warns of what an open hold can't reach, until that's mended" with
         "  beta names team sails, which nobody has joined",
         "  beta names store S:/Old, which isn't in the inventory",
         "  acme names team sales, which cy left on 2026-05-01 with no earlier join",
+        "  beta names team sails, which has no folder in the inventory",
       ]
 
     _ = amend("beta,lift,person,anne,,\nbeta,lift,team,sails,,")
@@ -323,6 +328,7 @@ test "each run warns of what an open hold can't reach, until that's mended" with
       "  #5 preserve folder S:/Old: all dates (for beta)",
       "Warnings:",
       "  S:/Deals is still held, but this inventory doesn't list it",
+      "  folder S:/Old is listed for team it, which nobody has joined",
     ]
   })
 }

@@ -2,7 +2,7 @@
 import time { Date }
 import ./gaps
 import ./holds { StoreName }
-import ./inventory { Store }
+import ./inventory { Listing, Store }
 import ./ledger { Instruction }
 import ./register { Register }
 
@@ -86,12 +86,17 @@ pub fn changes(before: Register, after: Register) -> Text {
     }
 }
 
-// `listed` is the stores in this run's inventory, if it had one.
-pub fn warnings(before: Register, after: Register, listed: Set<StoreName>?) -> Text {
+// `listed` is the rows of this run's inventory, if it had one.
+pub fn warnings(before: Register, after: Register, listed: List<Listing>?) -> Text {
   var lines = after.holds.reopened_since(before.holds)
     .map(hold => "{hold} was closed, and is now open again with all that it named before")
   lines.append(gaps.in_holds(after))
-  if listed is some(stores) { lines.append(gaps.in_inventory(after, stores)) }
+  if listed is some(rows) {
+    lines.append(gaps.in_inventory(after, Set.of(rows.map(row => row.store))))
+  }
+
+  lines.append(gaps.teams_without_folders(after))
+  if listed is some(rows) { lines.append(gaps.folders_without_members(after, rows)) }
   section("Warnings:", lines)
 }
 

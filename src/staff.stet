@@ -207,6 +207,8 @@ pub fn Staff.members_of(self, team: Str) -> List<Person> {
   roster.keys()
 }
 
+pub fn Staff.was_ever_joined(self, team: Str) -> Bool { @rosters.has(team) }
+
 // The person left the team on this day, so they were in it, but no join says since when.
 pub data StrayLeave {
   person: Person,
