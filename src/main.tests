@@ -627,6 +627,44 @@ test "each folder that a misspelling keeps out of a hold is named in a warning" 
   })
 }
 
+test "a folder that's spelled two ways is one store, and the run says so" with scenarios {
+  with_empty_register(() => {
+    files = Files {
+      inventory: "ann@co,mailbox,ann\nANN@co,mailbox,ann\n"
+        + "/d/Sales,folder,sales\n/d/sales,folder,ops\n/d/sales,folder,sales\n",
+      moves: "2026-01-01,ann,join,sales\n2026-02-01,ann,join,ops\n",
+      holds: "acme,place,team,ops,2026-01-01,\n",
+    }
+
+    expect run_with(files, is_dry_run: true) == [
+      "DRY RUN: nothing was recorded, so don't act on this.",
+      "New instructions:",
+      "  #1 preserve mailbox ann@co: 2026-02-01 onward (for acme)",
+      "  #2 preserve folder /d/Sales: 2026-01-01 onward (for acme)",
+      "Warnings:",
+      "  folder /d/sales is taken to be /d/Sales, so check that they're the same",
+    ]
+  })
+}
+
+test "the warnings about folders follow the others, kind by kind, each once" with scenarios {
+  with_company(() => {
+    files = Files {
+      inventory: "s:/deals,folder,sails\nS:/Old,folder,it\ns:/deals,folder,SAILS\n",
+      holds: "beta,place,team,ops,,\nbeta,place,team,OPS,,\n",
+    }
+
+    expect warnings_in(run_with(files)) == [
+      "beta names team ops, which nobody has joined",
+      "ann@co is still held, but this inventory doesn't list it",
+      "beta names team ops, which has no folder in the inventory",
+      "folder S:/Deals is listed for team sails, which nobody has joined",
+      "folder S:/Old is listed for team it, which nobody has joined",
+      "folder s:/deals is taken to be S:/Deals, so check that they're the same",
+    ]
+  })
+}
+
 type Files { holds: Text = "", moves: Text = "", inventory: Text = "" }
 
 fn amendment_row(hold: Str, action: Str, target: Target, first: Int, last: Int) -> Text {
