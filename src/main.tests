@@ -647,6 +647,35 @@ test "a folder that's spelled two ways is one store, and the run says so" with s
   })
 }
 
+test "staff are given each listed folder's own spelling, or else warned of it once" (seed: u64)
+    with scenarios {
+  with_empty_register(() => {
+    spellings: List<Text> = ["/d/Zoë", "/d/zoë", "/D/ZOË", "/d/Zoe\u{308}"]
+    spaces: List<Text> = ["", " ", "\u{a0}"]
+    var rng = random.new(seed), holds = "acme,place,team,sales,,\n"
+
+    // A hold may be the first to spell it.
+    if rng.below(2) == 0 { holds.add("acme,place,store,{spellings[rng.below(4)]},,\n") }
+    _ = run_with(Files { holds, moves: "2026-01-01,ann,join,sales" })
+
+    for _ in 0..3 {
+      typed = List.filled_by(1 + rng.below(4), _ => spellings[rng.below(4)])
+      var inventory = ""
+      for name in typed {
+        inventory.add("{spaces[rng.below(3)]}{name}{spaces[rng.below(3)]},folder,sales\n")
+        inventory.add("{name}@co,mailbox,ann\n")
+      }
+
+      warnings = warnings_in(run_with(Files { inventory }))
+      ordered = output_of("pending")[1].cut_text("preserve folder ").1?.cut(':').0
+        else panic("the folder is the first store")
+      expect warnings == Set.of(typed)
+        .filter(name => name != ordered)
+        .map(name => "folder {name} is taken to be {ordered}, so check that they're the same")
+    }
+  })
+}
+
 test "the warnings about folders follow the others, kind by kind, each once" with scenarios {
   with_company(() => {
     files = Files {
