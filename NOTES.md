@@ -1,8 +1,6 @@
 # Notes
 
 ## Open questions
-- **Stores that differ only in case,** such as /d/Sales and /d/sales, are one store, and instructions
-  name just the first. Does any of your systems tell them apart? If so, the second isn't preserved.
 - **A replacement waits afresh.** An unconfirmed preserve that's replaced on its sixth day isn't chased
   until the thirteenth. Should it be chased from the date of the first?
 
@@ -42,6 +40,8 @@
   folder for that team.
 - A run warns of each folder that its own inventory lists for a team that nobody has ever joined,
   counting that run's moves.
+- A run warns when its own inventory spells a folder differently from the instructions, surrounding
+  spaces aside. Mailboxes get no such warning.
 - The warnings about folders come last, kind by kind in the order above, each once. No warning changes
   an instruction or the exit code.
 - Instructions cover future days too. So a leave that's dated ahead frees the days after it at once.

@@ -68,6 +68,11 @@ They're CSV with the headers above, and need only have what's new. Dates include
 A hold on a team covers its folders, and each member's mailboxes for the days that they were in it.
 A hold on a person covers their mailboxes, and each team's folders for the days that they were in it.
 
+**Stores whose names differ only in case are one store,** and instructions give just the first
+spelling. So if a system of yours keeps /d/Sales and /d/sales apart, only one is ordered preserved. A
+run warns when its inventory spells a folder differently from the instructions. If they really are
+two, rename one. Mailboxes get no such warning.
+
 **Don't give a holds file twice.** Its rows carry no date, so it acts again. An old `lift` or `close`
 would undo a later `place`, and release those days. `--dry-run` shows what a file would do.
 

@@ -113,3 +113,11 @@ pub fn folders_without_members(register: Register, listed: [Listing]) -> List<Te
     .map(row => "folder {row.store} is listed for team {row.owner}, which nobody has joined")
   Set.of(gaps).keys()
 }
+
+// Instructions give only a folder's first spelling, and some systems tell the spellings apart.
+pub fn respelled_folders(listed: [Listing]) -> List<Text> {
+  gaps = listed
+    .filter(row => row.kind is :folder and row.typed != row.store)
+    .map(row => "folder {row.typed} is taken to be {row.store}, so check that they're the same")
+  Set.of(gaps).keys()
+}

@@ -110,7 +110,7 @@ pub fn read_inventory(edit register: Register, text: Str) -> List<Listing> {
       fail row.refusal("{store} is already the name of a {e.known.name}")
     }
 
-    listed.push(Listing { store, kind, owner })
+    listed.push(Listing { store, typed: row.cell("store"), kind, owner })
   }
 
   listed

@@ -10,8 +10,8 @@ pub data Store { name: StoreName, kind: Kind, owners: List<Text> }
 
 pub fn Store.describe(self) -> Text { "{@kind.name} {@name}" }
 
-// One row of an inventory file, with its names matched.
-pub data Listing { store: StoreName, kind: Kind, owner: Text }
+// One row of an inventory file, with its names matched. `typed` is how the row spelled the store.
+pub data Listing { store: StoreName, typed: Text, kind: Kind, owner: Text }
 
 pub data OtherKind { known: Kind }
 

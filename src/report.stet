@@ -96,7 +96,11 @@ pub fn warnings(before: Register, after: Register, listed: List<Listing>?) -> Te
   }
 
   lines.append(gaps.teams_without_folders(after))
-  if listed is some(rows) { lines.append(gaps.folders_without_members(after, rows)) }
+  if listed is some(rows) {
+    lines.append(gaps.folders_without_members(after, rows))
+    lines.append(gaps.respelled_folders(rows))
+  }
+
   section("Warnings:", lines)
 }
 
