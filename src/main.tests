@@ -694,6 +694,66 @@ test "the warnings about folders follow the others, kind by kind, each once" wit
   })
 }
 
+test "a replaced preserve is chased from the day that it was first asked" with scenarios {
+  with_empty_register(() => {
+    placed = Files {
+      inventory: "ann@co,mailbox,ann\nbob@co,mailbox,bob\n",
+      holds: "acme,place,person,ann,2026-01-01,\nacme,place,person,bob,2026-01-01,\n",
+    }
+
+    expect run_with(placed, day: 1) == [
+      "New instructions:",
+      "  #1 preserve mailbox ann@co: 2026-01-01 onward (for acme)",
+      "  #2 preserve mailbox bob@co: 2026-01-01 onward (for acme)",
+    ]
+    amended = Files {
+      inventory: "cy@co,mailbox,cy\n",
+      holds: "acme,lift,person,ann,2026-01-01,2026-01-31\n",
+    }
+
+    expect run_with(amended, day: 7) == [
+      "Withdrawn and replaced, so don't carry these out:",
+      "  #1 preserve mailbox ann@co: 2026-01-01 onward (for acme)",
+      "New instructions:",
+      "  #3 preserve mailbox ann@co: 2026-02-01 onward (for acme)",
+      "  #4 release mailbox ann@co: 2026-01-01 to 2026-01-31",
+      "Warnings:",
+      "  ann@co is still held, but this inventory doesn't list it",
+      "  bob@co is still held, but this inventory doesn't list it",
+    ]
+    expect run_with(Files {}, day: 8) == [
+      "No new instructions.",
+      "Overdue, so please carry out and confirm:",
+      "  #2 preserve mailbox bob@co: 2026-01-01 onward (for acme), issued 2027-01-01",
+      "  #3 preserve mailbox ann@co: 2026-02-01 onward (for acme), issued 2027-01-07, first asked 2027-01-01",
+    ]
+
+    // Bob's new preserve shares no day with his old one, so it waits afresh.
+    holds = "acme,lift,person,ann,2026-02-01,2026-02-28\nacme,lift,person,bob,,\n"
+      + "acme,place,person,bob,2025-01-01,2025-12-31\n"
+    expect run_with(Files { holds }, day: 13) == [
+      "Withdrawn and replaced, so don't carry these out:",
+      "  #2 preserve mailbox bob@co: 2026-01-01 onward (for acme)",
+      "  #3 preserve mailbox ann@co: 2026-02-01 onward (for acme)",
+      "New instructions:",
+      "  #5 preserve mailbox ann@co: 2026-03-01 onward (for acme)",
+      "  #6 release mailbox ann@co: 2026-02-01 to 2026-02-28",
+      "  #7 preserve mailbox bob@co: 2025-01-01 to 2025-12-31 (for acme)",
+      "  #8 release mailbox bob@co: 2026-01-01 onward",
+      "Overdue, so please carry out and confirm:",
+      "  #5 preserve mailbox ann@co: 2026-03-01 onward (for acme), issued 2027-01-13, first asked 2027-01-01",
+    ]
+    expect output_of("pending") == [
+      "Waiting:",
+      "  #4 release mailbox ann@co: 2026-01-01 to 2026-01-31, issued 2027-01-07",
+      "  #5 preserve mailbox ann@co: 2026-03-01 onward (for acme), issued 2027-01-13, first asked 2027-01-01",
+      "  #6 release mailbox ann@co: 2026-02-01 to 2026-02-28, issued 2027-01-13",
+      "  #7 preserve mailbox bob@co: 2025-01-01 to 2025-12-31 (for acme), issued 2027-01-13",
+      "  #8 release mailbox bob@co: 2026-01-01 onward, issued 2027-01-13",
+    ]
+  })
+}
+
 type Files { holds: Text = "", moves: Text = "", inventory: Text = "" }
 
 fn amendment_row(hold: Str, action: Str, target: Target, first: Int, last: Int) -> Text {
