@@ -45,6 +45,7 @@ type Slip {
   days: List<Int>,
   holds: List<Text>,
   issued: Int,
+  first_asked: Int,
   withdrawn: Int? = none,
   confirmed: Int? = none,
 }
@@ -128,8 +129,16 @@ pub fn Desk.changes(edit self, today: Int, take doubtful: Set<(Text, Int)>) -> L
       })
 
       if days.is_empty() { continue }
+      var first_asked = today
+      for number in withdrawn {
+        gone = @slips[number - 1]
+        if is_release or gone.is_release or gone.store != store { continue }
+        if gone.days.any(day => days.has(day)) { first_asked = min(first_asked, gone.first_asked) }
+      }
+
       holds = @holds_on(store, days)
-      @slips.push(Slip { number: @slips.size + 1, is_release, store, days, holds, issued: today })
+      number = @slips.size + 1
+      @slips.push(Slip { number, is_release, store, days, holds, issued: today, first_asked })
     }
   }
 
@@ -159,15 +168,17 @@ pub fn Desk.confirm(edit self, numbers: [Int], today: Int) -> List<Text> {
 }
 
 fn Desk.reminders(self, is_wanted: fn(Slip) -> Bool) -> List<Text> {
-  @slips
-    .filter(slip => slip.is_waiting() and is_wanted(slip))
-    .map(slip => "{@line(slip, @holds_on(slip.store, slip.days))}, issued {january(slip.issued)}")
+  @slips.filter(slip => slip.is_waiting() and is_wanted(slip)).map(slip => {
+    line = "{@line(slip, @holds_on(slip.store, slip.days))}, issued {january(slip.issued)}"
+    if slip.first_asked == slip.issued { return line }
+    "{line}, first asked {january(slip.first_asked)}"
+  })
 }
 
 pub fn Desk.overdue(self, today: Int, chase_after: Int) -> List<Text> {
   under(
     "Overdue, so please carry out and confirm:",
-    @reminders(slip => today >= slip.issued + chase_after or today < slip.issued),
+    @reminders(slip => today >= slip.first_asked + chase_after or today < slip.issued),
   )
 }
 

@@ -168,9 +168,35 @@ spec fn Ledger.keeps_instructions_of(self, earlier: Ledger, today: Date) -> Bool
     }
 }
 
+// This is chased whenever the other would be, on any date from the other's issue onward.
+spec fn Instruction.is_chased_as_soon_as(self, other: Instruction) -> Bool {
+  every date: Date, chase_after: Int {
+    if date.day_number() >= other.issued.day_number() and other.is_overdue(date, chase_after) {
+      @is_overdue(date, chase_after)
+    }
+  }
+}
+
+spec fn Instruction.asks_to_preserve(self, day: Int) -> Bool {
+  @is_waiting() and @action is :preserve and @days.has(day)
+}
+
+// A day that staff had been asked to preserve, and that's still held, is chased no later.
+spec fn Ledger.delays_no_chasing(self, earlier: Ledger) -> Bool {
+  every was in earlier.instructions {
+    every day: Int {
+      if was.asks_to_preserve(day) and @preserved.has(day) {
+        any now in @instructions { now.asks_to_preserve(day) and now.is_chased_as_soon_as(was) }
+      }
+    }
+  }
+}
+
 pub spec fn Ledger.follows(self, earlier: Ledger, today: Date) -> Bool {
   opaque
-  @orders_changes_since(earlier) and @keeps_instructions_of(earlier, today)
+  @orders_changes_since(earlier)
+    and @keeps_instructions_of(earlier, today)
+    and @delays_no_chasing(earlier)
 }
 
 // The new instructions have numbers above `low`, up to and including `high`.
