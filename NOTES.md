@@ -1,8 +1,9 @@
 # Notes
 
 ## Open questions
-- **A replacement waits afresh.** An unconfirmed preserve that's replaced on its sixth day isn't chased
-  until the thirteenth. Should it be chased from the date of the first?
+- **Replacing a preserve that's dated in the future.** It's chased on every run, only because of its
+  date. Its replacement is first asked today, the earlier of the two dates, and so isn't chased for 7
+  days. That's the one exception to rule 8. Should the replacement be chased at once?
 
 ## Rules that must always hold
 1. Nothing is released while any open hold covers it. That includes a release that was issued
@@ -13,6 +14,8 @@
 5. An instruction is chased until it's confirmed, or withdrawn and replaced.
 6. A run is recorded whole or not at all, and no instruction goes out that wasn't recorded.
 7. A held team with no folder is warned of on every run.
+8. Replacing an unconfirmed preserve never delays the chasing of its days that are still held.
+9. Existing registers still open, and the same days are preserved and released as before.
 
 ## Other rules
 - Names are matched without regard to case or surrounding spaces, and are shown as first spelled. So
@@ -46,6 +49,11 @@
   an instruction or the exit code.
 - Instructions cover future days too. So a leave that's dated ahead frees the days after it at once.
 - A hold on days that are already preserved issues nothing. A reminder names the holds of today.
+- A preserve is first asked on its issue date. If it shares a day with waiting preserves that the same
+  command withdraws in that store, it takes the earliest of that date and their first-asked dates.
+- A preserve is chased from its first-asked date, even in the run that issues it. A release waits from
+  its own issue, and so does a preserve that was saved before there were first-asked dates.
+- Where a preserve's two dates differ, reminders and `pending` give both. Other output doesn't.
 - An overdue instruction is chased on every run, and so is one whose issue date is in the future.
 - `pending` and `explain` first flush the register to the disk, and show nothing if that fails.
 - Confirming twice changes nothing, and a confirmation can't be taken back.

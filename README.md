@@ -51,6 +51,9 @@ only if it was carried out anyway, and the command will issue whatever puts that
 output was lost, `run`, `confirm` and `pending` repeat that a release is withdrawn for as long as a
 preserve of any of its days is waiting.
 
+Replacing a preserve doesn't restart its wait. The new one is chased from when it was first asked, and
+its reminder then ends like this: `, issued 2027-01-07, first asked 2027-01-01`.
+
 The exit code is 1 if the input was refused, 2 for a wrong option or a file that can't be read, and
 3 if saving or printing failed. After 1 or 2, nothing was recorded.
 
@@ -113,6 +116,8 @@ handed over to be saved, and at the choice of instructions to chase.
   changes an earlier one. It leaves the holds, the moves and the inventory as they were.
 - **Chasing.** The instructions that are picked to be chased are just the waiting ones that are overdue
   or dated in the future, whether preserves or releases. No run that succeeds skips its reminders.
+  If a run replaces a waiting preserve, each of its days that's still held is chased at least as soon
+  as before, on any date from the old one's issue onward.
 - **Saving.** A run saves once at most, and a dry run never does. Apart from a dry run, new instructions
   are reported only from a register that has been saved.
 
@@ -122,9 +127,10 @@ handed over to be saved, and at the choice of instructions to chase.
 - All printed text, including that each picked instruction gets a line with all of its days, which
   instructions are listed as new, withdrawn or pending, which withdrawals are repeated, and which
   stores `explain` shows.
-- That no two instructions share a number, and that `confirm` issues the right repairs. The number and
-  the holds on a new instruction, and the days to repair, are proved only for one store at a time.
-- The warnings, and that a saved register reads back the same.
+- That no two instructions share a number, and that `confirm` issues the right repairs. The number, the
+  holds and the exact first-asked date of a new instruction, and the days to repair, are proved only for
+  one store at a time.
+- The warnings, that a saved register reads back the same, and that an older one opens.
 - That a run or a confirmation is recorded whole or not at all, and that a power cut can't take back what
   `pending` or `explain` has shown. Crashes, disk failures and two commands at once are simulated.
 

@@ -15,19 +15,22 @@ pub data Instruction {
   issued: Date,
   confirmed: Date? = none,
   withdrawn: Date? = none,
+  asked_earlier: Date? = none,  // when a preserve that it replaced was first asked, if earlier
 }
 
 pub fn Instruction.is_waiting(self) -> Bool { @confirmed is none and @withdrawn is none }
+
+pub fn Instruction.first_asked(self) -> Date { @asked_earlier else @issued }
 
 // One that's dated in the future is chased too, or a mistyped year would silence it.
 pub fn Instruction.is_overdue(self, today: Date, chase_after: Int) -> Bool {
   claim result
     == (@confirmed is none
       and @withdrawn is none
-      and (today.day_number() >= @issued.day_number() + chase_after
+      and (today.day_number() >= @first_asked().day_number() + chase_after
         or today.day_number() < @issued.day_number()))
 
-  @is_waiting() and not (0 <= time.days_between(@issued, today) < chase_after)
+  @is_waiting() and (time.days_between(@first_asked(), today) >= chase_after or today < @issued)
 }
 
 // Carrying this out would release a held day, or preserve a free one.
@@ -105,6 +108,7 @@ fn issue(
   days: Days,
   coverage: Coverage,
   today: Date,
+  first_asked: Date,
   edit last_number: Int,
 ) -> List<Instruction> {
   claim result.size <= 1 and last_number == old last_number + result.size
@@ -113,6 +117,7 @@ fn issue(
       and instruction.number == last_number
       and instruction.action == action
       and instruction.days == days
+      and instruction.first_asked() == first_asked
   }
 
   claim every any_action: Action, day: Int {
@@ -121,7 +126,9 @@ fn issue(
 
   if days.is_empty() { return [] }
   last_number += 1
-  [Instruction { number: last_number, action, days, holds: coverage.holds_on(days), issued: today }]
+  holds = coverage.holds_on(days)
+  asked_earlier: Date? = if first_asked == today { none } else { first_asked }
+  [Instruction { number: last_number, action, days, holds, issued: today, asked_earlier }]
 }
 
 spec fn any_overtaken_on(instructions: [Instruction], held: Days, day: Int) -> Bool {
@@ -142,6 +149,45 @@ fn Ledger.days_in_doubt(self, held: Days) -> Days {
   }
 
   doubtful
+}
+
+spec fn Instruction.asks_to_preserve(self, day: Int) -> Bool {
+  @is_waiting() and @action is :preserve and @days.has(day)
+}
+
+// This is a preserve that has to be withdrawn, and it shares a day with a new preserve of `days`.
+fn Instruction.is_replaced_by(self, days: Days, held: Days) -> Bool {
+  claim result
+    == (@is_overtaken(held) and any day: Int { @asks_to_preserve(day) and days.has(day) })
+
+  @is_waiting()
+    and @action is :preserve
+    and not days.intersection(@days).is_empty()
+    and @is_overtaken(held)
+}
+
+// `date` is the earliest of today and the first-asked dates of the preserves that `days` replace.
+spec fn Ledger.first_asks_on(self, date: Date, days: Days, held: Days, today: Date) -> Bool {
+  date.day_number() <= today.day_number()
+    and (every was in @instructions {
+      if was.is_replaced_by(days, held) { date.day_number() <= was.first_asked().day_number() }
+    })
+    and (date == today
+      or any was in @instructions { was.is_replaced_by(days, held) and date == was.first_asked() })
+}
+
+// The date from which a new preserve of these days is chased.
+fn Ledger.first_asked_for(self, days: Days, held: Days, today: Date) -> Date {
+  claim @first_asks_on(result, days, held, today)
+
+  var first = today
+  for instruction in @instructions {
+    if instruction.is_replaced_by(days, held) and instruction.first_asked() < first {
+      first = instruction.first_asked()
+    }
+  }
+
+  first
 }
 
 // The new releases cover exactly the days that have become free, and the new preserves those that
@@ -175,10 +221,6 @@ spec fn Instruction.is_chased_as_soon_as(self, other: Instruction) -> Bool {
       @is_overdue(date, chase_after)
     }
   }
-}
-
-spec fn Instruction.asks_to_preserve(self, day: Int) -> Bool {
-  @is_waiting() and @action is :preserve and @days.has(day)
 }
 
 // A day that staff had been asked to preserve, and that's still held, is chased no later.
@@ -227,15 +269,29 @@ pub fn Ledger.settle(edit self, coverage: Coverage, today: Date, edit last_numbe
     instruction.number == old last_number + at + 1 and instruction.is_fresh(coverage, today)
   }
 
+  // A release waits from its own issue, and a preserve from when it was first asked.
+  claim every instruction in @instructions[earlier.size..] {
+    match instruction.action {
+      :release => instruction.first_asked() == today
+      :preserve =>
+        (old self).first_asks_on(instruction.first_asked(), instruction.days, held, today)
+    }
+  }
+
   doubtful = @days_in_doubt(coverage.held)
   to_preserve = coverage.held.without(@preserved.without(doubtful))
   to_release = @preserved.union(doubtful).without(coverage.held)
+  first_asked = @first_asked_for(to_preserve, coverage.held, today)
   for edit instruction in @instructions {
     if instruction.is_overtaken(coverage.held) { instruction.withdrawn = today }
   }
 
-  @instructions.append(issue(:preserve, to_preserve, coverage, today, edit last_number))
-  @instructions.append(issue(:release, to_release, coverage, today, edit last_number))
+  @instructions.append(
+    issue(:preserve, to_preserve, coverage, today, first_asked, edit last_number)
+  )
+  @instructions.append(
+    issue(:release, to_release, coverage, today, first_asked: today, edit last_number)
+  )
   @preserved = coverage.held
   @disturbed = Days.empty()
 }

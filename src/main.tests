@@ -428,6 +428,7 @@ test "a run that issues and warns still chases, but not what it withdraws" with 
       "  #4 release mailbox ann@co: 2026-10-01 onward",
       "Overdue, so please carry out and confirm:",
       "  #2 preserve folder S:/Deals: 2026-01-01 onward (for acme), issued 2027-01-01",
+      "  #3 preserve mailbox ann@co: 2026-03-01 to 2026-09-30 (for acme), issued 2027-01-08, first asked 2027-01-01",
       "Warnings:",
       "  acme names team sales, whose member bob has no mailbox in the inventory",
     ]
@@ -750,6 +751,50 @@ test "a replaced preserve is chased from the day that it was first asked" with s
       "  #6 release mailbox ann@co: 2026-02-01 to 2026-02-28, issued 2027-01-13",
       "  #7 preserve mailbox bob@co: 2025-01-01 to 2025-12-31 (for acme), issued 2027-01-13",
       "  #8 release mailbox bob@co: 2026-01-01 onward, issued 2027-01-13",
+    ]
+  })
+}
+
+test "a replacement that's dated in the future is chased, however lately it was first asked"
+    with scenarios {
+  with_company(() => {
+    _ = output_of("confirm 2")
+    _ = run_with(Files { moves: "2026-09-30,ann,exit," }, day: 30)
+    _ = output_of("confirm 4")
+    expect run_with(Files {}, day: 2) == [
+      "No new instructions.",
+      "Overdue, so please carry out and confirm:",
+      "  #3 preserve mailbox ann@co: 2026-03-01 to 2026-09-30 (for acme), issued 2027-01-30, first asked 2027-01-01",
+    ]
+  })
+}
+
+// It was saved before instructions had a first-asked date. #2 and #3 replaced #1.
+const older_register = `{"spellings":{"first_by_key":{"store:ann@co":"ann@co","person:ann":"ann",`
+  + `"hold:acme":"acme"}},"holds":{"open_by_name":{"acme":true},"terms":[[{"person":"ann"},`
+  + `{"acme":{"spans":[{"first":20485,"last":2932896}]}}]]},"staff":{"moves":{},"rosters":{}},`
+  + `"inventory":{"stores":{"ann@co":{"name":"ann@co","kind":"mailbox","owners":["ann"]}}},`
+  + `"ledgers":{"ann@co":{"preserved":{"spans":[{"first":20485,"last":2932896}]},"instructions":[`
+  + `{"number":1,"action":"preserve","days":{"spans":[{"first":20454,"last":2932896}]},`
+  + `"holds":["acme"],"issued":"2027-01-01","withdrawn":"2027-01-07"},`
+  + `{"number":2,"action":"preserve","days":{"spans":[{"first":20485,"last":2932896}]},`
+  + `"holds":["acme"],"issued":"2027-01-07"},`
+  + `{"number":3,"action":"release","days":{"spans":[{"first":20454,"last":20484}]},`
+  + `"holds":[],"issued":"2027-01-07"}],"disturbed":{"spans":[]}}},"last_number":3}`
+
+test "an older register opens, and its instructions keep their own dates" with scenarios {
+  with_empty_register(() => {
+    write_file(saved, older_register)
+    expect run_with(Files {}, day: 13) == ["No new instructions."]
+    expect run_with(Files { holds: "acme,lift,person,ann,,2026-02-28" }, day: 14) == [
+      "Withdrawn and replaced, so don't carry these out:",
+      "  #2 preserve mailbox ann@co: 2026-02-01 onward (for acme)",
+      "New instructions:",
+      "  #4 preserve mailbox ann@co: 2026-03-01 onward (for acme)",
+      "  #5 release mailbox ann@co: 2026-02-01 to 2026-02-28",
+      "Overdue, so please carry out and confirm:",
+      "  #3 release mailbox ann@co: 2026-01-01 to 2026-01-31, issued 2027-01-07",
+      "  #4 preserve mailbox ann@co: 2026-03-01 onward (for acme), issued 2027-01-14, first asked 2027-01-07",
     ]
   })
 }

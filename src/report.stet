@@ -104,13 +104,18 @@ pub fn warnings(before: Register, after: Register, listed: List<Listing>?) -> Te
   section("Warnings:", lines)
 }
 
+fn waiting_since(instruction: Instruction) -> Text {
+  date = instruction.asked_earlier else return "issued {instruction.issued}"
+  "issued {instruction.issued}, first asked {date}"
+}
+
 // A reminder names the holds that cover its days now, since the first ones may have closed.
 fn reminders(register: Register, waiting: [Entry]) -> List<Text> {
   claim result.size == waiting.size
 
   waiting.map(entry => {
     holds = register.coverage(entry.store).holds_on(entry.instruction.days)
-    "{describe(entry.store, entry.instruction, holds)}, issued {entry.instruction.issued}"
+    "{describe(entry.store, entry.instruction, holds)}, {waiting_since(entry.instruction)}"
   })
 }
 
