@@ -107,3 +107,26 @@ test "an exit after a leave, or after a return to another team, isn't warned of"
   moves = between + [Move { day: 10, change: :join("sales") }, Move { day: 30, change: :exit }]
   expect gaps_after(moves, :team("sales")).is_empty()
 }
+
+test "every stray leave is warned of, for each hold that names its team or its person" (seed: u64) {
+  var rng = random.new(seed), register = holding_sales(), expected = Set<Text>()
+  register.holds.place("beta", :person("ann"), Days.always())
+  register.add_store("ann@co", :mailbox, "ann")
+  register.record_move("ann", Move { day: 99, change: :join("sales") })
+  for _ in 0..rng.below(9) {
+    person = if rng.below(2) == 0 { "ann" } else { "bob" }
+    team = if rng.below(2) == 0 { "sales" } else { "legal" }
+    day = Day(rng.below(4))
+    register.record_move(person, Move { day, change: :leave(team) })
+    when = "on {date_of(day)} with no earlier join"
+    if team == "sales" {
+      _ = expected.add("acme names team sales, which {person} left {when}")
+    }
+
+    if person == "ann" {
+      _ = expected.add("beta names person ann, who left team {team} {when}")
+    }
+  }
+
+  expect in_holds(register).sorted() == expected.keys().sorted()
+}
