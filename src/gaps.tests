@@ -130,3 +130,21 @@ test "every stray leave is warned of, for each hold that names its team or its p
 
   expect in_holds(register).sorted() == expected.keys().sorted()
 }
+
+test "every held store that an inventory omits is warned of" (seed: u64) {
+  var rng = random.new(seed), register = holding_sales()
+  var listed = Set<Text>(), expected = List<Text>()
+  for at in 0..rng.below(9) {
+    store = "S:/{at}"
+    is_held = rng.below(3) > 0
+    register.add_store(store, :folder, if is_held { "sales" } else { "legal" })
+    if rng.below(3) == 0 {
+      _ = listed.add(store)
+    } else if is_held {
+      expected.push("{store} is still held, but this inventory doesn't list it")
+    }
+  }
+
+  register.settle(today)
+  expect in_inventory(register, listed) == expected
+}
