@@ -134,6 +134,11 @@ fn run(folder: Path, date: Date, options: Run) -> Text {
     }
   }
 
+  // Every run warns too, even a dry one.
+  claim if succeeds {
+    any report.warnings(_, _, _) returned warned { result.contains(warned) }
+  }
+
   var listed: List<Listing>? = none
   (before, after) = change_register(folder, date, options.dry_run, (edit register) => {
     take_in(options.inventory, text => listed = intake.read_inventory(edit register, text))

@@ -864,7 +864,9 @@ fn play_run(edit rng: random.Rng, edit desk: Desk, today: Int) -> List<Text> {
 
   desk = next
   expected = desk.changes(today, Set()) + desk.overdue(today, chase_after)
+  preview: List<Text>? = if rng.below(3) == 0 { output_of("{command} --dry-run") } else { none }
   printed = output_of(command)
+  if preview is some(lines) { expect lines[1..] == printed }
   expect printed[..printed.find("Warnings:") else printed.size] == expected
 
   // The model leaves out the other warnings, which come first.
