@@ -119,7 +119,8 @@ handed over to be saved, and at the choice of instructions to chase.
   If a run replaces a waiting preserve, each of its days that's still held is chased at least as soon
   as before, on any date from the old one's issue onward.
 - **Warnings.** No run that succeeds leaves its warnings out of what it reports, not even a dry run.
-  What's in them is only tested.
+  The search for held teams with no folder misses none. That its finds are among those warnings is only
+  tested.
 - **Saving.** A run saves once at most, and a dry run never does. Apart from a dry run, new instructions
   are reported only from a register that has been saved.
 
@@ -132,7 +133,7 @@ handed over to be saved, and at the choice of instructions to chase.
 - That no two instructions share a number, and that `confirm` issues the right repairs. The number, the
   holds and the exact first-asked date of a new instruction, and the days to repair, are proved only for
   one store at a time.
-- Which warnings are given, and that a dry run shows all that the real run would.
+- Which warnings are given and in what order, and that a dry run shows all that the real run would.
 - That a saved register reads back the same, and that an older one opens.
 - That a run or a confirmation is recorded whole or not at all, and that a power cut can't take back what
   `pending` or `explain` has shown. Crashes, disk failures and two commands at once are simulated.

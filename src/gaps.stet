@@ -1,12 +1,18 @@
 // Finds where an open hold may not be reaching its records, as after a misspelled name. These are
 // warnings and not refusals, so that one gap doesn't delay preserving everything else.
 import ./days { date_of }
-import ./holds { StoreName, Target, Term }
+import ./holds { HoldName, StoreName, Target, Term }
 import ./inventory { Kind, Listing }
 import ./register { Register }
 import ./staff { Person, StrayLeave, Team }
 
+spec fn owns_any(register: Register, kind: Kind, owner: Text) -> Bool {
+  any _, store in register.inventory.stores { store.kind == kind and store.owners.has(owner) }
+}
+
 fn owners_of(register: Register, kind: Kind) -> Set<Text> {
+  claim every owner: Text { result.has(owner) == owns_any(register, kind, owner) }
+
   var owners = Set<Text>()
   for _, store in register.inventory.stores {
     if store.kind == kind { owners.extend(store.owners) }
@@ -47,6 +53,12 @@ fn term_gaps(
 }
 
 fn live_terms(register: Register, target: Target) -> List<Term> {
+  claim every hold: HoldName, day: Int {
+    if register.holds.names(hold, target, day) {
+      any term in result { term.hold == hold }
+    }
+  }
+
   register.holds.open_terms(target).filter(term => not term.days.is_empty())
 }
 
@@ -91,15 +103,32 @@ pub fn in_inventory(register: Register, listed: Set<StoreName>) -> List<Text> {
   gaps
 }
 
+fn no_folder_gap(hold: Str, team: Str) -> Text {
+  "{hold} names team {team}, which has no folder in the inventory"
+}
+
 // The team's folders may have been listed under a misspelling of its name.
 pub fn teams_without_folders(register: Register) -> List<Text> {
+  claim every hold: HoldName, team: Team, day: Int {
+    if register.holds.names(hold, :team(team), day) and not owns_any(register, :folder, team) {
+      result.has(no_folder_gap(hold, team))
+    }
+  }
+
   with_folder = owners_of(register, :folder)
   var gaps = List<Text>()
-  for target in register.holds.targets() {
-    if target is :team(team) and not with_folder.has(team) {
-      for term in live_terms(register, target) {
-        gaps.push("{term.hold} names team {team}, which has no folder in the inventory")
+  targets = register.holds.targets()
+  for at, target in targets {
+    invariant every hold: HoldName, team: Team, day: Int {
+      if targets[..at].has(:team(team))
+          and register.holds.names(hold, :team(team), day)
+          and not with_folder.has(team) {
+        gaps.has(no_folder_gap(hold, team))
       }
+    }
+
+    if target is :team(team) and not with_folder.has(team) {
+      gaps.append(live_terms(register, target).map(term => no_folder_gap(term.hold, team)))
     }
   }
 

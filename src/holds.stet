@@ -137,7 +137,13 @@ pub fn Holds.has_ever_named(self, target: Target) -> Bool {
 }
 
 // Everything that any hold has ever named.
-pub fn Holds.targets(self) -> List<Target> { @terms.keys() }
+pub fn Holds.targets(self) -> List<Target> {
+  claim every hold: HoldName, target: Target, day: Int {
+    if @names(hold, target, day) { result.has(target) }
+  }
+
+  @terms.keys()
+}
 
 pub fn Holds.reopened_since(self, earlier: Holds) -> List<HoldName> {
   earlier.open_by_name.keys().filter(hold => @is_open(hold) and not earlier.is_open(hold))
