@@ -47,3 +47,15 @@ expect_count ', confirmed ' "$stores"
 expect_count ' preserve ' 0
 "$PROGRAM" pending > out
 expect_count ' release ' "$stores"
+
+# In a second register, nobody has joined any team. Every folder is then spelled another way, and
+# every preserve is replaced.
+sed 's|^S:/|s:/|' stores.csv > respelled.csv
+sed 's/,place,/,lift,/; s/,$/,2021-12-31/' place.csv > lift.csv
+"$PROGRAM" --register other init > out
+"$PROGRAM" --register other --today 2027-01-01 run --inventory stores.csv --holds place.csv > out
+preserves=$(grep -c ' preserve ' out)
+"$PROGRAM" --register other --today 2027-01-08 run --inventory respelled.csv --holds lift.csv > out
+expect_count 'first asked 2027-01-01' "$preserves"
+expect_count ' is listed for team ' $((teams * 2))
+expect_count ' is taken to be ' $((teams * 2))
