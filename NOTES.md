@@ -45,8 +45,8 @@
   counting that run's moves.
 - A run warns when its own inventory spells a folder differently from the instructions, surrounding
   spaces aside. Mailboxes get no such warning.
-- The warnings about folders come last, kind by kind in the order above, each once. No warning changes
-  an instruction or the exit code.
+- Those three kinds of warning follow all others, kind by kind in that order, each once. No warning
+  changes an instruction or the exit code.
 - Instructions cover future days too. So a leave that's dated ahead frees the days after it at once.
 - A hold on days that are already preserved issues nothing. A reminder names the holds of today.
 - A preserve is first asked on its issue date. If it shares a day with waiting preserves that the same

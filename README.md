@@ -82,13 +82,12 @@ would undo a later `place`, and release those days. `--dry-run` shows what a fil
 **To correct a leaving date,** give the right one. The earlier of two dates ends a stay, so if the
 right one is later, also add a `join` on the wrong date, which cancels that leave. For an `exit`, add
 one for each team that the person was in. If the right one is earlier, add no join: the wrong one
-then changes nothing, though runs go on warning of it.
+then changes nothing, though runs go on warning of it. These rows move Ann's leave from 30 June to
+31 December:
 
     date,person,action,team
     2026-06-30,ann,join,sales
     2026-12-31,ann,leave,sales
-
-Those rows move Ann's leave from 30 June to 31 December.
 
 ## What's proved
 
@@ -119,8 +118,7 @@ handed over to be saved, and at the choice of instructions to chase.
   If a run replaces a waiting preserve, each of its days that's still held is chased at least as soon
   as before, on any date from the old one's issue onward.
 - **Warnings.** No run that succeeds leaves its warnings out of what it reports, not even a dry run.
-  The search for held teams with no folder misses none. That its finds are among those warnings is only
-  tested.
+  The search for held teams with no folder misses none, but that it's part of the warnings is only tested.
 - **Saving.** A run saves once at most, and a dry run never does. Apart from a dry run, new instructions
   are reported only from a register that has been saved.
 
