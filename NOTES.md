@@ -1,21 +1,27 @@
 # Notes
 
 ## Open questions
-- **Replacing a preserve that's dated in the future.** It's chased on every run, only because of its
-  date. Its replacement is first asked today, the earlier of the two dates, and so isn't chased for 7
-  days. That's the one exception to rule 8. Should the replacement be chased at once?
+None.
 
 ## Rules that must always hold
 1. Nothing is released while any open hold covers it. That includes a release that was issued
    earlier and is still waiting to be confirmed.
 2. Leaving a team or the company never takes a person's earlier records out of a hold.
 3. A release covers exactly the days that have become free.
-4. Every day that an open hold covers is preserved, and every preserved day is traceable to a hold.
+4. Every day that an open hold covers is preserved, and every preserved day is traceable to a hold
+   that covers or keeps it.
 5. An instruction is chased until it's confirmed, or withdrawn and replaced.
-6. A run is recorded whole or not at all, and no instruction goes out that wasn't recorded.
+6. A run or an approval is recorded whole or not at all, and no instruction goes out that wasn't
+   recorded.
 7. A held team with no folder is warned of on every run.
-8. Replacing an unconfirmed preserve never delays the chasing of its days that are still held.
-9. Existing registers still open, and the same days are preserved and released as before.
+8. Replacing an unconfirmed preserve never delays the chasing of its days that are still held. But
+   the replacement of one that's dated in the future waits from today.
+9. Existing registers still open. Until approval is required, the same days are preserved and released
+   as before.
+10. Once approval is required, no day that a hold covers is later released without an approval for
+    that hold.
+11. An approval frees only days in the requests that it names, and never one that a hold covers or
+    another request keeps.
 
 ## Other rules
 - Names are matched without regard to case or surrounding spaces, and are shown as first spelled. So
@@ -33,7 +39,7 @@
   it. A hold on a person reaches their mailboxes, and a team's folders for just those days too.
 - A store keeps its earlier owners, for all dates, even one that was listed by mistake.
 - Moves may come in any order and are never erased. To undo a mistaken leave, add a join on its date.
-- A leave that's reported late frees the days after its date, unless something else holds them.
+- A leave that's reported late frees the days after its date, unless they're still covered or kept.
 - A join and a leave on one day is a return, so the person stays in the team.
 - The earlier of two leaving dates ends a stay.
 - A leave of a team that the person isn't in adds no days, and nor does a second exit with no join
@@ -47,7 +53,7 @@
   spaces aside. Mailboxes get no such warning.
 - Those three kinds of warning follow all others, kind by kind in that order, each once. No warning
   changes an instruction or the exit code.
-- Instructions cover future days too. So a leave that's dated ahead frees the days after it at once.
+- Instructions cover future days too. So a leave that's dated ahead acts on the days after it at once.
 - A hold on days that are already preserved issues nothing. A reminder names the holds of today.
 - A preserve is first asked on its issue date. If it shares a day with waiting preserves that the same
   command withdraws in that store, it takes the earliest of that date and their first-asked dates.
@@ -55,6 +61,22 @@
   its own issue, and so does a preserve that was saved before there were first-asked dates.
 - Where a preserve's two dates differ, reminders and `pending` give both. Other output doesn't.
 - An overdue instruction is chased on every run, and so is one whose issue date is in the future.
-- `pending` and `explain` first flush the register to the disk, and show nothing if that fails.
+- `pending`, `requests` and `explain` first flush the register to the disk, and show nothing if that fails.
 - Confirming twice changes nothing, and a confirmation can't be taken back.
-- Today is the date in UTC, unless `--today` gives another. It only dates and chases instructions.
+- Today is the date in UTC, unless `--today` gives another. It only dates instructions, requests and
+  approvals, and chases instructions.
+- `require-approval` is for good, and may be repeated. Releases that were already waiting stand.
+- From then on, a day that a hold covered before a run and doesn't after it is kept for that hold, even
+  if another covers it. What a hold covered only partway through a run doesn't count.
+- A kept day counts as held in every rule about days, and `(for …)` names the hold that keeps it. The
+  warnings about what a hold names are only for open holds.
+- A run makes one request for each hold and cause. The cause is `closed` if the hold ends the run
+  closed, else `moves` for days that it would have lost with no holds file, and `lifted` for the rest.
+- Requests are numbered from R1, by hold as in `(for …)`, with `moves` before `lifted`.
+- A request never grows. A day that its hold covers again drops out of it for good, unless it's been
+  approved. With no days left it lapses and is shown nowhere, and its number isn't used again.
+- An approved request never changes: if it's approved again, the first date and name stand.
+- An unknown or lapsed request, or a name that's blank or has a control character, refuses the whole
+  `approve` with exit 1. A name of only invisible characters is blank.
+- A request is typed as a capital R and digits, so R01 is R1. Any other form is exit 2.
+- An approver's name is recorded as typed, without its surrounding spaces, and isn't matched to others.
