@@ -1,0 +1,80 @@
+// Requests for a lawyer's approval. Until it's approved, each keeps the days that a hold has lost.
+import json { Json }
+import time { Date }
+import ./days { Days }
+import ./holds { HoldName, StoreName, Term }
+
+// A hold's requests of one run are numbered in this order.
+pub type Cause = moves | lifted | closed
+
+pub data Approval { date: Date, by: Text }
+
+pub data Request { hold: HoldName, cause: Cause, requested: Date, approval: Approval? = none }
+
+pub type Requests {
+  pub readonly are_required: Bool,
+  all: List<Request>,                    // from R1 on, including those that have lapsed
+  days: Map<StoreName, Map<Int, Days>>,  // in each store, by the request's number
+}
+  claim every _, by_number in @days {
+    every number, days in by_number { 1 <= number <= @all.size and not days.is_empty() }
+  }
+
+pub Requests is Json
+
+pub fn Requests.new() -> Requests { Requests { are_required: false, all: [], days: Map() } }
+
+pub fn Requests.turn_on(edit self) { @are_required = true }
+
+pub fn Requests.get(self, number: Int) -> read Request { @all[number - 1] }
+
+// Makes the next request. This is the only way that any request gets a day.
+pub fn Requests.open(edit self, hold: Str, cause: Cause, today: Date, lost: Map<StoreName, Days>) {
+  @all.push(Request { hold, cause, requested: today })
+  for store, days in lost {
+    if not days.is_empty() { @days.get_or_insert(store, Map())[@all.size] = days }
+  }
+}
+
+// What the waiting requests keep in this store.
+pub fn Requests.kept_in(self, store: Str) -> List<Term> {
+  var kept = List<Term>()
+  by_number = @days.get(store) else return kept
+  for number, days in by_number {
+    request = @get(number)
+    if request.approval is none { kept.push(Term { hold: request.hold, days }) }
+  }
+
+  kept
+}
+
+// Takes the days that each hold now covers in this store out of that hold's waiting requests.
+pub fn Requests.drop_covered(edit self, store: Str, covered: Map<HoldName, Days>) {
+  by_number = @days.get(store) else return
+  var remaining = Map<Int, Days>()
+  for number, days in by_number {
+    request = @get(number)
+    left = if request.approval is none and covered.get(request.hold) is some(again) {
+      days.without(again)
+    } else {
+      days
+    }
+
+    if not left.is_empty() { remaining[number] = left }
+  }
+
+  @days[store] = remaining
+}
+
+// The numbers of the requests that haven't lapsed.
+fn Requests.with_days(self) -> Set<Int> {
+  var numbers = Set<Int>()
+  for _, by_number in @days { numbers.extend(by_number.keys()) }
+
+  numbers
+}
+
+// The numbers of the requests that await approval, in order.
+pub fn Requests.waiting(self) -> List<Int> {
+  @with_days().keys().filter(number => @get(number).approval is none).sorted()
+}
