@@ -1,7 +1,8 @@
 // Works out the days that each hold covers in a store.
 import ./days { Days, earliest, latest }
-import ./holds { HoldName, Holds, Target }
+import ./holds { HoldName, Holds, Target, Term }
 import ./inventory { Store }
+import ./requests { Requests }
 import ./staff { Staff }
 
 // The store's records of this day belong to the target.
@@ -30,9 +31,16 @@ pub spec fn covers(
   holds.names(hold, target, day) and reaches(staff, store, target, day)
 }
 
-// Some open hold covers the store's records of this day.
-pub spec fn is_held(holds: Holds, staff: Staff, store: Store, day: Int) -> Bool {
-  any hold: HoldName, target: Target { covers(holds, staff, store, hold, target, day) }
+// Some open hold covers the store's records of this day, or they're kept for some hold.
+pub spec fn is_held(
+  holds: Holds,
+  staff: Staff,
+  requests: Requests,
+  store: Store,
+  day: Int,
+) -> Bool {
+  (any hold: HoldName, target: Target { covers(holds, staff, store, hold, target, day) })
+    or any hold: HoldName { requests.keeps(hold, store.name, day) }
 }
 
 // A hold covers these days of a store, because it names this target.
@@ -143,11 +151,28 @@ fn covers_of(holds: Holds, staff: Staff, store: Store) -> List<Cover> {
   found
 }
 
-// `held` is all the days of the covers together.
-pub type Coverage { pub readonly covers: List<Cover>, pub readonly held: Days }
+// The days of the store that each hold covers, through any of its targets.
+pub fn days_by_hold(holds: Holds, staff: Staff, store: Store) -> Map<HoldName, Days> {
+  var by_hold = Map<HoldName, Days>()
+  for cover in covers_of(holds, staff, store) {
+    edit days = by_hold.get_or_insert(cover.hold, Days.empty())
+    days = days.union(cover.days)
+  }
 
-pub fn coverage_of(holds: Holds, staff: Staff, store: Store) -> Coverage {
-  claim every day: Int { result.held.has(day) == is_held(holds, staff, store, day) }
+  by_hold
+}
+
+pub type Coverage {
+  pub readonly covers: List<Cover>,
+  pub readonly kept: List<Term>,  // by the requests that await approval
+  pub readonly held: Days,        // all the days of both together
+}
+
+pub fn coverage_of(holds: Holds, staff: Staff, requests: Requests, store: Store) -> Coverage {
+  claim every day: Int {
+    result.held.has(day) == is_held(holds, staff, requests, store, day)
+  }
+
   claim every hold: HoldName, target: Target, day: Int {
     is_listed(result.covers, hold, target, day) == covers(holds, staff, store, hold, target, day)
   }
@@ -168,23 +193,28 @@ pub fn coverage_of(holds: Holds, staff: Staff, store: Store) -> Coverage {
     }
   }
 
-  Coverage { covers: found, held }
+  kept = requests.kept_in(store.name)
+  for term in kept { held = held.union(term.days) }
+
+  Coverage { covers: found, kept, held }
 }
 
 pub spec fn Coverage.has_hold_on(self, hold: Str, days: Days) -> Bool {
-  any cover in @covers {
+  (any cover in @covers {
     cover.hold == hold and any day: Int { days.has(day) and cover.days.has(day) }
-  }
+  })
+    or any term in @kept {
+      term.hold == hold and any day: Int { days.has(day) and term.days.has(day) }
+    }
 }
 
-// The holds that cover any of these days.
+// The holds that cover or keep any of these days.
 pub fn Coverage.holds_on(self, days: Days) -> List<HoldName> {
   claim every hold: HoldName { result.has(hold) == @has_hold_on(hold, days) }
 
-  var names = @covers
-    .filter(cover => not cover.days.intersection(days).is_empty())
-    .map(cover => cover.hold)
-    .sorted()
+  covering = @covers.filter(cover => not cover.days.intersection(days).is_empty())
+  keeping = @kept.filter(term => not term.days.intersection(days).is_empty())
+  var names = (covering.map(cover => cover.hold) + keeping.map(term => term.hold)).sorted()
   names.dedup()
   names
 }

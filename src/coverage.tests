@@ -15,7 +15,7 @@ fn company() -> Staff {
 fn held_by(target: Target, kind: Kind, owners: List<Text>) -> Days {
   var holds = Holds.new()
   holds.place("acme", target, Days.between(0, 99))
-  coverage_of(holds, company(), Store { name: "it", kind, owners }).held
+  coverage_of(holds, company(), Requests.new(), Store { name: "it", kind, owners }).held
 }
 
 test "a hold on a team covers its folders, and mailboxes while their owners were members" {
@@ -42,7 +42,12 @@ test "overlapping holds are each listed with their own days" {
   holds.place("acme", :team("sales"), Days.always())
   holds.place("beta", :person("ann"), Days.between(18, 30))
   holds.place("old", :team("legal"), Days.between(0, 5))
-  coverage = coverage_of(holds, company(), Store { name: "it", kind: :mailbox, owners: ["ann"] })
+  coverage = coverage_of(holds, company(), Requests.new(), Store {
+    name: "it",
+    kind: :mailbox,
+    owners: ["ann"],
+  })
+
   expect coverage.holds_on(Days.always()) == ["acme", "beta"]
   expect coverage.holds_on(Days.between(21, 99)) == ["beta"]
   expect coverage.covers == [

@@ -11,7 +11,7 @@ pub data Instruction {
   number: Int,
   action: Action,
   days: Days,
-  holds: List<HoldName>,  // those that covered any of its days when it was issued
+  holds: List<HoldName>,  // those that covered or kept any of its days when it was issued
   issued: Date,
   confirmed: Date? = none,
   withdrawn: Date? = none,
@@ -263,7 +263,7 @@ pub fn Ledger.settle(edit self, coverage: Coverage, today: Date, edit last_numbe
     }
   }
 
-  // A new one takes the next number, and names just the holds that cover any of its days.
+  // A new one takes the next number, and names just the holds that cover or keep any of its days.
   claim last_number == old last_number + @instructions.size - earlier.size
   claim every at, instruction in @instructions[earlier.size..] {
     instruction.number == old last_number + at + 1 and instruction.is_fresh(coverage, today)

@@ -2,6 +2,7 @@ import ./coverage { coverage_of }
 import ./days { Day }
 import ./holds { Holds }
 import ./inventory { Store }
+import ./requests { Requests }
 import ./staff { Staff }
 
 const today = Date { year: 2027, month: 1, day: 8 }
@@ -9,7 +10,7 @@ const today = Date { year: 2027, month: 1, day: 8 }
 fn holding(days: Days) -> Coverage {
   var holds = Holds.new()
   holds.place("acme", :store("it"), days)
-  coverage_of(holds, Staff.new(), Store { name: "it", kind: :folder, owners: [] })
+  coverage_of(holds, Staff.new(), Requests.new(), Store { name: "it", kind: :folder, owners: [] })
 }
 
 fn Ledger.hold_just(edit self, days: Days) {

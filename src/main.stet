@@ -5,6 +5,7 @@ import system
 import time { Date }
 import ./intake { BadLine }
 import ./inventory { Listing }
+import ./keeping
 import ./register { Register, UnknownInstruction }
 import ./report
 import ./storage
@@ -31,6 +32,7 @@ type Command =
   | confirm(numbers: Numbers)  // record that these instructions have been carried out
   | pending  // list every instruction that's waiting to be confirmed
   | explain(store: Text?)  // trace the preserved days to their holds, and list past instructions
+  | require_approval  // from now on, release nothing until a lawyer approves it
 
 type Numbers = List<Int> where it.size > 0
 type DayCount = Int where it >= 0
@@ -74,12 +76,13 @@ fn print(text: Str) {
   }
 }
 
-// Every command that changes the register goes through here. Returns it before and after.
+// Every command that changes the register goes through here. `change` edits a copy, and is also
+// given the original. Returns the register before and after.
 fn change_register<E>(
   folder: Path,
   date: Date,
   is_dry_run: Bool,
-  change: fn(edit Register) fails E,
+  change: fn(edit Register, Register) fails E,
 ) -> (Register, Register) {
   claim if is_dry_run { storage.save never called }
   claim if succeeds and not is_dry_run { storage.save returned _ }
@@ -87,7 +90,7 @@ fn change_register<E>(
   _lock = storage.lock(folder)
   before = storage.load(folder)
   var after = copy before
-  change(edit after)
+  change(edit after, before)
   after.settle(date)
   if not is_dry_run { storage.save(folder, after) }
   (before, after)
@@ -140,10 +143,11 @@ fn run(folder: Path, date: Date, options: Run) -> Text {
   }
 
   var listed: List<Listing>? = none
-  (before, after) = change_register(folder, date, options.dry_run, (edit register) => {
+  (before, after) = change_register(folder, date, options.dry_run, (edit register, loaded) => {
     take_in(options.inventory, text => listed = intake.read_inventory(edit register, text))
     take_in(options.moves, text => intake.read_moves(edit register, text))
     take_in(options.holds, text => intake.read_holds(edit register, text))
+    keeping.update_requests(edit register, loaded, date)
   })
 
   notice = if options.dry_run {
@@ -155,6 +159,7 @@ fn run(folder: Path, date: Date, options: Run) -> Text {
   notice
     + report.changes(before, after)
     + report.overdue(after, date, options.chase_after)
+    + report.awaiting_approval(after)
     + report.warnings(before, after, listed)
 }
 
@@ -176,13 +181,21 @@ fn confirm(folder: Path, date: Date, numbers: [Int]) -> Text {
     last storage.save(_, saved) returned _ and identical(saved, shown)
   }
 
-  (before, after) = change_register(folder, date, is_dry_run: false, (edit register) => {
+  (before, after) = change_register(folder, date, is_dry_run: false, (edit register, _) => {
     register.confirm(numbers, date) catch UnknownInstruction(e) {
       fail Failure.refused("there's no instruction #{e.number}, so nothing was confirmed")
     }
   })
 
   report.confirmations(after, Set.of(numbers)) + report.changes(before, after)
+}
+
+fn require_approval(folder: Path, date: Date) -> Text {
+  _ = change_register(folder, date, is_dry_run: false, (edit register, _) => {
+    register.requests.turn_on()
+  })
+
+  "Releases now need approval.\n"
 }
 
 fn explain(register: Register, typed: Text?) -> Text {
@@ -204,6 +217,7 @@ fn perform(options: Options) -> Text {
     :confirm(numbers) => confirm(folder, date, numbers)
     :pending => report.pending(storage.load_durably(folder))
     :explain(store) => explain(storage.load_durably(folder), store)
+    :require_approval => require_approval(folder, date)
   }
 }
 

@@ -799,6 +799,88 @@ test "an older register opens, and its instructions keep their own dates" with s
   })
 }
 
+// The same company, where releases need approval.
+fn with_lawyers(scene: fn()) {
+  with_company(() => {
+    for _ in 0..2 {
+      expect output_of("require-approval") == ["Releases now need approval."]
+    }
+
+    scene()
+  })
+}
+
+test "a closed hold's days are kept, and their preserves stand and are chased" with scenarios {
+  with_lawyers(() => {
+    files = Files { holds: "acme,close,,,,\nbeta,place,store,S:/Old,," }
+    expected: List<Text> = [
+      "No new instructions.",
+      "Overdue, so please carry out and confirm:",
+      "  #1 preserve mailbox ann@co: 2026-03-01 onward (for acme), issued 2027-01-01",
+      "  #2 preserve folder S:/Deals: 2026-01-01 onward (for acme), issued 2027-01-01",
+      "Awaiting approval:",
+      "  R1 acme (closed), requested 2027-01-08",
+      "Warnings:",
+      "  beta names store S:/Old, which isn't in the inventory",
+    ]
+    was = read_file(saved)
+    expect run_with(files, day: 8, is_dry_run: true)[1..] == expected
+    expect read_file(saved) == was
+    expect run_with(files, day: 8) == expected
+    expect run_with(Files {}, day: 9) == expected
+    expect output_of("confirm 1").last() == "No new instructions."
+    expect output_of("pending") == ["Waiting:", expected[3]]
+  })
+}
+
+test "correcting a wrong close or leave troubles no staff" with scenarios {
+  with_lawyers(() => {
+    explained = output_of("explain")
+    (mistake, cause, correction) = each(
+      (
+        Files { holds: "acme,close,,,," },
+        "closed",
+        Files { holds: "acme,place,team,sales,2026-01-01," },
+      ),
+      (
+        Files { moves: "2026-03-31,ann,exit," },
+        "moves",
+        Files { moves: "2026-03-31,ann,join,sales" },
+      ),
+    )
+    expect run_with(mistake)
+      == ["No new instructions.", "Awaiting approval:", "  R1 acme ({cause}), requested 2027-01-01"]
+    printed = run_with(correction)
+    expect printed[..printed.find("Warnings:") else printed.size] == ["No new instructions."]
+    expect output_of("explain") == explained
+
+    // The days don't go back into R1 when they're lost again.
+    expect amend("acme,close,,,,")
+      == ["No new instructions.", "Awaiting approval:", "  R2 acme (closed), requested 2027-01-01"]
+  })
+}
+
+test "an older register can require approval, and its waiting release stands" with scenarios {
+  with_empty_register(() => {
+    write_file(saved, older_register)
+    waiting = output_of("pending")
+    expect output_of("require-approval") == ["Releases now need approval."]
+    expect amend("acme,close,,,,").last() == "  R1 acme (closed), requested 2027-01-01"
+    expect output_of("pending") == waiting
+  })
+}
+
+test "requiring approval is recorded whole or not at all, even during a run" with scenarios {
+  with_company(() => {
+    write_file("a.csv", holds_header + "acme,close,,,,")
+    if each(true, false) {
+      check_all_or_nothing("require-approval")
+    } else {
+      check_concurrent("require-approval", "--today 2027-01-02 run --holds a.csv")
+    }
+  })
+}
+
 type Files { holds: Text = "", moves: Text = "", inventory: Text = "" }
 
 fn amendment_row(hold: Str, action: Str, target: Target, first: Int, last: Int) -> Text {

@@ -6,6 +6,7 @@ import ./holds { HoldName, Holds, StoreName, Target }
 import ./inventory { Inventory, Kind, Store }
 import ./ledger { Ledger, orders }
 import ./names { Spellings }
+import ./requests { Requests }
 import ./staff { Move, Staff }
 
 pub type Register {
@@ -15,6 +16,7 @@ pub type Register {
   pub readonly inventory: Inventory,
   pub readonly ledgers: Map<StoreName, Ledger>,
   pub readonly last_number: Int,  // instructions are numbered from 1, across all stores
+  pub requests: Requests = Requests.new(),
 }
   claim every name, _ in @ledgers { @inventory.stores.has(name) }
   claim every name, _ in @inventory.stores { @ledgers.has(name) }
@@ -79,7 +81,9 @@ pub fn Register.find_store(self, typed: Str) -> Store? {
   @inventory.stores.get(try @spellings.find(:store, typed))
 }
 
-pub fn Register.coverage(self, store: Store) -> Coverage { coverage_of(@holds, @staff, store) }
+pub fn Register.coverage(self, store: Store) -> Coverage {
+  coverage_of(@holds, @staff, @requests, store)
+}
 
 // Of the earlier instructions, these are now confirmed, and no other confirmation has changed.
 pub spec fn Register.confirms_just(self, earlier: Register, numbers: [Int], today: Date) -> Bool {
@@ -113,28 +117,40 @@ pub fn Register.confirm(edit self, numbers: [Int], today: Date) {
   for _, edit ledger in @ledgers { ledger.confirm(confirmed, today) }
 }
 
-spec fn is_in_line(ledger: Ledger, holds: Holds, staff: Staff, store: Store) -> Bool {
+spec fn is_in_line(
+  ledger: Ledger,
+  holds: Holds,
+  staff: Staff,
+  requests: Requests,
+  store: Store,
+) -> Bool {
   opaque
   every day: Int {
-    held = is_held(holds, staff, store, day)
+    held = is_held(holds, staff, requests, store, day)
     ledger.preserved.has(day) == held
       and not (held and orders(ledger.instructions, :release, day))
       and not (not held and orders(ledger.instructions, :preserve, day))
   }
 }
 
-// In every store, the preserved days are just those that open holds cover. No release is waiting
+// In every store, the preserved days are just those that holds cover or keep. No release is waiting
 // for a held day, and no preserve for a free one.
 pub spec fn Register.is_settled(self) -> Bool {
   every name, store in @inventory.stores {
-    @ledgers.get(name) is some(ledger) and is_in_line(ledger, @holds, @staff, store)
+    @ledgers.get(name) is some(ledger) and is_in_line(ledger, @holds, @staff, @requests, store)
   }
 }
 
-fn is_store_intact(ledger: Ledger, holds: Holds, staff: Staff, store: Store) -> Bool {
-  claim if result { is_in_line(ledger, holds, staff, store) }
+fn is_store_intact(
+  ledger: Ledger,
+  holds: Holds,
+  staff: Staff,
+  requests: Requests,
+  store: Store,
+) -> Bool {
+  claim if result { is_in_line(ledger, holds, staff, requests, store) }
 
-  ledger.agrees_with(coverage_of(holds, staff, store).held)
+  ledger.agrees_with(coverage_of(holds, staff, requests, store).held)
 }
 
 // Every register that's saved passes this, so one that doesn't has been damaged. A version that
@@ -145,7 +161,7 @@ pub fn Register.is_intact(self) -> Bool {
   var issued = 0
   for name, store in @inventory.stores {
     ledger = @ledgers.get(name) else panic("every store has a ledger")
-    if not is_store_intact(ledger, @holds, @staff, store) { return false }
+    if not is_store_intact(ledger, @holds, @staff, @requests, store) { return false }
     issued += ledger.instructions.size
   }
 
@@ -165,16 +181,17 @@ fn settle_store(
   edit ledger: Ledger,
   holds: Holds,
   staff: Staff,
+  requests: Requests,
   store: Store,
   today: Date,
   edit last_number: Int,
 ) {
-  claim is_in_line(ledger, holds, staff, store)
+  claim is_in_line(ledger, holds, staff, requests, store)
   claim ledger.follows(old ledger, today)
   claim last_number >= old last_number
   claim ledger.is_numbered_between(old ledger, old last_number, last_number)
 
-  ledger.settle(coverage_of(holds, staff, store), today, edit last_number)
+  ledger.settle(coverage_of(holds, staff, requests, store), today, edit last_number)
 }
 
 // Issues the instructions that the changes since the last call have made necessary.
@@ -189,7 +206,7 @@ pub fn Register.settle(edit self, today: Date) {
     invariant identical(self, Register { ..old self, ledgers: @ledgers, last_number: @last_number })
     invariant every done, listed in @inventory.stores {
       _rest.has(done)
-        or (@ledgers.get(done) is some(now) and is_in_line(now, @holds, @staff, listed))
+        or (@ledgers.get(done) is some(now) and is_in_line(now, @holds, @staff, @requests, listed))
     }
 
     invariant every other, was in old @ledgers {
@@ -202,6 +219,6 @@ pub fn Register.settle(edit self, today: Date) {
     }
 
     edit ledger = @ledgers.get(name) else panic("every store has a ledger")
-    settle_store(edit ledger, @holds, @staff, store, today, edit @last_number)
+    settle_store(edit ledger, @holds, @staff, @requests, store, today, edit @last_number)
   }
 }

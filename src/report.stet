@@ -1,4 +1,4 @@
-// What's printed for the records staff.
+// What's printed for the records staff and the lawyers.
 import time { Date }
 import ./gaps
 import ./holds { StoreName }
@@ -153,6 +153,16 @@ fn late_note(instruction: Instruction) -> Text {
 pub fn confirmations(register: Register, numbers: Set<Int>) -> Text {
   section("Confirmed:", entries(register, each => numbers.has(each.number))
     .map(entry => { entry.as_issued() + late_note(entry.instruction) }))
+}
+
+fn request_line(register: Register, number: Int) -> Text {
+  request = register.requests.get(number)
+  "R{number} {request.hold} ({request.cause.name}), requested {request.requested}"
+}
+
+pub fn awaiting_approval(register: Register) -> Text {
+  lines = register.requests.waiting().map(number => request_line(register, number))
+  section("Awaiting approval:", lines)
 }
 
 fn history_line(store: Store, instruction: Instruction) -> Text {

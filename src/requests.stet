@@ -24,6 +24,21 @@ pub Requests is Json
 
 pub fn Requests.new() -> Requests { Requests { are_required: false, all: [], days: Map() } }
 
+// The request with this number has this day of this store, whether or not it's been approved.
+pub spec fn Requests.has_day(self, number: Int, store: Str, day: Int) -> Bool {
+  @days.get(store) is some(by_number) and by_number.get(number) is some(days) and days.has(day)
+}
+
+pub spec fn Requests.is_waiting_for(self, number: Int, hold: Str) -> Bool {
+  @all.get(number - 1) is some(request) and request.hold == hold and request.approval is none
+}
+
+pub spec fn Requests.keeps(self, hold: Str, store: Str, day: Int) -> Bool {
+  any number: Int {
+    @has_day(number, store, day) and @is_waiting_for(number, hold)
+  }
+}
+
 pub fn Requests.turn_on(edit self) { @are_required = true }
 
 pub fn Requests.get(self, number: Int) -> read Request { @all[number - 1] }
