@@ -3,11 +3,14 @@ import cli
 import io
 import system
 import time { Date }
+import unicode
 import ./intake { BadLine }
 import ./inventory { Listing }
 import ./keeping
+import ./names { as_read }
 import ./register { Register, UnknownInstruction }
 import ./report
+import ./requests { Approval, Refusal }
 import ./storage
 
 // Only a settled register can be saved, and nothing else writes a file.
@@ -33,8 +36,11 @@ type Command =
   | pending  // list every instruction that's waiting to be confirmed
   | explain(store: Text?)  // trace the preserved days to their holds, and list past instructions
   | require_approval  // from now on, release nothing until a lawyer approves it
+  | approve(requests: RequestNames, Approve)  // approve these requests, and release what that frees
 
 type Numbers = List<Int> where it.size > 0
+type RequestNames = List<RequestName> where it.size > 0
+type RequestName = Text where is_request_name(it), "has to be R and a number, such as R1"
 type DayCount = Int where it >= 0
 
 data Run {
@@ -43,6 +49,11 @@ data Run {
   inventory: cli.File?,       // CSV of store,kind,owner
   chase_after: DayCount = 7,  // chase instructions that have waited this many days
   dry_run: Bool,              // show what would be issued, and record nothing
+}
+
+data Approve {
+  by: Text,       // who approves, which is recorded but not verified
+  dry_run: Bool,  // show what would be issued, and record nothing
 }
 
 Options is cli.Cli {
@@ -54,6 +65,13 @@ Run is cli.Cli {
   moves as "--moves FILE",
   inventory as "--inventory FILE",
   chase_after as "--chase-after DAYS"
+}
+
+Approve is cli.Cli { by as "--by NAME" }
+
+fn is_request_name(typed: Str) -> Bool {
+  digits = typed.strip_prefix("R") else return false
+  not digits.is_empty() and digits.bytes.all(byte => byte.is_digit())
 }
 
 // Each holds the message for the user.
@@ -94,6 +112,10 @@ fn change_register<E>(
   after.settle(date)
   if not is_dry_run { storage.save(folder, after) }
   (before, after)
+}
+
+fn dry_run_notice(is_dry_run: Bool) -> Text {
+  if is_dry_run { "DRY RUN: nothing was recorded, so don't act on this.\n" } else { "" }
 }
 
 fn take_in(file: cli.File?, read: fn(Str) fails BadLine) {
@@ -150,13 +172,7 @@ fn run(folder: Path, date: Date, options: Run) -> Text {
     keeping.update_requests(edit register, loaded, date)
   })
 
-  notice = if options.dry_run {
-    "DRY RUN: nothing was recorded, so don't act on this.\n"
-  } else {
-    ""
-  }
-
-  notice
+  dry_run_notice(options.dry_run)
     + report.changes(before, after)
     + report.overdue(after, date, options.chase_after)
     + report.awaiting_approval(after)
@@ -198,6 +214,40 @@ fn require_approval(folder: Path, date: Date) -> Text {
   "Releases now need approval.\n"
 }
 
+fn not_approved(why: Str) -> Failure { :refused("{why}, so nothing was approved") }
+
+fn approver_name(typed: Str) -> Text {
+  if as_read(typed).is_empty() { fail not_approved("the name is blank") }
+
+  // A line break in a name could pass for an instruction in the output.
+  if typed.char_list().any(char => char.is_unsafe_to_print()) {
+    fail not_approved("the name has a control character")
+  }
+
+  unicode.trim(typed)
+}
+
+// A number that's too large to read is well formed, but no request has it.
+fn request_number(name: RequestName) -> Int {
+  name.trim_prefix("R").to_int() else fail not_approved("there's no request {name}")
+}
+
+fn approve(folder: Path, date: Date, numbers: [Int], options: Approve) -> Text {
+  approval = Approval { date, by: approver_name(options.by) }
+  (before, after) = change_register(folder, date, options.dry_run, (edit register, _) => {
+    register.requests.approve(numbers, approval) catch Refusal(refusal) {
+      fail not_approved(match refusal {
+        :unknown(number) => "there's no request R{number}"
+        :lapsed(number) => "request R{number} has lapsed"
+      })
+    }
+  })
+
+  dry_run_notice(options.dry_run)
+    + report.approvals(after, Set.of(numbers))
+    + report.changes(before, after)
+}
+
 fn explain(register: Register, typed: Text?) -> Text {
   name = typed else return report.explain_all(register)
   store = register.find_store(name) else fail Failure.refused("no inventory has listed {name}")
@@ -218,6 +268,8 @@ fn perform(options: Options) -> Text {
     :pending => report.pending(storage.load_durably(folder))
     :explain(store) => explain(storage.load_durably(folder), store)
     :require_approval => require_approval(folder, date)
+    :approve(names, approve_options) =>
+      approve(folder, date, names.map(name => request_number(name)), approve_options)
   }
 }
 

@@ -881,6 +881,111 @@ test "requiring approval is recorded whole or not at all, even during a run" wit
   })
 }
 
+test "a day is released only once every hold that lost it is approved" with scenarios {
+  with_lawyers(() => {
+    _ = output_of("confirm 1 2")
+    _ = amend("beta,place,team,sales,2026-01-01,\ncoda,place,store,ann@co,2026-06-01,")
+    _ = amend("beta,close,,,,\nacme,close,,,,")
+    (first, second) = each(("R1", "R2"), ("R2", "R1"))
+    expect output_of("approve {first} --by lee")[2..] == ["No new instructions."]
+    expect output_of("approve {second} --by kim")[2..] == [
+      "New instructions:",
+      "  #3 release mailbox ann@co: 2026-03-01 to 2026-05-31",
+      "  #4 release folder S:/Deals: 2026-01-01 onward",
+    ]
+  })
+}
+
+test "approving again changes nothing, even once the hold has lost the same days again"
+    with scenarios {
+  with_lawyers(() => {
+    _ = amend("beta,place,team,sales,2026-01-01,\nacme,close,,,,")
+    approved: List<Text> = [
+      "Approved:",
+      "  R1 acme (closed), requested 2027-01-01, approved 2027-01-05 by Lee Chan",
+      "No new instructions.",
+    ]
+    expect output_of("--today 2027-01-05 approve R1 R01 --by ' Lee Chan '") == approved
+    _ = amend("acme,place,team,sales,2026-01-01,\nbeta,close,,,,")
+    expect output_of("approve R2 --by kim").last() == "No new instructions."
+    expect amend("acme,close,,,,")
+      == ["No new instructions.", "Awaiting approval:", "  R3 acme (closed), requested 2027-01-01"]
+
+    was = read_file(saved)
+    expect output_of("approve R1 --by kim") == approved
+    expect read_file(saved) == was
+  })
+}
+
+test "a dry approval shows what a real one would issue, and records nothing" with scenarios {
+  with_lawyers(() => {
+    _ = amend("acme,close,,,,")
+    was = read_file(saved)
+    preview = output_of("approve R1 --by lee --dry-run")
+    expect read_file(saved) == was
+    expect preview[0] == "DRY RUN: nothing was recorded, so don't act on this."
+    expect preview[1..] == output_of("approve R1 --by lee")
+  })
+}
+
+test "an unknown or lapsed request, or a bad name, approves nothing" with scenarios {
+  with_lawyers(() => {
+    for row in ["close,,,,", "place,team,sales,2026-01-01,", "close,,,,"] {
+      _ = amend("acme,{row}")
+    }
+
+    was = read_file(saved)
+    for (arguments, why) in [
+      ("R1 --by lee", "request R1 has lapsed"),
+      ("R3 --by lee", "there's no request R3"),
+      ("R0 --by lee --dry-run", "there's no request R0"),
+      ("R99999999999999999999 --by lee", "there's no request R99999999999999999999"),
+      ("--by ''", "the name is blank"),
+      ("--by ' \u{a0}\u{200b}'", "the name is blank"),
+      ("--by 'lee\n'", "the name has a control character"),
+      ("--by 'l\u{1b}ee'", "the name has a control character"),
+    ] {
+      expect run_command("approve R2 {arguments}") == failure(1, "{why}, so nothing was approved")
+    }
+
+    expect read_file(saved) == was
+  })
+}
+
+test "approve needs a name, and requests that are each R and a number" with scenarios {
+  with_lawyers(() => {
+    _ = amend("acme,close,,,,")
+    was = read_file(saved)
+    misspelled =
+      ["1", "r1", "R", "R-1", "R+1", "R1x", "RR1", "''"].map(form => "R1 {form} --by lee")
+    for arguments in misspelled + ["--by lee", "R1", "R1 --by", "R1 --by lee --by kim"] {
+      outcome = run_command("approve {arguments}")
+      expect outcome.exit_code == 2 and outcome.stdout == ""
+    }
+
+    expect read_file(saved) == was
+  })
+}
+
+test "whatever fails, requests and approvals are recorded whole or not at all" with scenarios {
+  with_lawyers(() => {
+    _ = run_with(Files { moves: "2026-09-30,ann,exit,", holds: "acme,lift,team,sales,,2026-03-31" })
+    write_file("a.csv", holds_header + "acme,close,,,,")
+    check_all_or_nothing(
+      "--today 2027-01-02 " + each("approve R1 R2 --by lee", "run --holds a.csv")
+    )
+  })
+}
+
+test "an approval and another command at once act as if one ran after the other" with scenarios {
+  with_lawyers(() => {
+    _ = amend("acme,close,,,,")
+    write_file("a.csv", holds_header + "acme,place,team,sales,2026-01-01,")
+    other = each("run --holds a.csv", "approve R1 --by kim", "confirm 1")
+    check_concurrent("--today 2027-01-02 approve R1 --by lee", "--today 2027-01-02 {other}")
+  })
+}
+
 type Files { holds: Text = "", moves: Text = "", inventory: Text = "" }
 
 fn amendment_row(hold: Str, action: Str, target: Target, first: Int, last: Int) -> Text {

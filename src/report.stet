@@ -157,12 +157,18 @@ pub fn confirmations(register: Register, numbers: Set<Int>) -> Text {
 
 fn request_line(register: Register, number: Int) -> Text {
   request = register.requests.get(number)
-  "R{number} {request.hold} ({request.cause.name}), requested {request.requested}"
+  line = "R{number} {request.hold} ({request.cause.name}), requested {request.requested}"
+  approval = request.approval else return line
+  "{line}, approved {approval.date} by {approval.by}"
 }
 
 pub fn awaiting_approval(register: Register) -> Text {
   lines = register.requests.waiting().map(number => request_line(register, number))
   section("Awaiting approval:", lines)
+}
+
+pub fn approvals(register: Register, numbers: Set<Int>) -> Text {
+  section("Approved:", numbers.keys().sorted().map(number => request_line(register, number)))
 }
 
 fn history_line(store: Store, instruction: Instruction) -> Text {

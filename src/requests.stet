@@ -11,6 +11,8 @@ pub data Approval { date: Date, by: Text }
 
 pub data Request { hold: HoldName, cause: Cause, requested: Date, approval: Approval? = none }
 
+pub type Refusal = unknown(number: Int) | lapsed(number: Int)
+
 pub type Requests {
   pub readonly are_required: Bool,
   all: List<Request>,                    // from R1 on, including those that have lapsed
@@ -92,4 +94,17 @@ fn Requests.with_days(self) -> Set<Int> {
 // The numbers of the requests that await approval, in order.
 pub fn Requests.waiting(self) -> List<Int> {
   @with_days().keys().filter(number => @get(number).approval is none).sorted()
+}
+
+// Ends the keeping of these requests' days. An earlier approval stands.
+pub fn Requests.approve(edit self, numbers: [Int], approval: Approval) {
+  with_days = @with_days()
+  if numbers.first_where(number => not with_days.has(number)) is some(number) {
+    fail if 1 <= number <= @all.size { Refusal.lapsed(number) } else { Refusal.unknown(number) }
+  }
+
+  for number in numbers {
+    edit request = @all[number - 1]
+    request.approval = request.approval else approval
+  }
 }
