@@ -36,6 +36,7 @@ type Command =
   | pending  // list every instruction that's waiting to be confirmed
   | explain(store: Text?)  // trace the preserved days to their holds, and list past instructions
   | require_approval  // from now on, release nothing until a lawyer approves it
+  | requests  // list every request that awaits approval, with the days that it keeps
   | approve(requests: RequestNames, Approve)  // approve these requests, and release what that frees
 
 type Numbers = List<Int> where it.size > 0
@@ -268,6 +269,7 @@ fn perform(options: Options) -> Text {
     :pending => report.pending(storage.load_durably(folder))
     :explain(store) => explain(storage.load_durably(folder), store)
     :require_approval => require_approval(folder, date)
+    :requests => report.waiting_requests(storage.load_durably(folder))
     :approve(names, approve_options) =>
       approve(folder, date, names.map(name => request_number(name)), approve_options)
   }

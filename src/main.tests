@@ -150,7 +150,7 @@ test "after a failed save, nothing is shown that a power cut can take back" with
 test "a register that can't be made durable isn't shown" with scenarios {
   with_company(() => {
     set_disk_fault(:error)
-    outcome = run_command(each("pending", "explain"))
+    outcome = run_command(each("pending", "requests", "explain"))
     expect outcome.exit_code == 2 and outcome.stdout == ""
   })
 }
@@ -983,6 +983,138 @@ test "an approval and another command at once act as if one ran after the other"
     write_file("a.csv", holds_header + "acme,place,team,sales,2026-01-01,")
     other = each("run --holds a.csv", "approve R1 --by kim", "confirm 1")
     check_concurrent("--today 2027-01-02 approve R1 --by lee", "--today 2027-01-02 {other}")
+  })
+}
+
+test "a whole round of requests, approvals and a correction" with scenarios {
+  with_empty_register(() => {
+    expect output_of("require-approval") == ["Releases now need approval."]
+    placed = Files {
+      inventory: "ann@co,mailbox,ann\nS:/Deals,folder,sales\n",
+      moves: "2026-01-01,ann,join,sales\n",
+      holds: "beta,place,person,ann,2026-06-01,2026-06-30\nacme,place,team,sales,2026-01-01,\n",
+    }
+
+    expect run_with(placed, day: 1) == [
+      "New instructions:",
+      "  #1 preserve mailbox ann@co: 2026-01-01 onward (for acme, beta)",
+      "  #2 preserve folder S:/Deals: 2026-01-01 onward (for acme, beta)",
+    ]
+    amended = Files {
+      moves: "2026-03-31,ann,leave,sales\n",
+      holds: "beta,close,,,,\nacme,lift,team,sales,2026-01-01,2026-01-31\n",
+    }
+
+    expect run_with(amended, day: 4) == [
+      "No new instructions.",
+      "Awaiting approval:",
+      "  R1 acme (moves), requested 2027-01-04",
+      "  R2 acme (lifted), requested 2027-01-04",
+      "  R3 beta (closed), requested 2027-01-04",
+    ]
+    expect output_of("requests") == [
+      "R1 acme (moves), requested 2027-01-04",
+      "  mailbox ann@co: 2026-04-01 onward",
+      "R2 acme (lifted), requested 2027-01-04",
+      "  mailbox ann@co: 2026-01-01 to 2026-01-31",
+      "  folder S:/Deals: 2026-01-01 to 2026-01-31",
+      "R3 beta (closed), requested 2027-01-04",
+      "  mailbox ann@co: 2026-06-01 to 2026-06-30",
+      "  folder S:/Deals: 2026-06-01 to 2026-06-30",
+    ]
+    expect output_of("approve R3 R2 --by lee --today 2027-01-05") == [
+      "Approved:",
+      "  R2 acme (lifted), requested 2027-01-04, approved 2027-01-05 by lee",
+      "  R3 beta (closed), requested 2027-01-04, approved 2027-01-05 by lee",
+      "Withdrawn and replaced, so don't carry these out:",
+      "  #1 preserve mailbox ann@co: 2026-01-01 onward (for acme, beta)",
+      "  #2 preserve folder S:/Deals: 2026-01-01 onward (for acme, beta)",
+      "New instructions:",
+      "  #3 preserve mailbox ann@co: 2026-02-01 onward (for acme)",
+      "  #4 release mailbox ann@co: 2026-01-01 to 2026-01-31",
+      "  #5 preserve folder S:/Deals: 2026-02-01 onward (for acme)",
+      "  #6 release folder S:/Deals: 2026-01-01 to 2026-01-31",
+    ]
+    corrected = Files { moves: "2026-03-31,ann,join,sales\n2026-08-31,ann,leave,sales\n" }
+
+    expect run_with(corrected, day: 8) == [
+      "No new instructions.",
+      "Overdue, so please carry out and confirm:",
+      "  #3 preserve mailbox ann@co: 2026-02-01 onward (for acme), issued 2027-01-05, first asked 2027-01-01",
+      "  #5 preserve folder S:/Deals: 2026-02-01 onward (for acme), issued 2027-01-05, first asked 2027-01-01",
+      "Awaiting approval:",
+      "  R1 acme (moves), requested 2027-01-04",
+    ]
+    expect output_of("explain ann@co") == [
+      "mailbox ann@co (ann)",
+      "  to be preserved: 2026-02-01 onward",
+      "  acme holds 2026-02-01 to 2026-08-31, through team sales",
+      "  R1 acme (moves), requested 2027-01-04: 2026-09-01 onward",
+      "  R2 acme (lifted), requested 2027-01-04, approved 2027-01-05 by lee: 2026-01-01 to 2026-01-31",
+      "  R3 beta (closed), requested 2027-01-04, approved 2027-01-05 by lee: 2026-06-01 to 2026-06-30",
+      "  #1 preserve mailbox ann@co: 2026-01-01 onward (for acme, beta), issued 2027-01-01, withdrawn 2027-01-05",
+      "  #3 preserve mailbox ann@co: 2026-02-01 onward (for acme), issued 2027-01-05, waiting",
+      "  #4 release mailbox ann@co: 2026-01-01 to 2026-01-31, issued 2027-01-05, waiting",
+    ]
+  })
+}
+
+test "a day's cause is what the run would have done with its other files" with scenarios {
+  with_lawyers(() => {
+    // Bob's stay would have kept June in the hold, and nothing would have kept May or July.
+    _ = run_with(Files {
+      inventory: "ann@co,mailbox,bob",
+      moves: "2026-04-30,ann,exit,\n2026-06-01,bob,join,sales\n2026-06-30,bob,exit,",
+      holds: "acme,close,,,,\nacme,lift,team,sales,2026-04-01,\nacme,place,person,ann,2026-08-01,",
+    })
+
+    expect output_of("requests") == [
+      "R1 acme (moves), requested 2027-01-01",
+      "  mailbox ann@co: 2026-05-01 to 2026-05-31, 2026-07-01 to 2026-07-31",
+      "R2 acme (lifted), requested 2027-01-01",
+      "  mailbox ann@co: 2026-04-01 to 2026-04-30, 2026-06-01 to 2026-06-30",
+      "  folder S:/Deals: 2026-04-01 onward",
+    ]
+  })
+}
+
+test "until approval is required, there are no requests" with scenarios {
+  with_company(() => {
+    _ = amend("acme,close,,,,")
+    expect output_of("requests") == ["No requests are waiting."]
+    expect run_command("approve R1 --by lee")
+      == failure(1, "there's no request R1, so nothing was approved")
+  })
+}
+
+test "after a failed save, no request is shown that a power cut can take back" with scenarios {
+  with_lawyers(() => {
+    _ = move("2026-09-30,ann,exit,")
+    write_file("a.csv", holds_header + "acme,close,,,,")
+    set_disk_fault(each(:full, :error_after(0), :error_after(1)))
+    outcome = run_command(each("run --holds a.csv", "approve R1 --by lee"))
+    expect outcome.exit_code == 3 and outcome.stdout == ""
+    set_disk_fault(:ok)
+
+    shown = output_of("requests")
+    power_loss()
+    expect output_of("requests") == shown
+  })
+}
+
+test "a register whose requests are damaged is refused, and releases nothing" with scenarios {
+  with_lawyers(() => {
+    _ = amend("acme,close,,,,")
+    (part, damage) = each(
+      (`[[1,`, `[[2,`),
+      (`[[1,{"spans":[{"first":20454`, `[[1,{"spans":[{"first":20954`),
+      (`"are_required":true,`, ""),
+    )
+    damaged = (read_file(saved) else panic("it was saved")).replace(part, damage)
+    write_file(saved, damaged)
+    outcome = run_command(each("run", "requests", "approve R1 --by lee"))
+    expect outcome.exit_code == 2 and outcome.stdout == ""
+    expect read_file(saved) == damaged
   })
 }
 

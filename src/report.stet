@@ -167,6 +167,19 @@ pub fn awaiting_approval(register: Register) -> Text {
   section("Awaiting approval:", lines)
 }
 
+pub fn waiting_requests(register: Register) -> Text {
+  var lines_by_number = Map.of(register.requests.waiting(), number => (number, List<Text>()))
+  if lines_by_number.is_empty() { return "No requests are waiting.\n" }
+  for name, store in register.inventory.stores {
+    for number, days in register.requests.days_in(name) {
+      edit lines = lines_by_number.get(number) else continue
+      lines.push("{store.describe()}: {days.describe()}")
+    }
+  }
+
+  lines_by_number.map((number, lines) => section(request_line(register, number), lines)).join("")
+}
+
 pub fn approvals(register: Register, numbers: Set<Int>) -> Text {
   section("Approved:", numbers.keys().sorted().map(number => request_line(register, number)))
 }
@@ -187,10 +200,13 @@ pub fn explain(register: Register, store: Store) -> Text {
     "{cover.hold} holds {cover.days.describe()}, through {cover.target.describe()}"
   })
 
+  requested = register.requests.days_in(store.name)
+    .map((number, days) => "{request_line(register, number)}: {days.describe()}")
   section(
     "{store.describe()} ({store.owners.join(", ")})",
     ["to be preserved: {preserved}"]
       + reasons
+      + requested
       + ledger.instructions.map(each => history_line(store, each)),
   )
 }

@@ -53,6 +53,9 @@ pub fn Requests.open(edit self, hold: Str, cause: Cause, today: Date, lost: Map<
   }
 }
 
+// The days that each waiting or approved request has in this store, in the order of their numbers.
+pub fn Requests.days_in(self, store: Str) -> Map<Int, Days> { @days.get(store) else Map() }
+
 // What the waiting requests keep in this store.
 pub fn Requests.kept_in(self, store: Str) -> List<Term> {
   var kept = List<Term>()

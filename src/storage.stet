@@ -37,7 +37,7 @@ pub fn load(folder: Path) -> Register {
   register
 }
 
-// For a command that shows instructions and saves nothing. A save that failed, was killed or is
+// For a command that shows the register and saves nothing. A save that failed, was killed or is
 // still going may have replaced the file in a way that a power cut would undo.
 pub fn load_durably(folder: Path) -> Register {
   claim if succeeds {
