@@ -1,5 +1,5 @@
-// A model of what the records staff should be told, word for word. It keeps a slip for each
-// instruction, and calls none of the real code.
+// A model of what the records staff and the lawyers should be told, word for word. It keeps a slip
+// for each instruction and a form for each request, and calls none of the real code.
 import ./holds { Target }
 import ./model { Model, Step, day_count, hold_names }
 
@@ -56,6 +56,20 @@ fn Slip.wrong_days(self, held: Set<(Text, Int)>) -> List<Int> {
   @days.filter(day => held.has((@store, day)) == @is_release)
 }
 
+type Cause = moves | lifted | closed
+
+type Form {
+  number: Int,
+  hold: Text,
+  line: Text,
+  days: Set<(Text, Int)>,  // store and day
+  is_approved: Bool = false,
+}
+
+fn Form.is_waiting(self) -> Bool { not @is_approved and not @days.is_empty() }
+
+fn Form.days_in(self, store: Text) -> List<Int> { all_days.filter(day => @days.has((store, day))) }
+
 type Listing { kind: Text, owners: List<Text> = [] }
 
 pub type Desk {
@@ -63,6 +77,8 @@ pub type Desk {
   stores: Map<Text, Listing> = Map(),
   slips: List<Slip> = [],
   told: Set<(Text, Int)> = Set(),  // the days of stores that were held after the last command
+  pub needs_approval: Bool = false,
+  forms: List<Form> = [],
 }
 
 pub fn Desk.new() -> Desk { Desk {} }
@@ -76,8 +92,58 @@ pub fn Desk.apply(edit self, step: Step) {
   }
 }
 
+// `steps` is the rows of this run's files, which have all been applied to what was `before`.
+pub fn Desk.update_forms(edit self, before: Model, steps: [Step], today: Int) {
+  if not @needs_approval { return }
+  for edit form in @forms {
+    if form.is_waiting() {
+      form.days.retain(((store, day)) => not @model.covers(form.hold, store, day))
+    }
+  }
+
+  var with_no_holds_file = copy before
+  for step in steps {
+    if step is :move(_, _) | :list(_, _, _) { with_no_holds_file.apply(step) }
+  }
+
+  were_held = before.held()
+  for hold in hold_names {
+    lost = were_held.filter(((store, day)) => {
+      before.covers(hold, store, day) and not @model.covers(hold, store, day)
+    })
+
+    by_cause = lost.keys().group_by(((store, day)) => {
+      if @model.is_closed(hold) { return Cause.closed }
+      if with_no_holds_file.covers(hold, store, day) { Cause.lifted } else { Cause.moves }
+    })
+
+    for cause in Cause.all {
+      days = by_cause.get(cause) else continue
+      number = @forms.size + 1
+      line = "R{number} {hold} ({cause.name}), requested {january(today)}"
+      @forms.push(Form { number, hold, line, days: Set.of(days) })
+    }
+  }
+}
+
+// The days of stores that are covered or kept.
+pub fn Desk.held(self) -> Set<(Text, Int)> {
+  var held = @model.held()
+  for form in @forms {
+    if form.is_waiting() { held.add_all(form.days) }
+  }
+
+  held
+}
+
+fn Desk.keeps(self, hold: Text, store: Text, day: Int) -> Bool {
+  @forms.any(form => form.hold == hold and form.is_waiting() and form.days.has((store, day)))
+}
+
 fn Desk.holds_on(self, store: Text, days: [Int]) -> List<Text> {
-  hold_names.filter(hold => days.any(day => @model.covers(hold, store, day)))
+  hold_names.filter(hold => {
+    days.any(day => @model.covers(hold, store, day) or @keeps(hold, store, day))
+  })
 }
 
 fn Desk.line(self, slip: Slip, holds: [Text]) -> Text {
@@ -110,7 +176,7 @@ fn Desk.withdrawals(self, news: [Int]) -> List<Text> {
 
 // `doubtful` is the days of stores that staff may or may not be preserving.
 pub fn Desk.changes(edit self, today: Int, take doubtful: Set<(Text, Int)>) -> List<Text> {
-  held = @model.held()
+  held = @held()
   var withdrawn = List<Int>(), unsure = doubtful
   for edit slip in @slips {
     if slip.is_waiting() and not slip.wrong_days(held).is_empty() {
@@ -167,6 +233,42 @@ pub fn Desk.confirm(edit self, numbers: [Int], today: Int) -> List<Text> {
   under("Confirmed:", lines) + @changes(today, doubtful)
 }
 
+pub fn Desk.form_count(self) -> Int { @forms.size }
+
+// Returns none if the command should be refused.
+pub fn Desk.approve(edit self, numbers: [Int], name: Str, today: Int) -> List<Text>? {
+  if numbers.any(number => number > @forms.size or @forms[number - 1].days.is_empty()) {
+    return none
+  }
+
+  var lines = List<Text>()
+  for edit form in @forms {
+    if not numbers.has(form.number) { continue }
+    if not form.is_approved { form.line.add(", approved {january(today)} by {name}") }
+    form.is_approved = true
+    lines.push(form.line)
+  }
+
+  under("Approved:", lines) + @changes(today, Set())
+}
+
+pub fn Desk.awaiting_approval(self) -> List<Text> {
+  under("Awaiting approval:", @forms.filter(form => form.is_waiting()).map(form => form.line))
+}
+
+pub fn Desk.requests(self) -> List<Text> {
+  var lines = List<Text>()
+  for form in @forms.filter(form => form.is_waiting()) {
+    lines.push(form.line)
+    for store, listing in @stores {
+      days = form.days_in(store)
+      if not days.is_empty() { lines.push("  {listing.kind} {store}: {spelled(days)}") }
+    }
+  }
+
+  if lines.is_empty() { ["No requests are waiting."] } else { lines }
+}
+
 fn Desk.reminders(self, is_wanted: fn(Slip) -> Bool) -> List<Text> {
   @slips.filter(slip => slip.is_waiting() and is_wanted(slip)).map(slip => {
     line = "{@line(slip, @holds_on(slip.store, slip.days))}, issued {january(slip.issued)}"
@@ -216,6 +318,11 @@ pub fn Desk.history(self) -> List<Text> {
     days = all_days.filter(day => @told.has((store, day)))
     all.push("{listing.kind} {store} ({listing.owners.join(", ")})")
     all.push("  to be preserved: {if days.is_empty() { "nothing" } else { spelled(days) }}")
+    for form in @forms {
+      requested = form.days_in(store)
+      if not requested.is_empty() { all.push("  {form.line}: {spelled(requested)}") }
+    }
+
     for slip in slips {
       var line = "  {@line(slip, slip.holds)}, issued {january(slip.issued)}"
       if slip.withdrawn is some(day) { line.add(", withdrawn {january(day)}") }

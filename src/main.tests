@@ -1181,8 +1181,10 @@ fn play_run(edit rng: random.Rng, edit desk: Desk, today: Int) -> List<Text> {
     return []
   }
 
+  next.update_forms(desk.model, steps, today)
   desk = next
-  expected = desk.changes(today, Set()) + desk.overdue(today, chase_after)
+  expected =
+    desk.changes(today, Set()) + desk.overdue(today, chase_after) + desk.awaiting_approval()
   preview: List<Text>? = if rng.below(3) == 0 { output_of("{command} --dry-run") } else { none }
   printed = output_of(command)
   if preview is some(lines) { expect lines[1..] == printed }
@@ -1192,6 +1194,32 @@ fn play_run(edit rng: random.Rng, edit desk: Desk, today: Int) -> List<Text> {
   warnings = warnings_in(printed)
   first = warnings.find_where(warning => warning.contains("folder")) else warnings.size
   expect warnings[first..] == desk.folder_warnings(steps)
+  printed
+}
+
+// Requires approval, or if that's been done, approves a few requests. Some may be approved already,
+// lapsed or unknown. Returns what `approve` printed.
+fn play_lawyer(edit rng: random.Rng, edit desk: Desk, today: Int) -> List<Text> {
+  if not desk.needs_approval {
+    desk.needs_approval = true
+    _ = output_of("require-approval")
+    return []
+  }
+
+  expect output_of("requests") == desk.requests()
+  numbers = List.filled_by(1 + rng.below(3), _ => 1 + rng.below(desk.form_count() + 1))
+  operands = numbers.map(number => "R{number}").join(" ")
+  name = "lawyer{rng.below(9)}"
+  command = "--today {january(today)} approve {operands} --by {name}"
+  expected = desk.approve(numbers, name, today) else {
+    outcome = run_command(command)
+    expect outcome.exit_code == 1 and outcome.stdout == ""
+    return []
+  }
+
+  if rng.below(3) == 0 { expect output_of("{command} --dry-run")[1..] == expected }
+  printed = output_of(command)
+  expect printed == expected
   printed
 }
 
@@ -1220,10 +1248,12 @@ fn expect_explained(desk: Desk) {
 test "in a random history, every command prints what the model says" (seed: u64) with scenarios {
   scenarios.run(main, autostart: false, () => {
     var rng = random.new(seed), desk = Desk.new()
+    has_lawyers = each(false, true)
     _ = output_of("init")
     for round in 1..=12 {
       today = round + rng.below(4)  // This sometimes goes back.
       _ = play_run(edit rng, edit desk, today)
+      if has_lawyers and rng.below(3) > 0 { _ = play_lawyer(edit rng, edit desk, today) }
 
       numbers = List.filled_by(desk.slip_count(), at => at + 1).filter(_ => rng.below(4) == 0)
       if not numbers.is_empty() {
@@ -1267,6 +1297,7 @@ test "whatever was lost before it, any output leaves staff with no release of a 
 ) with scenarios {
   scenarios.run(main, autostart: false, () => {
     var rng = random.new(seed), desk = Desk.new(), tray = Tray {}
+    has_lawyers = each(false, true)
     _ = output_of("init")
     for round in 0..60 {
       today = 1 + round / 2
@@ -1279,13 +1310,14 @@ test "whatever was lost before it, any output leaves staff with no release of a 
           operands = done.map(number => "{number}").join(" ")
           output_of("--today {january(today)} confirm {operands}")
         }
+        2 if has_lawyers => play_lawyer(edit rng, edit desk, today)
         else => play_run(edit rng, edit desk, today)
       }
 
       is_lost = rng.below(3) == 0
       if is_lost or printed.is_empty() { continue }
       tray.read(printed)
-      held = desk.model.held()
+      held = desk.held()
       for _, paper in tray.papers {
         expect not (paper.is_release and paper.days.any(day => held.has((paper.store, day))))
       }

@@ -94,6 +94,8 @@ fn Model.is_member(self, person: Text, team: Text, day: Day) -> Bool {
   is_in
 }
 
+pub fn Model.is_closed(self, hold: Text) -> Bool { @closed.has(hold) }
+
 pub fn Model.was_ever_joined(self, team: Text) -> Bool {
   @moves.any(((_, move)) => move.change == :join(team))
 }

@@ -2,8 +2,10 @@
 // disorderly: they act in any order, even on withdrawn instructions, and confirm later.
 import random
 import ./days { Day, Days }
+import ./keeping
 import ./ledger { Instruction }
 import ./model { Model, draw_step, hold_names }
+import ./requests { Approval }
 
 const today = Date { year: 2027, month: 1, day: 8 }
 
@@ -116,6 +118,38 @@ test "with disorderly staff, just the held days end up preserved" (seed: u64) {
   expect not all.any(((_, instruction)) => instruction.is_waiting())
   expect all.map(((_, instruction)) => instruction.number).sorted()
     == List.filled_by(all.size, at => at + 1)
+}
+
+test "staff preserve each day that a hold has covered until that hold's lawyer approves" (
+  seed: u64,
+) {
+  var rng = random.new(seed), register = Register.new(), model = Model.new(), archive = Archive {}
+  var owed = Set<(Text, Text, Int)>()  // hold, store and day
+  register.requests.turn_on()
+  for _ in 0..40 {
+    before = copy register
+    for _ in 0..3 { change_something(edit rng, edit register, edit model) }
+    keeping.update_requests(edit register, before, today)
+    register.settle(today)
+    for (store, day) in model.held() {
+      for hold in hold_names {
+        if model.covers(hold, store, day) { _ = owed.add((hold, store, day)) }
+      }
+    }
+
+    for number in register.requests.waiting().filter(_ => rng.below(4) == 0) {
+      register.requests.approve([number], Approval { date: today, by: "lee" })
+      hold = register.requests.get(number).hold
+      for store, _ in register.inventory.stores {
+        days = register.requests.days_in(store).get(number) else continue
+        for day in days_listed(days) { expect owed.swap_remove((hold, store, Int(day))) }
+      }
+    }
+
+    register.settle(today)
+    finish_waiting_work(edit register, edit archive)
+    expect archive.locked == Set.of(owed.map(((_, store, day)) => (store, day)))
+  }
 }
 
 test "an instruction that was never issued can't be confirmed" {
