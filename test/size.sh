@@ -59,3 +59,27 @@ preserves=$(grep -c ' preserve ' out)
 expect_count 'first asked 2027-01-01' "$preserves"
 expect_count ' is listed for team ' $((teams * 2))
 expect_count ' is taken to be ' $((teams * 2))
+
+# In a third, releases need approval. Every hold is closed at once, opened again by way of
+# correction, closed again and approved.
+lawyers() { timeout $((people / 500 + 20)) "$PROGRAM" --register lawyers --today 2027-01-01 "$@" > out; }
+lawyers init
+lawyers require-approval
+lawyers run --inventory stores.csv --moves moves.csv --holds place.csv
+lawyers run --holds close.csv
+expect_count '#' 0
+expect_count ' (closed), ' "$holds"
+lawyers run --holds place.csv
+expect_count '#' 0
+expect_count ' (closed), ' 0
+lawyers run --holds close.csv
+lawyers pending
+expect_count ' preserve .* (for h' "$stores"
+lawyers requests
+expect_count '^R' "$holds"
+kept=$(grep -c '^  ' out)
+lawyers approve $(seq -f 'R%.0f' $((holds + 1)) $((holds * 2))) --by lee
+expect_count ' by lee' "$holds"
+expect_count ' release ' "$stores"
+lawyers explain
+expect_count ' by lee: ' "$kept"

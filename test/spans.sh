@@ -35,3 +35,17 @@ expect_spans many-holds "$spans" "$(rows hN,place,store,box,DAY,DAY)"
 expect_spans many-lifts "$spans" "$(echo h,place,store,box,,; rows h,lift,store,box,DAY,DAY)"
 expect_spans many-stays "$spans" h,place,team,t,, \
   "$(rows DAY,ann,join,t; rows DAY,ann,leave,t | sed 's/-10,/-20,/')"
+
+# Closing the holds then keeps every span, in one request or in 8,000, until they're approved.
+expect_kept_then_released() {
+  printf 'hold,action,kind,name,from,to\n%s\n' "$2" > holds.csv
+  "$PROGRAM" --register "$1" require-approval > out
+  timeout 60 "$PROGRAM" --register "$1" run --holds holds.csv > out
+  requests=$(grep -o ' R[0-9]*' out)
+  timeout 60 "$PROGRAM" --register "$1" approve $requests --by lee > out
+  count=$(grep '#2 release' out | grep -o ' to [0-9]' | wc -l)
+  [ "$count" -eq "$spans" ] || { echo "$1: expected $spans released spans, but got $count"; exit 1; }
+}
+
+expect_kept_then_released one-hold h,close,,,,
+expect_kept_then_released many-holds "$(rows hN,close,,,,)"
