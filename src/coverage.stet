@@ -1,5 +1,5 @@
 // Works out the days that each hold covers in a store.
-import ./days { Days, earliest, latest }
+import ./days { Days, earliest, has_day_under, latest }
 import ./holds { HoldName, Holds, Target, Term }
 import ./inventory { Store }
 import ./requests { Requests }
@@ -153,8 +153,19 @@ fn covers_of(holds: Holds, staff: Staff, store: Store) -> List<Cover> {
 
 // The days of the store that each hold covers, through any of its targets.
 pub fn days_by_hold(holds: Holds, staff: Staff, store: Store) -> Map<HoldName, Days> {
+  claim every hold: HoldName, day: Int {
+    has_day_under(result, hold, day)
+      == any target: Target { covers(holds, staff, store, hold, target, day) }
+  }
+
+  found = covers_of(holds, staff, store)
   var by_hold = Map<HoldName, Days>()
-  for cover in covers_of(holds, staff, store) {
+  for at, cover in found {
+    invariant every hold: HoldName, day: Int {
+      has_day_under(by_hold, hold, day)
+        == any done in found[..at] { done.hold == hold and done.days.has(day) }
+    }
+
     edit days = by_hold.get_or_insert(cover.hold, Days.empty())
     days = days.union(cover.days)
   }
@@ -194,7 +205,20 @@ pub fn coverage_of(holds: Holds, staff: Staff, requests: Requests, store: Store)
   }
 
   kept = requests.kept_in(store.name)
-  for term in kept { held = held.union(term.days) }
+  spec covered = held
+  for at, term in kept {
+    invariant every day: Int {
+      held.has(day) == (covered.has(day) or any done in kept[..at] { done.days.has(day) })
+    }
+
+    held = held.union(term.days)
+  }
+
+  prove every term in kept {
+    every day: Int {
+      if term.days.has(day) { requests.keeps(term.hold, store.name, day) }
+    }
+  }
 
   Coverage { covers: found, kept, held }
 }
@@ -212,9 +236,14 @@ pub spec fn Coverage.has_hold_on(self, hold: Str, days: Days) -> Bool {
 pub fn Coverage.holds_on(self, days: Days) -> List<HoldName> {
   claim every hold: HoldName { result.has(hold) == @has_hold_on(hold, days) }
 
-  covering = @covers.filter(cover => not cover.days.intersection(days).is_empty())
-  keeping = @kept.filter(term => not term.days.intersection(days).is_empty())
-  var names = (covering.map(cover => cover.hold) + keeping.map(term => term.hold)).sorted()
+  covering =
+    @covers.filter(cover => not cover.days.intersection(days).is_empty()).map(cover => cover.hold)
+  keeping = @kept.filter(term => not term.days.intersection(days).is_empty()).map(term => term.hold)
+  prove every hold in covering { @has_hold_on(hold, days) }
+  prove every hold in keeping { @has_hold_on(hold, days) }
+  var names = covering + keeping
+  prove every hold: HoldName { names.has(hold) == @has_hold_on(hold, days) }
+  names.sort()
   names.dedup()
   names
 }

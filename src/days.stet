@@ -25,6 +25,10 @@ pub Days is Json
 
 pub spec fn Days.has(self, day: Int) -> Bool { any_has(@spans, day) }
 
+pub spec fn has_day_under(by_name: Map<Text, Days>, name: Str, day: Int) -> Bool {
+  by_name.get(name) is some(days) and days.has(day)
+}
+
 pub fn Days.empty() -> Days {
   claim every day: Int { not result.has(day) }
 

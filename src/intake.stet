@@ -184,6 +184,7 @@ fn amend_hold(edit register: Register, hold: Str, row: Row) {
 pub fn read_holds(edit register: Register, text: Str) {
   claim identical(register.staff, old register.staff)
   claim identical(register.inventory, old register.inventory)
+  claim identical(register.requests, old register.requests)
   claim register.has_ledgers_of(old register)
 
   for row in read_rows(text, ["hold", "action", "kind", "name", "from", "to"]) {

@@ -8,7 +8,7 @@ import ./intake { BadLine }
 import ./inventory { Listing }
 import ./keeping
 import ./names { as_read }
-import ./register { Register, UnknownInstruction }
+import ./register { Register, UnknownInstruction, preserved_days_are_traceable }
 import ./report
 import ./requests { Approval, Refusal }
 import ./storage
@@ -21,6 +21,11 @@ claim never uses files except [
   storage.lock,
   storage.save,
 ]
+
+// Once approval is required, no command lets a hold's day go without it.
+claim before storage.save(_, saved) {
+  last storage.load returned loaded and saved.frees_only_by_approval(loaded)
+}
 
 // Tracks legal holds, and tells the records staff what to preserve and what to release.
 data Options {
@@ -111,6 +116,8 @@ fn change_register<E>(
   var after = copy before
   change(edit after, before)
   after.settle(date)
+  proof preserved_days_are_traceable(before)
+  proof preserved_days_are_traceable(after)
   if not is_dry_run { storage.save(folder, after) }
   (before, after)
 }
@@ -127,6 +134,13 @@ fn take_in(file: cli.File?, read: fn(Str) fails BadLine) {
   }
 }
 
+// A run's sections, in the order that they're printed.
+fn run_output(news: Text, reminders: Text, awaited: Text, warnings: Text) -> Text {
+  claim result.contains(reminders) and result.contains(awaited) and result.contains(warnings)
+
+  news + reminders + awaited + warnings
+}
+
 fn run(folder: Path, date: Date, options: Run) -> Text {
   // From the register that was loaded to the one that's saved, only the changed days are ordered.
   claim before storage.save(_, saved) {
@@ -138,6 +152,11 @@ fn run(folder: Path, date: Date, options: Run) -> Text {
     last storage.load returned loaded
       and (options.holds is not none or identical(saved.holds, loaded.holds))
       and (options.moves is not none or identical(saved.staff, loaded.staff))
+  }
+
+  // Requests follow what the holds have lost and regained, once approval is required.
+  claim before storage.save(_, saved) {
+    last storage.load returned loaded and keeping.requests_follow(saved, loaded, date)
   }
 
   claim storage.save.calls.size <= 1
@@ -160,6 +179,11 @@ fn run(folder: Path, date: Date, options: Run) -> Text {
     }
   }
 
+  // Every run lists the waiting requests.
+  claim if succeeds {
+    any report.awaiting_approval(_) returned awaited { result.contains(awaited) }
+  }
+
   // Every run warns too, even a dry one.
   claim if succeeds {
     any report.warnings(_, _, _) returned warned { result.contains(warned) }
@@ -173,11 +197,13 @@ fn run(folder: Path, date: Date, options: Run) -> Text {
     keeping.update_requests(edit register, loaded, date)
   })
 
-  dry_run_notice(options.dry_run)
-    + report.changes(before, after)
-    + report.overdue(after, date, options.chase_after)
-    + report.awaiting_approval(after)
-    + report.warnings(before, after, listed)
+  news = dry_run_notice(options.dry_run) + report.changes(before, after)
+  run_output(
+    news,
+    report.overdue(after, date, options.chase_after),
+    report.awaiting_approval(after),
+    report.warnings(before, after, listed),
+  )
 }
 
 fn confirm(folder: Path, date: Date, numbers: [Int]) -> Text {
@@ -191,6 +217,7 @@ fn confirm(folder: Path, date: Date, numbers: [Int]) -> Text {
       and identical(saved.holds, loaded.holds)
       and identical(saved.staff, loaded.staff)
       and identical(saved.inventory, loaded.inventory)
+      and identical(saved.requests, loaded.requests)
   }
 
   claim if succeeds { storage.save returned _ }
@@ -208,6 +235,9 @@ fn confirm(folder: Path, date: Date, numbers: [Int]) -> Text {
 }
 
 fn require_approval(folder: Path, date: Date) -> Text {
+  claim before storage.save(_, saved) { saved.requests.are_required }
+  claim if succeeds { storage.save returned _ }
+
   _ = change_register(folder, date, is_dry_run: false, (edit register, _) => {
     register.requests.turn_on()
   })
@@ -234,6 +264,23 @@ fn request_number(name: RequestName) -> Int {
 }
 
 fn approve(folder: Path, date: Date, numbers: [Int], options: Approve) -> Text {
+  claim before storage.save(_, saved) {
+    last storage.load returned loaded
+      and last approver_name returned by
+      and saved.requests.approves_just(loaded.requests, numbers, Approval { date, by })
+      and saved.follows(loaded, date)
+  }
+
+  claim before storage.save(_, saved) {
+    last storage.load returned loaded and saved.frees_only_days_of(loaded, numbers)
+  }
+
+  claim storage.save.calls.size <= 1
+  claim if options.dry_run { storage.save never called }
+  claim before report.changes(_, shown) {
+    options.dry_run or (last storage.save(_, saved) returned _ and identical(saved, shown))
+  }
+
   approval = Approval { date, by: approver_name(options.by) }
   (before, after) = change_register(folder, date, options.dry_run, (edit register, _) => {
     register.requests.approve(numbers, approval) catch Refusal(refusal) {

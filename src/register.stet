@@ -40,6 +40,7 @@ pub fn Register.new() -> Register {
 pub spec fn Register.only_adds_stores_to(self, earlier: Register) -> Bool {
   identical(@holds, earlier.holds)
     and identical(@staff, earlier.staff)
+    and identical(@requests, earlier.requests)
     and @inventory.remembers(earlier.inventory)
     and @has_ledgers_of(earlier)
 }
@@ -83,6 +84,52 @@ pub fn Register.find_store(self, typed: Str) -> Store? {
 
 pub fn Register.coverage(self, store: Store) -> Coverage {
   coverage_of(@holds, @staff, @requests, store)
+}
+
+pub spec fn Register.is_covered(self, hold: Str, name: Str, day: Int) -> Bool {
+  @inventory.stores.get(name) is some(store)
+    and any target: Target { covers(@holds, @staff, store, hold, target, day) }
+}
+
+pub spec fn Register.is_held_for(self, hold: Str, name: Str, day: Int) -> Bool {
+  @is_covered(hold, name, day) or @requests.keeps(hold, name, day)
+}
+
+// If approval was required, it still is, and a day has stopped being held for a hold only by the
+// approval of that hold's request for it.
+pub spec fn Register.frees_only_by_approval(self, earlier: Register) -> Bool {
+  if earlier.requests.are_required {
+    @requests.are_required and every hold: HoldName, name: StoreName, day: Int {
+      if earlier.is_held_for(hold, name, day) and not @is_held_for(hold, name, day) {
+        any number: Int {
+          earlier.requests.has_day(number, name, day)
+            and earlier.requests.is_waiting_for(number, hold)
+            and @requests.is_approved(number)
+        }
+      }
+    }
+  } else {
+    true
+  }
+}
+
+// Each day that's no longer preserved was in one of these requests. No hold covered it, and no
+// other request kept it.
+pub spec fn Register.frees_only_days_of(self, earlier: Register, numbers: [Int]) -> Bool {
+  every name, was in earlier.ledgers {
+    @ledgers.get(name) is some(ledger) and every day: Int {
+      if was.preserved.has(day) and not ledger.preserved.has(day) {
+        (any number in numbers { earlier.requests.has_day(number, name, day) })
+          and (every hold: HoldName { not earlier.is_covered(hold, name, day) })
+          and every number: Int, hold: HoldName {
+            if earlier.requests.has_day(number, name, day)
+                and earlier.requests.is_waiting_for(number, hold) {
+              numbers.has(number)
+            }
+          }
+      }
+    }
+  }
 }
 
 // Of the earlier instructions, these are now confirmed, and no other confirmation has changed.
@@ -138,6 +185,18 @@ spec fn is_in_line(
 pub spec fn Register.is_settled(self) -> Bool {
   every name, store in @inventory.stores {
     @ledgers.get(name) is some(ledger) and is_in_line(ledger, @holds, @staff, @requests, store)
+  }
+}
+
+// Every preserved day is traceable to a hold, and none that's held for one is being released.
+pub proof fn preserved_days_are_traceable(register: Register) {
+  require register.is_settled()
+  claim every name, ledger in register.ledgers {
+    every day: Int {
+      has_hold = any hold: HoldName { register.is_held_for(hold, name, day) }
+      ledger.preserved.has(day) == has_hold
+        and not (has_hold and orders(ledger.instructions, :release, day))
+    }
   }
 }
 

@@ -1,7 +1,7 @@
 // Requests for a lawyer's approval. Until it's approved, each keeps the days that a hold has lost.
 import json { Json }
 import time { Date }
-import ./days { Days }
+import ./days { Days, has_day_under }
 import ./holds { HoldName, StoreName, Term }
 
 // A hold's requests of one run are numbered in this order.
@@ -26,13 +26,17 @@ pub Requests is Json
 
 pub fn Requests.new() -> Requests { Requests { are_required: false, all: [], days: Map() } }
 
+pub spec fn Requests.numbered(self, number: Int) -> Request? {
+  if 1 <= number <= @all.size { @all[number - 1] } else { none }
+}
+
 // The request with this number has this day of this store, whether or not it's been approved.
 pub spec fn Requests.has_day(self, number: Int, store: Str, day: Int) -> Bool {
   @days.get(store) is some(by_number) and by_number.get(number) is some(days) and days.has(day)
 }
 
 pub spec fn Requests.is_waiting_for(self, number: Int, hold: Str) -> Bool {
-  @all.get(number - 1) is some(request) and request.hold == hold and request.approval is none
+  @numbered(number) is some(request) and request.hold == hold and request.approval is none
 }
 
 pub spec fn Requests.keeps(self, hold: Str, store: Str, day: Int) -> Bool {
@@ -41,14 +45,76 @@ pub spec fn Requests.keeps(self, hold: Str, store: Str, day: Int) -> Bool {
   }
 }
 
+pub spec fn Requests.is_approved(self, number: Int) -> Bool {
+  @numbered(number) is some(request) and request.approval is not none
+}
+
+// The request was made, and hasn't lapsed.
+pub spec fn Requests.has_any_day(self, number: Int) -> Bool {
+  any store: StoreName, day: Int { @has_day(number, store, day) }
+}
+
 pub fn Requests.turn_on(edit self) { @are_required = true }
 
 pub fn Requests.get(self, number: Int) -> read Request { @all[number - 1] }
 
+// Requests have only been added, and the earlier ones are as they were.
+pub spec fn Requests.only_adds_to(self, earlier: Requests) -> Bool {
+  @are_required == earlier.are_required and @all.size >= earlier.all.size and every number: Int {
+    if earlier.numbered(number) is some(was) {
+      @numbered(number) == was and every store: StoreName, day: Int {
+        @has_day(number, store, day) == earlier.has_day(number, store, day)
+      }
+    }
+  }
+}
+
+// This request has been made since `earlier`, and has this day of the store.
+pub spec fn Requests.has_new(
+  self,
+  earlier: Requests,
+  request: Request,
+  store: Str,
+  day: Int,
+) -> Bool {
+  any number: Int {
+    number > earlier.all.size and @numbered(number) == request and @has_day(number, store, day)
+  }
+}
+
 // Makes the next request. This is the only way that any request gets a day.
 pub fn Requests.open(edit self, hold: Str, cause: Cause, today: Date, lost: Map<StoreName, Days>) {
+  claim @are_required == old @are_required
+  claim @all == old @all + [Request { hold, cause, requested: today }]
+  claim every number: Int, store: StoreName, day: Int {
+    @has_day(number, store, day)
+      == if number == @all.size {
+        has_day_under(lost, store, day)
+      } else {
+        (old self).has_day(number, store, day)
+      }
+  }
+
+  claim every earlier: Requests, request: Request, store: StoreName, day: Int {
+    if earlier.all.size <= old @all.size {
+      @has_new(earlier, request, store, day)
+        == ((old self).has_new(earlier, request, store, day)
+          or (request == Request { hold, cause, requested: today }
+            and has_day_under(lost, store, day)))
+    }
+  }
+
   @all.push(Request { hold, cause, requested: today })
   for store, days in lost {
+    invariant every number: Int, any_store: StoreName, day: Int {
+      @has_day(number, any_store, day)
+        == if number == @all.size {
+          not _rest.has(any_store) and has_day_under(lost, any_store, day)
+        } else {
+          (old self).has_day(number, any_store, day)
+        }
+    }
+
     if not days.is_empty() { @days.get_or_insert(store, Map())[@all.size] = days }
   }
 }
@@ -58,9 +124,25 @@ pub fn Requests.days_in(self, store: Str) -> Map<Int, Days> { @days.get(store) e
 
 // What the waiting requests keep in this store.
 pub fn Requests.kept_in(self, store: Str) -> List<Term> {
+  claim every hold: HoldName, day: Int {
+    @keeps(hold, store, day) == any term in result { term.hold == hold and term.days.has(day) }
+  }
+
   var kept = List<Term>()
   by_number = @days.get(store) else return kept
   for number, days in by_number {
+    invariant every term in kept {
+      any done: Int {
+        by_number.get(done) == term.days and @is_waiting_for(done, term.hold)
+      }
+    }
+
+    invariant every done, its_days in by_number {
+      _rest.has(done)
+        or @is_approved(done)
+        or kept.has(Term { hold: @all[done - 1].hold, days: its_days })
+    }
+
     request = @get(number)
     if request.approval is none { kept.push(Term { hold: request.hold, days }) }
   }
@@ -68,11 +150,36 @@ pub fn Requests.kept_in(self, store: Str) -> List<Term> {
   kept
 }
 
+spec fn Requests.is_covered_again(
+  self,
+  number: Int,
+  covered: Map<HoldName, Days>,
+  day: Int,
+) -> Bool {
+  @numbered(number) is some(request)
+    and request.approval is none
+    and has_day_under(covered, request.hold, day)
+}
+
 // Takes the days that each hold now covers in this store out of that hold's waiting requests.
 pub fn Requests.drop_covered(edit self, store: Str, covered: Map<HoldName, Days>) {
+  claim identical(self, Requests { ..old self, days: @days })
+  claim every number: Int, any_store: StoreName, day: Int {
+    @has_day(number, any_store, day)
+      == ((old self).has_day(number, any_store, day)
+        and not (any_store == store and (old self).is_covered_again(number, covered, day)))
+  }
+
   by_number = @days.get(store) else return
   var remaining = Map<Int, Days>()
   for number, days in by_number {
+    invariant every done: Int, day: Int {
+      (remaining.get(done) is some(its_days) and its_days.has(day))
+        == (not _rest.has(done)
+          and @has_day(done, store, day)
+          and not @is_covered_again(done, covered, day))
+    }
+
     request = @get(number)
     left = if request.approval is none and covered.get(request.hold) is some(again) {
       days.without(again)
@@ -88,19 +195,68 @@ pub fn Requests.drop_covered(edit self, store: Str, covered: Map<HoldName, Days>
 
 // The numbers of the requests that haven't lapsed.
 fn Requests.with_days(self) -> Set<Int> {
+  claim every number: Int { result.has(number) == @has_any_day(number) }
+
   var numbers = Set<Int>()
-  for _, by_number in @days { numbers.extend(by_number.keys()) }
+  for _, by_number in @days {
+    invariant every number: Int {
+      numbers.has(number) == any store, done in @days { not _rest.has(store) and done.has(number) }
+    }
+
+    numbers.extend(by_number.keys())
+  }
+
+  prove every store, by_number in @days {
+    every number, days in by_number {
+      days.spans.size > 0 and @has_day(number, store, days.spans[0].first)
+    }
+  }
 
   numbers
 }
 
 // The numbers of the requests that await approval, in order.
 pub fn Requests.waiting(self) -> List<Int> {
+  claim every number: Int {
+    result.has(number) == (@has_any_day(number) and not @is_approved(number))
+  }
+
   @with_days().keys().filter(number => @get(number).approval is none).sorted()
+}
+
+// Just the requests with these numbers have been approved, and nothing else has changed.
+pub spec fn Requests.approves_just(
+  self,
+  earlier: Requests,
+  numbers: [Int],
+  approval: Approval,
+) -> Bool {
+  @are_required == earlier.are_required
+    and identical(@days, earlier.days)
+    and @all.size == earlier.all.size
+    and every at, was in earlier.all {
+      if numbers.has(at + 1) and was.approval is none {
+        @all[at] == Request { ..was, approval }
+      } else {
+        @all[at] == was
+      }
+    }
 }
 
 // Ends the keeping of these requests' days. An earlier approval stands.
 pub fn Requests.approve(edit self, numbers: [Int], approval: Approval) {
+  claim fails == any number in numbers { not (old self).has_any_day(number) }
+  claim if succeeds { @approves_just(old self, numbers, approval) }
+
+  // Every other request keeps what it kept.
+  claim every number: Int, hold: HoldName, store: StoreName, day: Int {
+    if (old self).has_day(number, store, day)
+        and (old self).is_waiting_for(number, hold)
+        and not numbers.has(number) {
+      @keeps(hold, store, day)
+    }
+  }
+
   with_days = @with_days()
   if numbers.first_where(number => not with_days.has(number)) is some(number) {
     fail if 1 <= number <= @all.size { Refusal.lapsed(number) } else { Refusal.unknown(number) }
