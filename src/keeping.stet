@@ -99,7 +99,6 @@ fn open_requests(edit requests: Requests, losses: Losses, today: Date) {
   in_order = losses.days.keys().sorted_by(((hold, cause)) => (hold[..], Int(cause)))
   prove every key: (HoldName, Cause) { in_order.has(key) == losses.days.has(key) }
   for at, (hold, cause) in in_order {
-    invariant requests.only_adds_to(old requests)
     invariant every request: Request, store: StoreName, day: Int {
       requests.has_new(old requests, request, store, day)
         == (request.requested == today
@@ -165,10 +164,6 @@ proof fn lost_days_are_kept(after: Register, before: Register, today: Date) {
       if before.is_covered(hold, name, day) and not after.is_covered(hold, name, day) {
         after.requests.keeps(hold, name, day)
       }
-    } by {
-      prove is_lost(before, after, hold, :closed, name, day)
-        or is_lost(before, after, hold, :moves, name, day)
-        or is_lost(before, after, hold, :lifted, name, day)
     }
   }
 }
