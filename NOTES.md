@@ -75,6 +75,7 @@ None.
 - Requests are numbered from R1, by hold as in `(for …)`, with `moves` before `lifted`.
 - A request never grows. A day that its hold covers again drops out of it for good, unless it's been
   approved. With no days left it lapses and is shown nowhere, and its number isn't used again.
+- A store that's first listed while a request is waiting has no days kept by it.
 - An approved request never changes: if it's approved again, the first date and name stand.
 - An unknown or lapsed request, or a name that's blank or has a control character, refuses the whole
   `approve` with exit 1. A name of only invisible characters is blank.

@@ -36,20 +36,62 @@ The last run frees everything but June, which beta still holds:
       #3 release mailbox ann@co: 2026-03-01 to 2026-05-31, 2026-07-01 to 2026-09-30
       #4 release folder S:/Deals: 2026-01-01 to 2026-05-31, 2026-07-01 onward
 
+## Approving releases
+
+Destroyed records can't come back, so a register can be set to release nothing until a lawyer approves.
+That can't be undone. Releases that are already waiting stand. To go on from above:
+
+    holds confirm 3 4
+    holds require-approval
+    printf 'hold,action,kind,name,from,to\nbeta,close,,,,\n' > settled.csv
+    holds run --holds settled.csv --today 2027-01-04
+
+The days that beta has lost are now **kept** for it, and count as held, so nothing is released:
+
+    No new instructions.
+    Awaiting approval:
+      R1 beta (closed), requested 2027-01-04
+
+`holds requests` shows the lawyer those days:
+
+    R1 beta (closed), requested 2027-01-04
+      mailbox ann@co: 2026-06-01 to 2026-06-30
+      folder S:/Deals: 2026-06-01 to 2026-06-30
+
+`holds approve R1 --by lee --today 2027-01-05` releases those that no hold covers and no other request
+keeps. Staff then carry that out, and end the round with `holds confirm 5 6`.
+
+    Approved:
+      R1 beta (closed), requested 2027-01-04, approved 2027-01-05 by lee
+    New instructions:
+      #5 release mailbox ann@co: 2026-06-01 to 2026-06-30
+      #6 release folder S:/Deals: 2026-06-01 to 2026-06-30
+
+**The name is recorded, not verified.** Anyone who can change the register can approve, in any name.
+
+A run makes a request for each hold and cause, even if another hold still covers the days. The cause is
+`closed`, `moves` for days that a leave or an exit took out, or `lifted` for the rest.
+
+**If a request comes from a mistake,** don't approve it, but correct the mistake. Days that the same hold
+covers again drop out of the request, which lapses if it has none left, and staff get no instruction.
+
 ## Commands
 
 | Command | What it does |
 |-|-|
 | `init` | Starts an empty register in ./legal-holds. Every command takes `--register DIR` for another folder. |
-| `run` | Takes any of `--holds`, `--moves` and `--inventory`, and issues instructions. It chases those that have waited 7 days (`--chase-after DAYS`), and warns where a hold may not be reaching its records. `--dry-run` records nothing. |
+| `run` | Takes any of `--holds`, `--moves` and `--inventory`, and issues instructions. It chases those that have waited 7 days (`--chase-after DAYS`), lists the requests that await approval, and warns where a hold may not be reaching its records. `--dry-run` records nothing. |
 | `confirm NUMBER...` | Records that instructions were carried out. |
 | `pending` | Lists every instruction that's waiting. Staff can carry them out in any order. |
-| `explain [STORE]` | Traces each preserved day to its holds, and lists past instructions. |
+| `explain [STORE]` | Traces each preserved day to its holds, and lists the waiting and approved requests, and past instructions. |
+| `require-approval` | From now on, and for good, releases nothing until a lawyer approves. |
+| `requests` | Lists every request that's waiting, with the days that it keeps. |
+| `approve REQUEST... --by NAME` | Approves requests such as `R1`, and issues what follows. Approving again changes nothing. `--dry-run` records nothing. |
 
 If a change makes a waiting instruction wrong, it's withdrawn and replaced. Confirm a withdrawn one
 only if it was carried out anyway, and the command will issue whatever puts that right. In case an
-output was lost, `run`, `confirm` and `pending` repeat that a release is withdrawn for as long as a
-preserve of any of its days is waiting.
+output was lost, `run`, `confirm`, `approve` and `pending` repeat that a release is withdrawn for as
+long as a preserve of any of its days is waiting.
 
 Replacing a preserve doesn't restart its wait. The new one is chased from when it was first asked, and
 its reminder then ends like this: `, issued 2027-01-07, first asked 2027-01-01`.
@@ -77,7 +119,7 @@ run warns when its inventory spells a folder differently from the instructions. 
 two, rename one. Mailboxes get no such warning.
 
 **Don't give a holds file twice.** Its rows carry no date, so it acts again. An old `lift` or `close`
-would undo a later `place`, and release those days. `--dry-run` shows what a file would do.
+would undo a later `place`, and release those days or ask to. `--dry-run` shows what a file would do.
 
 **To correct a leaving date,** give the right one. The earlier of two dates ends a stay, so if the
 right one is later, also add a `join` on the wrong date, which cancels that leave. For an `exit`, add
@@ -95,8 +137,16 @@ The proofs begin once a row has been read and its names matched. They end at the
 handed over to be saved, and at the choice of instructions to chase.
 
 - **What's held.** Whenever the register is saved, the days that it lists as to be preserved in each
-  store are just those that an open hold covers, and no waiting release includes such a day. Each of
-  those days is traced to exactly the holds that cover it.
+  store are just those that an open hold covers or a waiting request keeps, and no waiting release
+  includes such a day. Each of those days is traced to exactly the holds that cover or keep it.
+- **No release without approval.** No command turns approval off. Once it's on, a day that a hold
+  covers or keeps stays held for that hold until its request for that day is approved.
+- **Requests.** With approval on, a run's new requests have just the days that each hold lost, under
+  the right cause. A run approves nothing, and changes an earlier request only by taking out of a
+  waiting one just the days that its hold covers again. With approval off, it makes no request.
+- **Approving.** `approve` approves just the requests that it's given, never changes an earlier
+  approval, and refuses them all if one is unknown or has lapsed. It frees only days of those requests,
+  and none that a hold covers or another request keeps. Its instructions follow a run's rules, below.
 - **Holds.** A `place` adds just the days that it names to that hold, and opens no other. A `lift`
   takes out just the days that it names, and a `close` ends just that hold.
 - **Moves.** A move affects only that person. A join puts them in that team, from that day and no
@@ -112,15 +162,15 @@ handed over to be saved, and at the choice of instructions to chase.
   instruction is withdrawn just when it has become wrong, and each of its days is then ordered afresh.
   A run changes nothing else about an earlier instruction.
 - **Confirming.** `confirm` saves a confirmation for just the numbers that it's given, and never
-  changes an earlier one. It leaves the holds, the moves and the inventory as they were.
+  changes an earlier one. It leaves the holds, the moves, the inventory and the requests as they were.
 - **Chasing.** The instructions that are picked to be chased are just the waiting ones that are overdue
   or dated in the future, whether preserves or releases. No run that succeeds skips its reminders.
   If a run replaces a waiting preserve, each of its days that's still held is chased at least as soon
   as before, on any date from the old one's issue onward.
 - **Warnings.** No run that succeeds leaves its warnings out of what it reports, not even a dry run.
   The search for held teams with no folder misses none, but that it's part of the warnings is only tested.
-- **Saving.** A run saves once at most, and a dry run never does. Apart from a dry run, new instructions
-  are reported only from a register that has been saved.
+- **Saving.** A run or an approval saves once at most, and a dry run never does. Apart from a dry run,
+  new instructions are reported only from a register that has been saved.
 
 ## What's only tested
 
@@ -131,21 +181,30 @@ handed over to be saved, and at the choice of instructions to chase.
 - That no two instructions share a number, and that `confirm` issues the right repairs. The number, the
   holds and the exact first-asked date of a new instruction, and the days to repair, are proved only for
   one store at a time.
+- That a run makes only one request for each hold and cause, the order of their numbers, and which
+  requests are shown. Reading the requests and the name that are given to `approve`.
 - Which warnings are given and in what order, and that a dry run shows all that the real run would.
 - That a saved register reads back the same, and that an older one opens.
-- That a run or a confirmation is recorded whole or not at all, and that a power cut can't take back what
-  `pending` or `explain` has shown. Crashes, disk failures and two commands at once are simulated.
+- That a run, a confirmation or an approval is recorded whole or not at all, and that a power cut can't
+  take back what `pending`, `requests` or `explain` has shown. Crashes, disk failures and two commands
+  at once are simulated.
 
 Random histories are compared with a day-by-day model. In one test, staff act late and out of order.
 In another, the history is given to the command as CSV files, and all that it prints is compared with
 the model, though of the warnings only those of a team with no folder or a folder with no members. In a
 third, some of that output is lost, and staff must be left with no release of a held day once they
-read any later output of `run`, `confirm` or `pending`.
+read any later output of `run`, `confirm`, `approve` or `pending`. Those two are played both with and
+without approval. In a fourth, staff must preserve each day that a hold has covered until it's approved.
 
 A register is checked as it's read, and refused if it has an unknown field, spans that are out of
-order, or a store with no ledger, or if its preserved days aren't those that its holds cover. Damage
-that changes no covered day, such as a changed date of confirmation, may not be noticed.
+order, or a store with no ledger, or if its preserved days aren't those that its holds cover or keep.
+Damage that changes no held day, such as a changed date of confirmation, may not be noticed. Nor is an
+edit of the file that turns approval off.
 
 A run for 20,000 people and 500 holds takes a second or two. One for 100,000 people, with 500 folders
 that they all share, takes 10 to 20 seconds and about 600 MB. At that size, even `explain STORE` takes
 some 6 seconds, to check the register.
+
+With approval on, closing all of those 500 holds at once, or approving that, also takes a second or two.
+A request records its days in each store. So if each of the 500 covers all 20,000 people, closing them
+takes about 20 seconds and 3 GB, and adds 570 MB to the register.
