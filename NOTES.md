@@ -1,7 +1,9 @@
 # Notes
 
 ## Open questions
-None.
+- Should a drop wait for a lawyer once approval is required? Its ticket doesn't mention approval, and
+  as written would release days at once, against rule 10. So the owner is dropped, but the days that
+  each hold loses are kept in a request with the new cause `dropped`, which the command also prints.
 
 ## Rules that must always hold
 1. Nothing is released while any open hold covers it. That includes a release that was issued
@@ -11,17 +13,18 @@ None.
 4. Every day that an open hold covers is preserved, and every preserved day is traceable to a hold
    that covers or keeps it.
 5. An instruction is chased until it's confirmed, or withdrawn and replaced.
-6. A run or an approval is recorded whole or not at all, and no instruction goes out that wasn't
-   recorded.
+6. A run, an approval or a drop is recorded whole or not at all, and no instruction goes out that
+   wasn't recorded.
 7. A held team with no folder is warned of on every run.
 8. Replacing an unconfirmed preserve never delays the chasing of its days that are still held. But
    the replacement of one that's dated in the future waits from today.
-9. Existing registers still open. Until approval is required, the same days are preserved and released
-   as before.
+9. Existing registers still open. Until approval is required or an owner is dropped, the same days are
+   preserved and released as before.
 10. Once approval is required, no day that a hold covers is later released without an approval for
     that hold.
 11. An approval frees only days in the requests that it names, and never one that a hold covers or
     another request keeps.
+12. Dropping an owner changes no other store, and takes no other owner off that one.
 
 ## Other rules
 - Names are matched without regard to case or surrounding spaces, and are shown as first spelled. So
@@ -37,7 +40,10 @@ None.
 - An old holds file that's given again acts again. Its rows carry no date.
 - A hold on a team reaches its folders, and a member's mailboxes for just the days that they were in
   it. A hold on a person reaches their mailboxes, and a team's folders for just those days too.
-- A store keeps its earlier owners, for all dates, even one that was listed by mistake.
+- A store keeps its earlier owners, for all dates, until `drop-owner` takes one off, also for all dates.
+  An inventory drops nobody, and one that lists a dropped owner adds them again, after the others.
+- A drop is refused with exit 1 for an unknown store, a name that isn't now one of its owners, or its
+  only owner. The message names the store. A dropped name keeps its first spelling.
 - Moves may come in any order and are never erased. To undo a mistaken leave, add a join on its date.
 - A leave that's reported late frees the days after its date, unless they're still covered or kept.
 - A join and a leave on one day is a return, so the person stays in the team.
@@ -45,8 +51,8 @@ None.
 - A leave of a team that the person isn't in adds no days, and nor does a second exit with no join
   since the first. Each run warns of it while a hold names that team or that person.
 - A store that an inventory leaves out stays held, and that run warns of it.
-- Every run warns of each open hold that names a team for any day, if no inventory has ever listed a
-  folder for that team.
+- Every run warns of each open hold that names a team for any day, if that team owns no folder:
+  none was ever listed for it, or it's been dropped from them all.
 - A run warns of each folder that its own inventory lists for a team that nobody has ever joined,
   counting that run's moves.
 - A run warns when its own inventory spells a folder differently from the instructions, surrounding
@@ -72,6 +78,8 @@ None.
   warnings about what a hold names are only for open holds.
 - A run makes one request for each hold and cause. The cause is `closed` if the hold ends the run
   closed, else `moves` for days that it would have lost with no holds file, and `lifted` for the rest.
+- A drop keeps the days that each hold loses as a run does, in one request for each hold, with the cause
+  `dropped`. It lists just those requests, after its instructions, and leaves earlier ones as they were.
 - Requests are numbered from R1, by hold as in `(for …)`, with `moves` before `lifted`.
 - A request never grows. A day that its hold covers again drops out of it for good, unless it's been
   approved. With no days left it lapses and is shown nowhere, and its number isn't used again.
