@@ -6,7 +6,7 @@ import unicode
 import ./coverage { covers }
 import ./days { Day, Days, earliest, latest }
 import ./holds { HoldName, Refusal, Target }
-import ./inventory { Kind, Listing, OtherKind, Store }
+import ./inventory { Kind, Listing, OtherKind, Store, owner_kind }
 import ./names { NameKind, as_read }
 import ./register { Register }
 import ./staff { Change, Move, Person, Team, only_a_leave_takes_out }
@@ -100,12 +100,7 @@ pub fn read_inventory(edit register: Register, text: Str) -> List<Listing> {
     store = row.name("store", :store, edit register)
     kind = Kind.from_name(row.cell("kind").lower_ascii())
       else fail row.refusal("`kind` must be mailbox or folder")
-    owner_kind: NameKind = match kind {
-      :mailbox => :person
-      :folder => :team
-    }
-
-    owner = row.name("owner", owner_kind, edit register)
+    owner = row.name("owner", owner_kind(kind), edit register)
     register.add_store(store, kind, owner) catch OtherKind(e) {
       fail row.refusal("{store} is already the name of a {e.known.name}")
     }

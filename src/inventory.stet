@@ -1,11 +1,17 @@
-// The mailboxes and shared folders. A store or an owner is never forgotten, since dropping a
-// leaver's mailbox, or handing it to their manager, mustn't take it out of a hold.
+// The mailboxes and shared folders. A store is never forgotten, and an owner only when they're
+// dropped by name, since leaving out a leaver's mailbox, or handing it to their manager, mustn't
+// take it out of a hold.
 import json { Json }
 import ./holds { StoreName }
+import ./names { NameKind }
 
 pub type Kind = mailbox | folder
 
-// A mailbox's owners are people, and a folder's are teams.
+pub table owner_kind(kind: Kind) -> NameKind {
+  :mailbox => :person
+  :folder  => :team
+}
+
 pub data Store { name: StoreName, kind: Kind, owners: List<Text> }
 
 pub fn Store.describe(self) -> Text { "{@kind.name} {@name}" }
@@ -14,6 +20,8 @@ pub fn Store.describe(self) -> Text { "{@kind.name} {@name}" }
 pub data Listing { store: StoreName, typed: Text, kind: Kind, owner: Text }
 
 pub data OtherKind { known: Kind }
+
+pub type NotDropped = not_an_owner | only_owner
 
 pub type Inventory { pub readonly stores: Map<StoreName, Store> = Map() }
   claim every name, store in @stores { store.name == name }
@@ -56,10 +64,31 @@ pub fn Inventory.add(edit self, name: Str, kind: Kind, owner: Text) {
   _ = store.owners.push_unique(owner)
 }
 
+pub fn Inventory.drop_owner(edit self, name: Str, owner: Text) {
+  edit store = @stores.get(name) else fail NotDropped.not_an_owner
+  if not store.owners.has(owner) { fail NotDropped.not_an_owner }
+  if store.owners.all(other => other == owner) { fail NotDropped.only_owner }
+  store.owners.retain(other => other != owner)
+}
+
 test "a store keeps its kind and its earlier owners" {
   var inventory = Inventory.new()
   for owner in ["ann", "bob", "ann"] { inventory.add("desk", :mailbox, owner) }
   expect inventory.add("desk", :folder, "sales") fails OtherKind { known: :mailbox }
   expect inventory.stores.values()
     == [Store { name: "desk", kind: :mailbox, owners: ["ann", "bob"] }]
+}
+
+test "a drop takes one owner off one store, and never its last" {
+  var inventory = Inventory.new()
+  for owner in ["ann", "bob", "cy"] { inventory.add("desk", :mailbox, owner) }
+  inventory.add("own", :mailbox, "ann")
+  inventory.drop_owner("desk", "ann")
+  expect inventory.drop_owner("desk", "ann") fails NotDropped.not_an_owner
+  expect inventory.drop_owner("own", "bob") fails NotDropped.not_an_owner
+  expect inventory.drop_owner("own", "ann") fails NotDropped.only_owner
+  expect inventory.stores.values() == [
+    Store { name: "desk", kind: :mailbox, owners: ["bob", "cy"] },
+    Store { name: "own", kind: :mailbox, owners: ["ann"] },
+  ]
 }

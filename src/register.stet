@@ -65,6 +65,8 @@ pub fn Register.add_store(edit self, name: Str, kind: Kind, owner: Text) {
   _ = @ledgers.get_or_insert(name, Ledger.new())
 }
 
+pub fn Register.drop_owner(edit self, name: Str, owner: Text) { @inventory.drop_owner(name, owner) }
+
 pub fn Register.record_move(edit self, person: Str, move: Move) {
   // Leaving never takes records of that day or earlier out of any hold, in any store.
   claim every store: Store, hold: HoldName, target: Target, day: Int {
