@@ -1,4 +1,5 @@
-// Finds the days that a run has taken out of each hold, and why, and keeps them in new requests.
+// Finds the days that a run or a drop has taken out of each hold, and why, and keeps them in new
+// requests.
 import time { Date }
 import ./coverage { covers, days_by_hold }
 import ./days { Days, has_day_under }
@@ -22,6 +23,7 @@ spec fn is_lost(
     :closed => not after.holds.is_open(hold)
     :moves => after.holds.is_open(hold) and not with_no_holds_file
     :lifted => after.holds.is_open(hold) and with_no_holds_file
+    :dropped => false
   }
 }
 
@@ -205,4 +207,17 @@ pub fn update_requests(edit register: Register, before: Register, today: Date) {
 
   open_requests(edit register.requests, losses, today)
   proof lost_days_are_kept(register, before, today)
+}
+
+// `register` is `before` with an owner dropped from this store.
+pub fn keep_dropped_days(edit register: Register, before: Register, name: Str, today: Date) {
+  if not register.requests.are_required { return }
+
+  var losses = Losses {}
+  covered = days_by_hold(register.holds, register.staff, register.inventory.stores[name])
+  for hold, days in days_by_hold(before.holds, before.staff, before.inventory.stores[name]) {
+    losses.add(hold, :dropped, name, days.without(covered.get(hold) else Days.empty()))
+  }
+
+  open_requests(edit register.requests, losses, today)
 }

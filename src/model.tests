@@ -80,6 +80,15 @@ pub fn Model.apply(edit self, step: Step) {
   }
 }
 
+// Each store and owner that could be dropped, since the store has another.
+pub fn Model.droppable(self) -> List<(Text, Text)> {
+  @owners.keys().filter(((store, _)) => @owners.count(((other, _)) => other == store) > 1)
+}
+
+pub fn Model.drop_owner(edit self, store: Text, owner: Text) {
+  _ = @owners.swap_remove((store, owner))
+}
+
 // Walks through the calendar. A leave takes effect that night, unless they joined that same day.
 fn Model.is_member(self, person: Text, team: Text, day: Day) -> Bool {
   var is_in = false

@@ -57,6 +57,16 @@ fn change_something(edit rng: random.Rng, edit register: Register, edit model: M
   }
 }
 
+fn sometimes_drop_an_owner(edit rng: random.Rng, edit register: Register, edit model: Model) {
+  if rng.below(3) > 0 { return }
+  droppable = model.droppable()
+  (store, owner) = rng.choice(droppable) else return
+  model.drop_owner(store, owner)
+  before = copy register
+  register.drop_owner(store, owner)
+  keeping.keep_dropped_days(edit register, before, store, today)
+}
+
 fn finish_waiting_work(edit register: Register, edit archive: Archive) {
   for (store, instruction) in all_instructions(register) {
     if instruction.is_waiting() { archive.carry_out(store, instruction) }
@@ -72,6 +82,7 @@ test "with prompt staff, each run orders exactly the days that changed, and name
   var rng = random.new(seed), register = Register.new(), model = Model.new(), archive = Archive {}
   for _ in 0..15 {
     for _ in 0..3 { change_something(edit rng, edit register, edit model) }
+    sometimes_drop_an_owner(edit rng, edit register, edit model)
     register.settle(today)
 
     var preserves = Set<(Text, Int)>(), releases = Set<(Text, Int)>()
@@ -95,6 +106,7 @@ test "with disorderly staff, just the held days end up preserved" (seed: u64) {
   var rng = random.new(seed), register = Register.new(), model = Model.new(), archive = Archive {}
   for _ in 0..15 {
     for _ in 0..3 { change_something(edit rng, edit register, edit model) }
+    sometimes_drop_an_owner(edit rng, edit register, edit model)
     register.confirm(archive.carried_out.keys().filter(_ => rng.below(3) == 0), today)
     register.settle(today)
 
@@ -137,6 +149,7 @@ test "staff preserve each day that a hold has covered until that hold's lawyer a
       }
     }
 
+    sometimes_drop_an_owner(edit rng, edit register, edit model)
     for number in register.requests.waiting().filter(_ => rng.below(4) == 0) {
       register.requests.approve([number], Approval { date: today, by: "lee" })
       hold = register.requests.get(number).hold

@@ -5,7 +5,7 @@ import ./days { Days, has_day_under }
 import ./holds { HoldName, StoreName, Term }
 
 // A hold's requests of one run are numbered in this order.
-pub type Cause = moves | lifted | closed
+pub type Cause = moves | lifted | closed | dropped
 
 pub data Approval { date: Date, by: Text }
 
