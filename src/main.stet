@@ -5,7 +5,7 @@ import system
 import time { Date }
 import unicode
 import ./intake { BadLine }
-import ./inventory { Listing }
+import ./inventory { Listing, NotDropped, Store }
 import ./keeping
 import ./names { as_read }
 import ./register { Register, UnknownInstruction, preserved_days_are_traceable }
@@ -43,6 +43,7 @@ type Command =
   | require_approval  // from now on, release nothing until a lawyer approves it
   | requests  // list every request that awaits approval, with the days that it keeps
   | approve(requests: RequestNames, Approve)  // approve these requests, and release what that frees
+  | drop_owner(store: Text, owner: Text, DropOwner)  // take a wrongly listed owner off a store
 
 type Numbers = List<Int> where it.size > 0
 type RequestNames = List<RequestName> where it.size > 0
@@ -59,6 +60,10 @@ data Run {
 
 data Approve {
   by: Text,       // who approves, which is recorded but not verified
+  dry_run: Bool,  // show what would be issued, and record nothing
+}
+
+data DropOwner {
   dry_run: Bool,  // show what would be issued, and record nothing
 }
 
@@ -296,10 +301,49 @@ fn approve(folder: Path, date: Date, numbers: [Int], options: Approve) -> Text {
     + report.changes(before, after)
 }
 
+fn named_store(register: Register, typed: Str) -> Store {
+  register.find_store(typed) else fail Failure.refused("no inventory has listed {typed}")
+}
+
+fn not_dropped(store: Store, owner: Str, why: NotDropped) -> Failure {
+  :refused(match why {
+    :not_an_owner => "{owner} isn't an owner of {store.describe()}"
+    :only_owner => "{owner} is the only owner of {store.describe()}, so list the right one first"
+  })
+}
+
+fn named_owner(register: Register, store: Store, typed: Str) -> Text {
+  register.find_owner(store, typed) else fail not_dropped(store, typed, :not_an_owner)
+}
+
+fn drop_owner(
+  folder: Path,
+  date: Date,
+  typed_store: Str,
+  typed_owner: Str,
+  options: DropOwner,
+) -> Text {
+  var dropped = ""
+  (before, after) = change_register(folder, date, options.dry_run, (edit register, loaded) => {
+    store = named_store(loaded, typed_store)
+    owner = named_owner(loaded, store, typed_owner)
+    register.drop_owner(store.name, owner) catch NotDropped(why) {
+      fail not_dropped(store, owner, why)
+    }
+
+    keeping.keep_dropped_days(edit register, loaded, store.name, date)
+    dropped = "Dropped {owner} from {store.describe()}.\n"
+  })
+
+  dry_run_notice(options.dry_run)
+    + dropped
+    + report.changes(before, after)
+    + report.new_requests(before, after)
+}
+
 fn explain(register: Register, typed: Text?) -> Text {
   name = typed else return report.explain_all(register)
-  store = register.find_store(name) else fail Failure.refused("no inventory has listed {name}")
-  report.explain(register, store)
+  report.explain(register, named_store(register, name))
 }
 
 // Returns what to print.
@@ -319,6 +363,7 @@ fn perform(options: Options) -> Text {
     :requests => report.waiting_requests(storage.load_durably(folder))
     :approve(names, approve_options) =>
       approve(folder, date, names.map(name => request_number(name)), approve_options)
+    :drop_owner(store, owner, drop_options) => drop_owner(folder, date, store, owner, drop_options)
   }
 }
 

@@ -3,7 +3,7 @@ import json { Json }
 import time { Date }
 import ./coverage { Coverage, coverage_of, covers, is_held }
 import ./holds { HoldName, Holds, StoreName, Target }
-import ./inventory { Inventory, Kind, Store }
+import ./inventory { Inventory, Kind, Store, owner_kind }
 import ./ledger { Ledger, orders }
 import ./names { Spellings }
 import ./requests { Requests }
@@ -82,6 +82,11 @@ pub fn Register.record_move(edit self, person: Str, move: Move) {
 
 pub fn Register.find_store(self, typed: Str) -> Store? {
   @inventory.stores.get(try @spellings.find(:store, typed))
+}
+
+// The first spelling of a person for a mailbox, or of a team for a folder. They may not own it.
+pub fn Register.find_owner(self, store: Store, typed: Str) -> Text? {
+  @spellings.find(owner_kind(store.kind), typed)
 }
 
 pub fn Register.coverage(self, store: Store) -> Coverage {

@@ -162,9 +162,17 @@ fn request_line(register: Register, number: Int) -> Text {
   "{line}, approved {approval.date} by {approval.by}"
 }
 
+fn awaiting(register: Register, numbers: [Int]) -> Text {
+  section("Awaiting approval:", numbers.map(number => request_line(register, number)))
+}
+
 pub fn awaiting_approval(register: Register) -> Text {
-  lines = register.requests.waiting().map(number => request_line(register, number))
-  section("Awaiting approval:", lines)
+  awaiting(register, register.requests.waiting())
+}
+
+pub fn new_requests(before: Register, after: Register) -> Text {
+  were_waiting = Set.of(before.requests.waiting())
+  awaiting(after, after.requests.waiting().filter(number => not were_waiting.has(number)))
 }
 
 pub fn waiting_requests(register: Register) -> Text {
