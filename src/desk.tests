@@ -56,7 +56,7 @@ fn Slip.wrong_days(self, held: Set<(Text, Int)>) -> List<Int> {
   @days.filter(day => held.has((@store, day)) == @is_release)
 }
 
-type Cause = moves | lifted | closed
+type Cause = moves | lifted | closed | dropped
 
 type Form {
   number: Int,
@@ -119,11 +119,15 @@ pub fn Desk.update_forms(edit self, before: Model, steps: [Step], today: Int) {
 
     for cause in Cause.all {
       days = by_cause.get(cause) else continue
-      number = @forms.size + 1
-      line = "R{number} {hold} ({cause.name}), requested {january(today)}"
-      @forms.push(Form { number, hold, line, days: Set.of(days) })
+      @add_form(hold, cause, Set.of(days), today)
     }
   }
+}
+
+fn Desk.add_form(edit self, hold: Text, cause: Cause, take days: Set<(Text, Int)>, today: Int) {
+  number = @forms.size + 1
+  line = "R{number} {hold} ({cause.name}), requested {january(today)}"
+  @forms.push(Form { number, hold, line, days })
 }
 
 // The days of stores that are covered or kept.
@@ -231,6 +235,26 @@ pub fn Desk.confirm(edit self, numbers: [Int], today: Int) -> List<Text> {
   }
 
   under("Confirmed:", lines) + @changes(today, doubtful)
+}
+
+// Returns none if the command should be refused.
+pub fn Desk.drop_owner(edit self, store: Text, owner: Text, today: Int) -> List<Text>? {
+  if not @model.droppable().has((store, owner)) { return none }
+  before = copy @model
+  @model.drop_owner(store, owner)
+  @stores[store].owners.retain(other => other != owner)
+
+  earlier = @forms.size
+  for hold in hold_names {
+    lost = before.held().filter(((name, day)) => {
+      before.covers(hold, name, day) and not @model.covers(hold, name, day)
+    })
+
+    if @needs_approval and not lost.is_empty() { @add_form(hold, :dropped, lost, today) }
+  }
+
+  requested = under("Awaiting approval:", @forms[earlier..].map(form => form.line))
+  ["Dropped {owner} from {@stores[store].kind} {store}."] + @changes(today, Set()) + requested
 }
 
 pub fn Desk.form_count(self) -> Int { @forms.size }

@@ -6,7 +6,7 @@ import server/scenarios {
 }
 import ./desk { Desk, all_days, cells_of, dates, january, spelled }
 import ./holds { Target }
-import ./model { Step, day_count, draw_step }
+import ./model { Step, day_count, draw_drop, draw_step }
 
 const holds_header = "hold,action,kind,name,from,to\n"
 const moves_header = "date,person,action,team\n"
@@ -1391,6 +1391,23 @@ fn play_lawyer(edit rng: random.Rng, edit desk: Desk, today: Int) -> List<Text> 
   printed
 }
 
+// Drops an owner, or tries one that may be refused. Returns what `drop-owner` printed.
+fn play_drop(edit rng: random.Rng, edit desk: Desk, today: Int) -> List<Text> {
+  choices = desk.model.droppable() + [draw_drop(edit rng)]
+  (store, owner) = choices[rng.below(choices.size)]
+  command = "--today {january(today)} drop-owner {store} {owner}"
+  expected = desk.drop_owner(store, owner, today) else {
+    outcome = run_command(command)
+    expect outcome.exit_code == 1 and outcome.stdout == "" and outcome.stderr.contains(store)
+    return []
+  }
+
+  if rng.below(3) == 0 { expect output_of("{command} --dry-run")[1..] == expected }
+  printed = output_of(command)
+  expect printed == expected
+  printed
+}
+
 // Each set of the model's days, by how it's printed.
 const days_by_spelling: Map<Text, List<Int>> = Map.of(
   List.filled_by(1 << day_count, bits => all_days.filter(day => ((bits >> day) & 1) == 1)),
@@ -1421,6 +1438,7 @@ test "in a random history, every command prints what the model says" (seed: u64)
     for round in 1..=12 {
       today = round + rng.below(4)  // This sometimes goes back.
       _ = play_run(edit rng, edit desk, today)
+      if rng.below(3) == 0 { _ = play_drop(edit rng, edit desk, today) }
       if has_lawyers and rng.below(3) > 0 { _ = play_lawyer(edit rng, edit desk, today) }
 
       numbers = List.filled_by(desk.slip_count(), at => at + 1).filter(_ => rng.below(4) == 0)
@@ -1470,7 +1488,7 @@ test "whatever was lost before it, any output leaves staff with no release of a 
     for round in 0..60 {
       today = 1 + round / 2
       done = tray.papers.keys().filter(_ => rng.below(2) == 0)
-      printed = match rng.below(6) {
+      printed = match rng.below(7) {
         0 => output_of("pending")
         1 if not done.is_empty() => {
           tray.papers.retain((number, _) => not done.has(number))
@@ -1479,6 +1497,7 @@ test "whatever was lost before it, any output leaves staff with no release of a 
           output_of("--today {january(today)} confirm {operands}")
         }
         2 if has_lawyers => play_lawyer(edit rng, edit desk, today)
+        3 => play_drop(edit rng, edit desk, today)
         else => play_run(edit rng, edit desk, today)
       }
 

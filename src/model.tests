@@ -46,6 +46,11 @@ pub fn draw_step(edit rng: random.Rng) -> Step {
   }
 }
 
+// A store and a name to drop from it. Either may be unknown, and the name may be of the wrong kind.
+pub fn draw_drop(edit rng: random.Rng) -> (Text, Text) {
+  (pick(edit rng, mailboxes + folders), pick(edit rng, people + teams))
+}
+
 pub type Model {
   moves: List<(Text, Move)> = [],
   named: Set<(Text, Target, Int)> = Set(),  // hold, target and day
