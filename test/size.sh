@@ -83,3 +83,14 @@ expect_count ' by lee' "$holds"
 expect_count ' release ' "$stores"
 lawyers explain
 expect_count ' by lee: ' "$kept"
+
+# Every hold is opened again, and reaches S:/shared0 through its owner, everyone, which is a mistake.
+printf 'store,kind,owner\nS:/shared0,folder,board\n' > corrected.csv
+lawyers run --inventory corrected.csv --holds place.csv
+lawyers drop-owner S:/shared0 everyone
+expect_count ' (dropped), ' "$holds"
+expect_count '^No new instructions' 1
+lawyers approve $(grep -o ' R[0-9]*' out) --by lee
+expect_count ' (dropped), .* by lee' "$holds"
+lawyers explain S:/shared0
+expect_count 'to be preserved: nothing' 1
