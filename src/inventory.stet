@@ -64,7 +64,30 @@ pub fn Inventory.add(edit self, name: Str, kind: Kind, owner: Text) {
   _ = store.owners.push_unique(owner)
 }
 
+// This store has lost this owner and no other, and every other store is as it was.
+pub spec fn Inventory.drops_just(self, earlier: Inventory, name: Str, owner: Text) -> Bool {
+  earlier.stores.get(name) is some(was)
+    and @stores.get(name) is some(store)
+    and store.kind == was.kind
+    and (every each: Text {
+      store.owners.has(each) == (was.owners.has(each) and each != owner)
+    })
+    and every other: StoreName {
+      other == name or @stores.get(other) == earlier.stores.get(other)
+    }
+}
+
+// The store has this owner, and won't be left without one.
+pub spec fn Inventory.can_drop(self, name: Str, owner: Text) -> Bool {
+  @stores.get(name) is some(store)
+    and store.owners.has(owner)
+    and any other in store.owners { other != owner }
+}
+
 pub fn Inventory.drop_owner(edit self, name: Str, owner: Text) {
+  claim succeeds == (old self).can_drop(name, owner)
+  claim if succeeds { @drops_just(old self, name, owner) } else { identical(self, old self) }
+
   edit store = @stores.get(name) else fail NotDropped.not_an_owner
   if not store.owners.has(owner) { fail NotDropped.not_an_owner }
   if store.owners.all(other => other == owner) { fail NotDropped.only_owner }

@@ -209,15 +209,79 @@ pub fn update_requests(edit register: Register, before: Register, today: Date) {
   proof lost_days_are_kept(register, before, today)
 }
 
+// Once approval is required, the new requests are waiting, and have just the days of this store
+// that each hold has lost. The earlier ones are as they were.
+pub spec fn requests_follow_drop(
+  after: Register,
+  before: Register,
+  name: Str,
+  today: Date,
+) -> Bool {
+  if before.requests.are_required {
+    after.requests.only_adds_to(before.requests)
+      and every request: Request, store: StoreName, day: Int {
+        after.requests.has_new(before.requests, request, store, day)
+          == (request == Request { hold: request.hold, cause: :dropped, requested: today }
+            and store == name
+            and before.is_covered(request.hold, name, day)
+            and not after.is_covered(request.hold, name, day))
+      }
+  } else {
+    identical(after.requests, before.requests)
+  }
+}
+
+proof fn dropped_days_are_kept(after: Register, before: Register, name: Str, today: Date) {
+  require requests_follow_drop(after, before, name, today)
+  require every hold: HoldName, other: StoreName, day: Int {
+    other == name or after.is_covered(hold, other, day) == before.is_covered(hold, other, day)
+  }
+
+  claim after.frees_only_by_approval(before)
+
+  if before.requests.are_required {
+    prove every hold: HoldName, day: Int {
+      if before.is_covered(hold, name, day) and not after.is_covered(hold, name, day) {
+        after.requests.keeps(hold, name, day)
+      }
+    } by {
+      prove after.requests.has_new(
+        before.requests,
+        Request { hold, cause: :dropped, requested: today },
+        name,
+        day,
+      )
+    }
+  }
+}
+
 // `register` is `before` with an owner dropped from this store.
 pub fn keep_dropped_days(edit register: Register, before: Register, name: Str, today: Date) {
+  proved require identical(register.holds, before.holds) and identical(register.staff, before.staff)
+  proved require identical(register.requests, before.requests)
+  proved require any owner: Text { register.inventory.drops_just(before.inventory, name, owner) }
+  claim register.frees_only_by_approval(before)
+  claim requests_follow_drop(register, before, name, today)
+  claim register.holds_the_same_outside(before, name)
+
   if not register.requests.are_required { return }
 
   var losses = Losses {}
   covered = days_by_hold(register.holds, register.staff, register.inventory.stores[name])
-  for hold, days in days_by_hold(before.holds, before.staff, before.inventory.stores[name]) {
+  covered_before = days_by_hold(before.holds, before.staff, before.inventory.stores[name])
+  for hold, days in covered_before {
+    invariant every done: HoldName, cause: Cause, store: StoreName, day: Int {
+      losses.has(done, cause, store, day)
+        == (cause is :dropped
+          and store == name
+          and not _rest.has(done)
+          and has_day_under(covered_before, done, day)
+          and not has_day_under(covered, done, day))
+    }
+
     losses.add(hold, :dropped, name, days.without(covered.get(hold) else Days.empty()))
   }
 
   open_requests(edit register.requests, losses, today)
+  proof dropped_days_are_kept(register, before, name, today)
 }

@@ -161,7 +161,9 @@ fn run(folder: Path, date: Date, options: Run) -> Text {
 
   // Requests follow what the holds have lost and regained, once approval is required.
   claim before storage.save(_, saved) {
-    last storage.load returned loaded and keeping.requests_follow(saved, loaded, date)
+    last storage.load returned loaded
+      and keeping.requests_follow(saved, loaded, date)
+      and saved.frees_only_by_approval(loaded)
   }
 
   claim storage.save.calls.size <= 1
@@ -323,6 +325,39 @@ fn drop_owner(
   typed_owner: Str,
   options: DropOwner,
 ) -> Text {
+  // Just the named owner comes off just the named store, and never its last.
+  claim before storage.save(_, saved) {
+    last storage.load returned loaded
+      and last named_store returned store
+      and last named_owner returned owner
+      and loaded.inventory.can_drop(store.name, owner)
+      and saved.inventory.drops_just(loaded.inventory, store.name, owner)
+      and identical(saved.holds, loaded.holds)
+      and identical(saved.staff, loaded.staff)
+  }
+
+  claim before storage.save(_, saved) {
+    last storage.load returned loaded
+      and last named_store returned store
+      and keeping.requests_follow_drop(saved, loaded, store.name, date)
+      and saved.frees_only_by_approval(loaded)
+      and saved.follows(loaded, date)
+  }
+
+  // No other store's records are freed, or newly held.
+  claim before storage.save(_, saved) {
+    last storage.load returned loaded
+      and last named_store returned store
+      and saved.holds_the_same_outside(loaded, store.name)
+  }
+
+  claim storage.save.calls.size <= 1
+  claim if options.dry_run { storage.save never called }
+  claim if succeeds and not options.dry_run { storage.save returned _ }
+  claim before report.changes(_, shown) {
+    options.dry_run or (last storage.save(_, saved) returned _ and identical(saved, shown))
+  }
+
   var dropped = ""
   (before, after) = change_register(folder, date, options.dry_run, (edit register, loaded) => {
     store = named_store(loaded, typed_store)

@@ -65,7 +65,13 @@ pub fn Register.add_store(edit self, name: Str, kind: Kind, owner: Text) {
   _ = @ledgers.get_or_insert(name, Ledger.new())
 }
 
-pub fn Register.drop_owner(edit self, name: Str, owner: Text) { @inventory.drop_owner(name, owner) }
+pub fn Register.drop_owner(edit self, name: Str, owner: Text) {
+  claim identical(self, Register { ..old self, inventory: @inventory })
+  claim succeeds == (old @inventory).can_drop(name, owner)
+  claim if succeeds { @inventory.drops_just(old @inventory, name, owner) }
+
+  @inventory.drop_owner(name, owner)
+}
 
 pub fn Register.record_move(edit self, person: Str, move: Move) {
   // Leaving never takes records of that day or earlier out of any hold, in any store.
@@ -136,6 +142,13 @@ pub spec fn Register.frees_only_days_of(self, earlier: Register, numbers: [Int])
           }
       }
     }
+  }
+}
+
+// In every store but this one, each hold covers or keeps the same days as it did.
+pub spec fn Register.holds_the_same_outside(self, earlier: Register, name: Str) -> Bool {
+  every hold: HoldName, other: StoreName, day: Int {
+    other == name or @is_held_for(hold, other, day) == earlier.is_held_for(hold, other, day)
   }
 }
 
