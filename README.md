@@ -70,10 +70,46 @@ keeps. Staff then carry that out, and end the round with `holds confirm 5 6`.
 **The name is recorded, not verified.** Anyone who can change the register can approve, in any name.
 
 A run makes a request for each hold and cause, even if another hold still covers the days. The cause is
-`closed`, `moves` for days that a leave or an exit took out, or `lifted` for the rest.
+`closed`, `moves` for days that a leave or an exit took out, or `lifted` for the rest. A request that
+`drop-owner` makes has the cause `dropped`.
 
 **If a request comes from a mistake,** don't approve it, but correct the mistake. Days that the same hold
 covers again drop out of the request, which lapses if it has none left, and staff get no instruction.
+
+## Correcting a wrong owner
+
+If Bob is once listed for Ann's mailbox, every hold that reaches him reaches her mail, and leaving him
+out of a later inventory doesn't change that. In another empty folder:
+
+    printf 'store,kind,owner\nann@co,mailbox,bob\n' > stores.csv
+    printf 'hold,action,kind,name,from,to\nacme,place,person,bob,2026-01-01,\n' > holds.csv
+    holds init
+    holds run --inventory stores.csv --holds holds.csv
+    holds confirm 1
+
+A store's only owner can't be dropped, so first list the right one. Take the wrong row out too, since
+an inventory that lists Bob would add him again. Then drop him, with `--dry-run` first if you like:
+
+    printf 'store,kind,owner\nann@co,mailbox,ann\n' > stores.csv
+    holds run --inventory stores.csv
+    holds drop-owner ann@co bob
+
+Holds now reach the mailbox as though he had never been listed. Past instructions stay in its history.
+
+    Dropped bob from mailbox ann@co.
+    New instructions:
+      #2 release mailbox ann@co: 2026-01-01 onward
+
+**A drop is for all dates,** so don't use it for someone who really did own the store, and has left or
+handed it on. Their records would come out of their holds.
+
+**Once approval is required,** the owner is still dropped at once, but the days that each hold loses are
+kept until they're approved. If the drop was a mistake, list the owner again, and the request lapses.
+
+    Dropped bob from mailbox ann@co.
+    No new instructions.
+    Awaiting approval:
+      R1 acme (dropped), requested 2027-01-04
 
 ## Commands
 
@@ -87,11 +123,12 @@ covers again drop out of the request, which lapses if it has none left, and staf
 | `require-approval` | From now on, and for good, releases nothing until a lawyer approves. |
 | `requests` | Lists every request that's waiting, with the days that it keeps. |
 | `approve REQUEST... --by NAME` | Approves requests such as `R1`, and issues what follows. Approving again changes nothing. `--dry-run` records nothing. |
+| `drop-owner STORE OWNER` | Takes a person off a mailbox, or a team off a folder, for all dates, and issues what follows. `--dry-run` records nothing. |
 
 If a change makes a waiting instruction wrong, it's withdrawn and replaced. Confirm a withdrawn one
 only if it was carried out anyway, and the command will issue whatever puts that right. In case an
-output was lost, `run`, `confirm`, `approve` and `pending` repeat that a release is withdrawn for as
-long as a preserve of any of its days is waiting.
+output was lost, `run`, `confirm`, `approve`, `drop-owner` and `pending` repeat that a release is
+withdrawn for as long as a preserve of any of its days is waiting.
 
 Replacing a preserve doesn't restart its wait. The new one is chased from when it was first asked, and
 its reminder then ends like this: `, issued 2027-01-07, first asked 2027-01-01`.
@@ -147,6 +184,10 @@ handed over to be saved, and at the choice of instructions to chase.
 - **Approving.** `approve` approves just the requests that it's given, never changes an earlier
   approval, and refuses them all if one is unknown or has lapsed. It frees only days of those requests,
   and none that a hold covers or another request keeps. Its instructions follow a run's rules, below.
+- **Dropping an owner.** `drop-owner` takes just that owner off just that store, and never its last
+  one. It leaves the holds, the moves and the earlier requests as they were. Every other store keeps its
+  owners, and the days that each hold covers or keeps there. With approval on, its new requests have
+  just the days that each hold lost, and with it off there are none. Its instructions follow a run's rules.
 - **Holds.** A `place` adds just the days that it names to that hold, and opens no other. A `lift`
   takes out just the days that it names, and a `close` ends just that hold.
 - **Moves.** A move affects only that person. A join puts them in that team, from that day and no
@@ -169,32 +210,34 @@ handed over to be saved, and at the choice of instructions to chase.
   as before, on any date from the old one's issue onward.
 - **Warnings.** No run that succeeds leaves its warnings out of what it reports, not even a dry run.
   The search for held teams with no folder misses none, but that it's part of the warnings is only tested.
-- **Saving.** A run or an approval saves once at most, and a dry run never does. Apart from a dry run,
-  new instructions are reported only from a register that has been saved.
+- **Saving.** A run, an approval or a drop saves once at most, and a dry run never does. Apart from a dry
+  run, new instructions are reported only from a register that has been saved.
 
 ## What's only tested
 
-- Reading the files: that each row is taken in as it's written, and that names are matched.
+- Reading the files: that each row is taken in as it's written, and that names are matched, there
+  and in `drop-owner`.
 - All printed text, including that each picked instruction gets a line with all of its days, which
   instructions are listed as new, withdrawn or pending, which withdrawals are repeated, and which
   stores `explain` shows.
 - That no two instructions share a number, and that `confirm` issues the right repairs. The number, the
   holds and the exact first-asked date of a new instruction, and the days to repair, are proved only for
   one store at a time.
-- That a run makes only one request for each hold and cause, the order of their numbers, and which
-  requests are shown. Reading the requests and the name that are given to `approve`.
+- That a run or a drop makes only one request for each hold and cause, the order of their numbers, and
+  which requests are shown. Reading the requests and the name that are given to `approve`.
 - Which warnings are given and in what order, and that a dry run shows all that the real run would.
 - That a saved register reads back the same, and that an older one opens.
-- That a run, a confirmation or an approval is recorded whole or not at all, and that a power cut can't
-  take back what `pending`, `requests` or `explain` has shown. Crashes, disk failures and two commands
-  at once are simulated.
+- That a run, a confirmation, an approval or a drop is recorded whole or not at all, and that a power cut
+  can't take back what `pending`, `requests` or `explain` has shown. Crashes, disk failures and two
+  commands at once are simulated.
 
 Random histories are compared with a day-by-day model. In one test, staff act late and out of order.
 In another, the history is given to the command as CSV files, and all that it prints is compared with
 the model, though of the warnings only those of a team with no folder or a folder with no members. In a
 third, some of that output is lost, and staff must be left with no release of a held day once they
-read any later output of `run`, `confirm`, `approve` or `pending`. Those two are played both with and
-without approval. In a fourth, staff must preserve each day that a hold has covered until it's approved.
+read any later output of `run`, `confirm`, `approve`, `drop-owner` or `pending`. Those two are played both
+with and without approval. In a fourth, staff must preserve each day that a hold has covered until it's
+approved. Owners are dropped in all four.
 
 A register is checked as it's read, and refused if it has an unknown field, spans that are out of
 order, or a store with no ledger, or if its preserved days aren't those that its holds cover or keep.
