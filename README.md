@@ -171,16 +171,18 @@ then changes nothing, though runs go on warning of it. These rows move Ann's lea
 ## What's proved
 
 The proofs begin once a row has been read and its names matched. They end at the register that's
-handed over to be saved, and at the choice of instructions to chase.
+handed over to be saved, and at the choice of instructions to chase. They say what a command does if it
+succeeds. That it accepts good input is only tested, and so is all that it prints.
 
 - **What's held.** Whenever the register is saved, the days that it lists as to be preserved in each
   store are just those that an open hold covers or a waiting request keeps, and no waiting release
-  includes such a day. Each of those days is traced to exactly the holds that cover or keep it.
-- **No release without approval.** No command turns approval off. Once it's on, a day that a hold
-  covers or keeps stays held for that hold until its request for that day is approved.
+  includes such a day. Each of those days is traced to exactly the holds that cover it. Tracing a kept
+  day to the hold that keeps it is only tested.
+- **No release without approval.** No change to a register turns approval off. Once it's on, a day that
+  a hold covers or keeps stays held for that hold until its request for that day is approved.
 - **Requests.** With approval on, a run's new requests have just the days that each hold lost, under
-  the right cause. A run approves nothing, and changes an earlier request only by taking out of a
-  waiting one just the days that its hold covers again. With approval off, it makes no request.
+  the right cause. A run approves nothing. A waiting request loses just the days that its hold covers
+  again, and earlier requests don't otherwise change. With approval off, a run makes no request.
 - **Approving.** `approve` approves just the requests that it's given, never changes an earlier
   approval, and refuses them all if one is unknown or has lapsed. It frees only days of those requests,
   and none that a hold covers or another request keeps. Its instructions follow a run's rules, below.
@@ -188,28 +190,28 @@ handed over to be saved, and at the choice of instructions to chase.
   one. It leaves the holds, the moves and the earlier requests as they were. Every other store keeps its
   owners, and the days that each hold covers or keeps there. With approval on, its new requests have
   just the days that each hold lost, and with it off there are none. Its instructions follow a run's rules.
-- **Holds.** A `place` adds just the days that it names to that hold, and opens no other. A `lift`
-  takes out just the days that it names, and a `close` ends just that hold.
+- **Holds.** A `place` adds just the days that it names to that hold, and opens no other. If the hold was
+  closed, all that it named before comes back too. A `lift` takes out just the days that it names, and a
+  `close` ends just that hold.
 - **Moves.** A move affects only that person. A join puts them in that team, from that day and no
   earlier. They stay until a leave of that team or an exit, which ends the stay unless they join again
   on that day or later. No move takes records of that day or earlier out of a hold.
-- **Whole files.** Taking in a moves file or an inventory leaves the holds as they were, and the
-  instructions too, until the run goes on to issue new ones. An inventory takes no day out of a hold.
-  A moves file takes one out only by a new leave or exit that's dated before it, of the person and the
-  team that tied the hold to that store. A run with no holds file leaves the holds as they were, and one
-  with no moves file leaves who was in which team.
+- **Whole files.** In a run, only a holds file changes what the holds name, and only a moves file changes
+  who was in which team. An inventory takes no day out of a hold. A moves file takes a day out only if
+  the hold reached it through someone's time in a team, and the file says that they left before that day.
 - **Instructions.** In each store, a run releases exactly the days that have become free, and preserves
-  those that are newly held. Each also repeats its share of a withdrawn instruction's days. A waiting
-  instruction is withdrawn just when it has become wrong, and each of its days is then ordered afresh.
-  A run changes nothing else about an earlier instruction.
+  those that are newly held. A waiting instruction is withdrawn just when it has become wrong. Each of its
+  days is then ordered afresh too: preserved if it's held, and released if it isn't. A run changes
+  nothing else about an earlier instruction.
 - **Confirming.** `confirm` saves a confirmation for just the numbers that it's given, and never
   changes an earlier one. It leaves the holds, the moves, the inventory and the requests as they were.
 - **Chasing.** The instructions that are picked to be chased are just the waiting ones that are overdue
-  or dated in the future, whether preserves or releases. No run that succeeds skips its reminders.
-  If a run replaces a waiting preserve, each of its days that's still held is chased at least as soon
-  as before, on any date from the old one's issue onward.
-- **Warnings.** No run that succeeds leaves its warnings out of what it reports, not even a dry run.
-  The search for held teams with no folder misses none, but that it's part of the warnings is only tested.
+  or dated in the future, whether preserves or releases. If a run replaces a waiting preserve, each of
+  its days that's still held is chased at least as soon as before, on any date from the old one's issue
+  onward.
+- **Reminders and warnings.** Every run, even a dry one, reports its lists of reminders and warnings.
+  What goes into those lists is only tested, so no particular warning is proved to appear.
+  The search for held teams with no folder is proved to miss none.
 - **Saving.** A run, an approval or a drop saves once at most, and a dry run never does. Apart from a dry
   run, new instructions are reported only from a register that has been saved.
 
@@ -220,13 +222,13 @@ handed over to be saved, and at the choice of instructions to chase.
 - All printed text, including that each picked instruction gets a line with all of its days, which
   instructions are listed as new, withdrawn or pending, which withdrawals are repeated, and which
   stores `explain` shows.
-- That no two instructions share a number, and that `confirm` issues the right repairs. The number, the
-  holds and the exact first-asked date of a new instruction, and the days to repair, are proved only for
-  one store at a time.
+- That no two instructions share a number, and that `confirm` issues the right repairs. A new
+  instruction's number, the holds that cover it, its exact first-asked date, and the days to repair, are
+  proved only for one store at a time.
 - That a run or a drop makes only one request for each hold and cause, the order of their numbers, and
   which requests are shown. Reading the requests and the name that are given to `approve`.
 - Which warnings are given and in what order, and that a dry run shows all that the real run would.
-- That a saved register reads back the same, and that an older one opens.
+- That a saved register reads back the same, that an older one opens, and that `init` never replaces one.
 - That a run, a confirmation, an approval or a drop is recorded whole or not at all, and that a power cut
   can't take back what `pending`, `requests` or `explain` has shown. Crashes, disk failures and two
   commands at once are simulated.
