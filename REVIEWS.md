@@ -83,3 +83,75 @@ Smaller:
   owner again then doesn't make the request lapse. So the lawyer sees only the cause `dropped`.
 - `explain` repeats the same "through team" line for each owner of a shared mailbox who's in that team.
 - A run that's reading from a pipe keeps other runs waiting, so a run that's piped into another can hang.
+
+## 2027-01-09, at cdc08a1
+
+Two more bugs: README.md's way of correcting a leaving date can leave a returner's records unheld, and
+a hold that names everyone by name makes every later run slow. The code is as it was for the review
+above, so its three bugs stand.
+
+### What I tried
+- README.md's corrections followed by later moves, folders inside folders, and store names that look alike.
+- Missing and odd option values, odd paths, other encodings and line endings, and the calendar's ends.
+- Each field of a saved register removed or changed in nine ways. Nothing panicked, and no held day was
+  released.
+- A register that's linked or swapped, two runs at once through a link, and a save that fails.
+- 100,000 people with approval on, all named in one hold, or all owning one mailbox; 100,000
+  confirmations at once; and a rota with 130 stays a person.
+
+### Bugs, worst first
+Each starts from `holds init`. The files' headers are left out.
+
+**1. A leaving date that was corrected to an earlier one still ends the person's next stay.** Give one run:
+
+    inventory   ann@co,mailbox,ann
+                S:/Deals,folder,sales
+    moves       2026-01-01,ann,join,sales
+                2026-12-31,ann,leave,sales
+    holds       acme,place,team,sales,,
+
+Ann really left on 31 March, so run `2026-03-31,ann,leave,sales` and add no join, as README.md says.
+Then she comes back for good, so run `2026-09-01,ann,join,sales`.
+
+- Right: her mailbox is preserved from 2026-09-01 onward. README.md says that the wrong date "then changes
+  nothing, though runs go on warning of it".
+- Seen: `preserve mailbox ann@co: 2026-09-01 to 2026-12-31 (for acme)`, and the warning stops in that same
+  run. Her mail from 2027 on isn't held, though she's in a held team, and nothing says so.
+- The same goes for a corrected `exit`, even if she comes back to another team. A join on 2026-12-31,
+  which README.md says not to add, gets her mail held again.
+
+**2. A hold that names everyone by name makes every run take a minute or more, even after it's ended.**
+Take README.md's largest company: 100,000 people with a mailbox each, who all join `everyone` on
+2015-01-01, and 500 folders of that team. Require approval. Place one hold with a row
+`h,place,person,NAME,2020-01-01,` for each person, confirm everything, and then `run` with no files.
+
+- Right: seconds. README.md gives 10 to 20 for this size. As the one row
+  `h,place,team,everyone,2020-01-01,`, the hold issues the very same instructions, and that run takes 3.
+- Seen: 85 to 95 seconds to print "No new instructions." The `confirm` took 40, and the first run took
+  1.4 GB. Once the hold was closed and approved and its releases confirmed, so that nothing was held or
+  waiting, a run with no files still took 59.
+- With 2,500 holds of 10 people each, a run with no files took 10 seconds, and 25 with approval on.
+
+### For the owner to decide
+I saw each of these. They follow the written rules, or an owner could have wanted them, but they could hurt.
+
+Records may be lost:
+- **A folder is released while one inside it, or around it, is held.** List S:/Deals and S:/Deals/Acme,
+  hold each for a different dispute, and close the first. Staff get `release folder S:/Deals: all dates`,
+  with no warning. Closing the second releases S:/Deals/Acme in the same way. Neither README.md nor
+  NOTES.md says that folders are taken not to overlap.
+- **One folder can be taken for two, and released while it's held.** List S:/Deals for sales, and list it
+  for legal with a trailing slash or a zero-width space. Hold each team, and close the hold on sales.
+  S:/Deals is released for all dates, with no warning. A no-break space inside a name does the same.
+- **A misspelled team in a join gets no warning.** With `2020-01-01,ann,join,slaes`, a hold on sales misses
+  her mailbox, so long as someone else has joined sales. No folder or hold names `slaes`.
+- **Moving a leave later hides a missing join.** A run warns that Ann left on 30 June with no earlier join.
+  Move that leave to 31 December as README.md shows, and the warning stops. Her mail before 30 June still
+  isn't held.
+- **Swapping the register's folder during a run loses another run.** While one run was reading its holds
+  file, I moved the folder away, put a copy in its place and made a second run. Both succeeded and issued
+  a #1, and the second one's hold was gone afterward.
+
+Smaller:
+- With `--register .`, an input file that's a link out of that folder is refused, with advice to edit
+  package.stet.
