@@ -1286,6 +1286,27 @@ test "a drop and another command at once act as if one ran after the other" with
   })
 }
 
+test "a release warns of the days that are held under another of the folder's names"
+    with scenarios {
+  with_company(() => {
+    (freed, held) =
+      each(("S:/Law", "S:/Law/Acme"), ("S:/Law/Acme", "S:/Law"), ("S:/Law", "S:/Law/"))
+    _ = run_with(Files {
+      inventory: "{freed},folder,sales\n{held},folder,sales\n",
+      holds: "acme,close,,,,\nbeta,place,store,{freed},2026-01-01,\n"
+        + "core,place,store,{held},2026-06-01,\n",
+    })
+
+    _ = output_of("confirm 3 4 5 6")
+    expect amend("beta,close,,,,") == [
+      "New instructions:",
+      "  #7 release folder {freed}: 2026-01-01 onward",
+      "Warnings:",
+      "  #7 releases {freed}, but keep what's held in {held}: 2026-06-01 onward",
+    ]
+  })
+}
+
 type Files { holds: Text = "", moves: Text = "", inventory: Text = "" }
 
 fn amendment_row(hold: Str, action: Str, target: Target, first: Int, last: Int) -> Text {
