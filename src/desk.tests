@@ -234,7 +234,7 @@ pub fn Desk.confirm(edit self, numbers: [Int], today: Int) -> List<Text> {
     for day in slip.wrong_days(@told) { _ = doubtful.add((slip.store, day)) }
   }
 
-  under("Confirmed:", lines) + @changes(today, doubtful)
+  under("Confirmed:", lines) + @changes(today, doubtful) + @last_lines()
 }
 
 // Returns none if the command should be refused.
@@ -254,7 +254,10 @@ pub fn Desk.drop_owner(edit self, store: Text, owner: Text, today: Int) -> List<
   }
 
   requested = under("Awaiting approval:", @forms[earlier..].map(form => form.line))
-  ["Dropped {owner} from {@stores[store].kind} {store}."] + @changes(today, Set()) + requested
+  ["Dropped {owner} from {@stores[store].kind} {store}."]
+    + @changes(today, Set())
+    + requested
+    + @last_lines()
 }
 
 pub fn Desk.form_count(self) -> Int { @forms.size }
@@ -273,7 +276,7 @@ pub fn Desk.approve(edit self, numbers: [Int], name: Str, today: Int) -> List<Te
     lines.push(form.line)
   }
 
-  under("Approved:", lines) + @changes(today, Set())
+  under("Approved:", lines) + @changes(today, Set()) + @last_lines()
 }
 
 pub fn Desk.awaiting_approval(self) -> List<Text> {
@@ -326,10 +329,31 @@ pub fn Desk.folder_warnings(self, steps: [Step]) -> List<Text> {
   lines
 }
 
+// What staff must spare when they carry out each waiting release.
+pub fn Desk.overlap_warnings(self) -> List<Text> {
+  held = @held()
+  var lines = List<Text>()
+  for slip in @slips.filter(slip => slip.is_release and slip.is_waiting()) {
+    for other in @stores.keys() {
+      if not (other.starts_with("{slip.store}/") or slip.store.starts_with("{other}/")) { continue }
+      days = slip.days.filter(day => held.has((other, day)))
+      if days.is_empty() { continue }
+      lines.push(
+        "#{slip.number} releases {slip.store}, but keep what's held in {other}: {spelled(days)}"
+      )
+    }
+  }
+
+  lines
+}
+
+// How `pending`, `confirm`, `approve` and `drop-owner` end.
+fn Desk.last_lines(self) -> List<Text> { under("Warnings:", @overlap_warnings()) }
+
 pub fn Desk.pending(self) -> List<Text> {
   lines = @reminders(_ => true)
   if lines.is_empty() { return ["No instructions are waiting."] }
-  @withdrawals([]) + under("Waiting:", lines)
+  @withdrawals([]) + under("Waiting:", lines) + @last_lines()
 }
 
 // What `explain` prints, but for the lines that trace days to holds.

@@ -1,5 +1,6 @@
 // These tests run the real main on a simulated machine.
 import random
+import unicode
 import server/scenarios {
   CommandResult, check_all_or_nothing, check_concurrent, move_clock, power_loss, read_file,
   run_command, set_disk_fault, start_command, write_file,
@@ -7,6 +8,7 @@ import server/scenarios {
 import ./desk { Desk, all_days, cells_of, dates, january, spelled }
 import ./holds { Target }
 import ./model { Step, day_count, draw_drop, draw_step }
+import ./names { disguise }
 
 const holds_header = "hold,action,kind,name,from,to\n"
 const moves_header = "date,person,action,team\n"
@@ -1307,6 +1309,57 @@ test "a release warns of the days that are held under another of the folder's na
   })
 }
 
+// A store as a path of plain names, and one way that an inventory might spell that.
+type Place { path: List<Text>, typed: Text, kind: Text, is_held: Bool }
+
+fn draw_place(edit rng: random.Rng) -> Place {
+  parts: List<Text> = ["", "zoë lee", "zoë lee2", "zoë"]
+  slashes: List<Text> = ["/", `\`]
+  var path = List.filled_by(1 + rng.below(3), _ => parts[rng.below(parts.size)])
+  var typed = path.join(slashes[rng.below(2)])
+  for _ in 0..rng.below(3) { typed.add(slashes[rng.below(2)]) }
+  if typed.is_empty() { typed = "/" }
+  while path.size > 1 and path.last() == "" { _ = path.pop() }
+  kind = if rng.below(6) == 0 { "mailbox" } else { "folder" }
+  Place { path, typed: unicode.trim(disguise(edit rng, typed)), kind, is_held: rng.below(2) == 0 }
+}
+
+fn Place.is_within(self, outer: Place) -> Bool {
+  @kind == "folder" and outer.kind == "folder" and @path.first_items(outer.path.size) == outer.path
+}
+
+test "a release warns of just the held folders that it's in or contains, however they're spelled" (
+  seed: u64,
+) with scenarios {
+  with_empty_register(() => {
+    var rng = random.new(seed)
+    var keys = Set<Text>()
+    var files = Files { moves: "2026-01-01,ann,join,it" }
+    places = List
+      .filled_by(12, _ => draw_place(edit rng))
+      .filter(place => keys.add(unicode.name_key(place.typed)))
+    for place in places {
+      files.inventory.add("{place.typed},{place.kind},it\n")
+      files.holds.add("acme,place,store,{place.typed},,\n")
+      if place.is_held { files.holds.add("beta,place,store,{place.typed},,\n") }
+    }
+
+    _ = run_with(files)
+    var expected = List<Text>()
+    for at, freed in places.filter(place => not place.is_held) {
+      for held in places.filter(place => place.is_held) {
+        if freed.is_within(held) or held.is_within(freed) {
+          expected.push(
+            "#{places.size + at + 1} releases {freed.typed}, but keep what's held in {held.typed}: all dates"
+          )
+        }
+      }
+    }
+
+    expect warnings_in(amend("acme,close,,,,")) == expected
+  })
+}
+
 type Files { holds: Text = "", moves: Text = "", inventory: Text = "" }
 
 fn amendment_row(hold: Str, action: Str, target: Target, first: Int, last: Int) -> Text {
@@ -1381,8 +1434,10 @@ fn play_run(edit rng: random.Rng, edit desk: Desk, today: Int) -> List<Text> {
 
   // The model leaves out the other warnings, which come first.
   warnings = warnings_in(printed)
-  first = warnings.find_where(warning => warning.contains("folder")) else warnings.size
-  expect warnings[first..] == desk.folder_warnings(steps)
+  first = warnings.find_where(
+    warning => ["folder", ", but keep "].any(words => warning.contains(words))
+  ) else warnings.size
+  expect warnings[first..] == desk.folder_warnings(steps) + desk.overlap_warnings()
   printed
 }
 
@@ -1486,7 +1541,7 @@ fn Tray.read(edit self, printed: [Text]) {
   var heading = ""
   for line in printed {
     if not line.starts_with(" ") { heading = line }
-    if not line.starts_with("  #") { continue }
+    if not line.starts_with("  #") or heading == "Warnings:" { continue }
     (start, some(rest)) = line.cut_text(": ") else panic("an instruction has days")
     words = start.words().list()
     number = words[0].trim_prefix("#").to_int() else panic("an instruction has a number")

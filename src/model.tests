@@ -9,7 +9,7 @@ import ./staff { Change, Move }
 const people: List<Text> = ["ann", "bob"]
 const teams: List<Text> = ["sales", "legal"]
 const mailboxes: List<Text> = ["m1", "m2"]
-const folders: List<Text> = ["f1", "f2"]
+const folders: List<Text> = ["f", "f/1", "f/2"]
 pub const hold_names: List<Text> = ["acme", "beta"]
 pub const day_count = 8
 

@@ -14,7 +14,7 @@ const invisibles: List<Text> = [
 ]
 
 // Another way to write the name, which a reader would take for the same.
-fn disguise(edit rng: random.Rng, name: Str) -> Text {
+pub fn disguise(edit rng: random.Rng, name: Str) -> Text {
   var typed = ""
   for char in unicode.nfd(" {name} ").chars {
     if rng.below(4) == 0 { typed.add(invisibles[rng.below(invisibles.size)]) }
