@@ -25,6 +25,7 @@
 11. An approval frees only days in the requests that it names, and never one that a hold covers or
     another request keeps.
 12. Dropping an owner changes no other store, and takes no other owner off that one.
+13. No release is issued or chased without a warning of its days that are held in an overlapping folder.
 
 ## Other rules
 - Names are matched without regard to case or surrounding spaces, and are shown as first spelled. So
@@ -57,8 +58,12 @@
   counting that run's moves.
 - A run warns when its own inventory spells a folder differently from the instructions, surrounding
   spaces aside. Mailboxes get no such warning.
-- Those three kinds of warning follow all others, kind by kind in that order, each once. No warning
+- Those three kinds of warning follow the ones above, kind by kind in that order, each once. No warning
   changes an instruction or the exit code.
+- Warnings of overlapping folders come last of all, by the release's number and then in the order that
+  the other folders were first listed. Mailboxes never overlap, and `explain` gives no such warning.
+- The part of a folder's name before a slash is matched as a name too, so spaces at its end are ignored:
+  `S:/Deals /Acme` overlaps `S:/Deals`.
 - Instructions cover future days too. So a leave that's dated ahead acts on the days after it at once.
 - A hold on days that are already preserved issues nothing. A reminder names the holds of today.
 - A preserve is first asked on its issue date. If it shares a day with waiting preserves that the same

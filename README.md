@@ -155,6 +155,18 @@ spelling. So if a system of yours keeps /d/Sales and /d/sales apart, only one is
 run warns when its inventory spells a folder differently from the instructions. If they really are
 two, rename one. Mailboxes get no such warning.
 
+**Overlapping folders are separate stores,** so S:/Deals can be released while S:/Deals/Acme is held.
+For as long as such a release is waiting, `run`, `pending`, `confirm`, `approve` and `drop-owner` end by
+warning of its days that the other folder holds or keeps:
+
+    Warnings:
+      #8 releases S:/Deals, but keep what's held in S:/Deals/Acme: 2026-06-01 onward
+
+Two folders overlap if their names match, or one begins with the other and a `/`. For this alone, case,
+invisible characters, extra spaces and trailing slashes are ignored, and `\` counts as `/`. **Names can't
+settle what a folder contains.** If one is also reached through a link, another drive letter, a server's
+name or a path with `..`, there's no warning. So list all folders by one kind of path.
+
 **Don't give a holds file twice.** Its rows carry no date, so it acts again. An old `lift` or `close`
 would undo a later `place`, and release those days or ask to. `--dry-run` shows what a file would do.
 

@@ -238,7 +238,9 @@ fn confirm(folder: Path, date: Date, numbers: [Int]) -> Text {
     }
   })
 
-  report.confirmations(after, Set.of(numbers)) + report.changes(before, after)
+  report.confirmations(after, Set.of(numbers))
+    + report.changes(before, after)
+    + report.overlap_warnings(after)
 }
 
 fn require_approval(folder: Path, date: Date) -> Text {
@@ -301,6 +303,7 @@ fn approve(folder: Path, date: Date, numbers: [Int], options: Approve) -> Text {
   dry_run_notice(options.dry_run)
     + report.approvals(after, Set.of(numbers))
     + report.changes(before, after)
+    + report.overlap_warnings(after)
 }
 
 fn named_store(register: Register, typed: Str) -> Store {
@@ -374,6 +377,7 @@ fn drop_owner(
     + dropped
     + report.changes(before, after)
     + report.new_requests(before, after)
+    + report.overlap_warnings(after)
 }
 
 fn explain(register: Register, typed: Text?) -> Text {

@@ -1309,6 +1309,35 @@ test "a release warns of the days that are held under another of the folder's na
   })
 }
 
+test "each command that issues or chases a release ends with the days that another folder keeps"
+    with scenarios {
+  with_lawyers(() => {
+    _ = run_with(Files {
+      inventory: "S:/Deals/Acme,folder,legal\nS:/Deals/Acme,folder,it",
+      holds: "beta,place,store,S:/Deals/Acme,2026-06-01,",
+    })
+
+    _ = output_of("confirm 1 2 3")
+    _ = amend("acme,close,,,,\nbeta,close,,,,")
+    for command in [
+      "approve R1 --by lee --dry-run",
+      "approve R1 --by lee",
+      "pending",
+      "confirm 4",
+      "drop-owner S:/Deals/Acme it --dry-run",
+      "drop-owner S:/Deals/Acme it",
+      "run",
+    ] {
+      expect output_of(command).last_items(2) == [
+        "Warnings:",
+        "  #5 releases S:/Deals, but keep what's held in S:/Deals/Acme: 2026-06-01 onward",
+      ]
+    }
+
+    expect not output_of(each("confirm 5", "approve R2 --by lee")).has("Warnings:")
+  })
+}
+
 // A store as a path of plain names, and one way that an inventory might spell that.
 type Place { path: List<Text>, typed: Text, kind: Text, is_held: Bool }
 

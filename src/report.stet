@@ -1,9 +1,11 @@
 // What's printed for the records staff and the lawyers.
 import time { Date }
+import ./days { Days }
 import ./gaps
 import ./holds { StoreName }
 import ./inventory { Listing, Store }
 import ./ledger { Instruction }
+import ./overlaps { Folders }
 import ./register { Register }
 
 type Entry { store: read Store, instruction: read Instruction }
@@ -86,6 +88,45 @@ pub fn changes(before: Register, after: Register) -> Text {
     }
 }
 
+fn held_folders(register: Register) -> Folders {
+  var folders = Folders.new()
+  for name, store in register.inventory.stores {
+    if store.kind is :folder and not register.ledgers[name].preserved.is_empty() {
+      folders.add(name)
+    }
+  }
+
+  folders
+}
+
+fn overlap_line(number: Int, released: Str, other: Str, days: Days) -> Text {
+  "#{number} releases {released}, but keep what's held in {other}: {days.describe()}"
+}
+
+// A line for each waiting release, and each overlapping folder that holds or keeps any of its days.
+fn overlap_lines(register: Register) -> List<Text> {
+  var lines = List<Text>()
+  releases = entries(register, each => each.is_waiting() and each.action is :release)
+  if releases.is_empty() { return lines }
+  held = held_folders(register)
+  for release in releases {
+    if release.store.kind is :mailbox { continue }
+    for other in held.overlapping(release.store.name) {
+      days = release.instruction.days.intersection(register.ledgers[other].preserved)
+      if not days.is_empty() {
+        lines.push(overlap_line(release.instruction.number, release.store.name, other, days))
+      }
+    }
+  }
+
+  lines
+}
+
+// The end of every other command that can issue or list a release. A run has these in `warnings`.
+pub fn overlap_warnings(register: Register) -> Text {
+  section("Warnings:", overlap_lines(register))
+}
+
 // `listed` is the rows of this run's inventory, if it had one.
 pub fn warnings(before: Register, after: Register, listed: List<Listing>?) -> Text {
   var lines = after.holds.reopened_since(before.holds)
@@ -101,7 +142,7 @@ pub fn warnings(before: Register, after: Register, listed: List<Listing>?) -> Te
     lines.append(gaps.respelled_folders(rows))
   }
 
-  section("Warnings:", lines)
+  section("Warnings:", lines + overlap_lines(after))
 }
 
 fn waiting_since(instruction: Instruction) -> Text {
@@ -139,7 +180,7 @@ pub fn overdue(register: Register, today: Date, chase_after: Int) -> Text {
 pub fn pending(register: Register) -> Text {
   lines = reminders(register, entries(register, each => each.is_waiting()))
   if lines.is_empty() { return "No instructions are waiting.\n" }
-  withdrawals(register, _ => false) + section("Waiting:", lines)
+  withdrawals(register, _ => false) + section("Waiting:", lines) + overlap_warnings(register)
 }
 
 fn late_note(instruction: Instruction) -> Text {
