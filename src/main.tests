@@ -1389,6 +1389,23 @@ test "a release warns of just the held folders that it's in or contains, however
   })
 }
 
+test "a return is warned of if a leaving date that was corrected still ends it" with scenarios {
+  with_company(() => {
+    (ending, team) = each(("leave,sales", "sales"), ("exit,", "sales"), ("exit,", "legal"))
+    _ = move("2026-12-31,ann,{ending}")
+    _ = move("2026-03-31,ann,{ending}")
+    expect warnings_in(move("2026-09-01,ann,join,{team}")) == [
+      "ann joins {team} on 2026-09-01, but an earlier run ends that stay on 2026-12-31, so check that date",
+    ]
+
+    // It's said just once, and a join on the wrong date puts it right.
+    expect warnings_in(move("2026-09-01,ann,join,{team}")).is_empty()
+    expect warnings_in(move("2026-12-31,ann,join,{team}")).is_empty()
+    held = if team == "sales" { ", 2026-09-01 onward" } else { "" }
+    expect output_of("explain ann@co")[1] == "  to be preserved: 2026-03-01 to 2026-03-31{held}"
+  })
+}
+
 type Files { holds: Text = "", moves: Text = "", inventory: Text = "" }
 
 fn amendment_row(hold: Str, action: Str, target: Target, first: Int, last: Int) -> Text {
