@@ -329,6 +329,22 @@ pub fn Desk.folder_warnings(self, steps: [Step]) -> List<Text> {
   lines
 }
 
+// `steps` is the rows of this run's files, which have all been applied to what was `before`.
+pub fn Desk.join_warnings(self, before: Model, steps: [Step]) -> List<Text> {
+  var lines = List<Text>()
+  for step in steps {
+    :move(person, move) = step else continue
+    :join(team) = move.change else continue
+    if before.has_move(person, move) { continue }
+    end = @model.known_end(before, person, team, move.day) else continue
+    _ = lines.push_unique(
+      "{person} joins {team} on {dates[move.day]}, but an earlier run ends that stay on {dates[end]}, so check that date"
+    )
+  }
+
+  lines
+}
+
 // What staff must spare when they carry out each waiting release.
 pub fn Desk.overlap_warnings(self) -> List<Text> {
   held = @held()

@@ -1469,7 +1469,8 @@ fn play_run(edit rng: random.Rng, edit desk: Desk, today: Int) -> List<Text> {
     return []
   }
 
-  next.update_forms(desk.model, steps, today)
+  before = copy desk.model
+  next.update_forms(before, steps, today)
   desk = next
   expected =
     desk.changes(today, Set()) + desk.overdue(today, chase_after) + desk.awaiting_approval()
@@ -1481,9 +1482,10 @@ fn play_run(edit rng: random.Rng, edit desk: Desk, today: Int) -> List<Text> {
   // The model leaves out the other warnings, which come first.
   warnings = warnings_in(printed)
   first = warnings.find_where(
-    warning => ["folder", ", but keep "].any(words => warning.contains(words))
+    warning => ["folder", " joins ", " releases "].any(word => warning.contains(word))
   ) else warnings.size
-  expect warnings[first..] == desk.folder_warnings(steps) + desk.overlap_warnings()
+  expect warnings[first..]
+    == desk.folder_warnings(steps) + desk.join_warnings(before, steps) + desk.overlap_warnings()
   printed
 }
 

@@ -108,6 +108,20 @@ fn Model.is_member(self, person: Text, team: Text, day: Day) -> Bool {
   is_in
 }
 
+// The day on which a leave or an exit that `earlier` knew of ends the stay that this join begins.
+pub fn Model.known_end(self, earlier: Model, person: Text, team: Text, joined: Day) -> Day? {
+  for day in joined + 1..day_count {
+    if @moves.has((person, Move { day, change: :join(team) })) { continue }
+    endings = [(person, Move { day, change: :leave(team) }), (person, Move { day, change: :exit })]
+    if endings.any(ending => earlier.moves.has(ending)) { return day }
+    if endings.any(ending => @moves.has(ending)) { return none }
+  }
+
+  none
+}
+
+pub fn Model.has_move(self, person: Text, move: Move) -> Bool { @moves.has((person, move)) }
+
 pub fn Model.is_closed(self, hold: Text) -> Bool { @closed.has(hold) }
 
 pub fn Model.was_ever_joined(self, team: Text) -> Bool {
