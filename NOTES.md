@@ -60,6 +60,9 @@
   spaces aside. Mailboxes get no such warning.
 - Those three kinds of warning follow the ones above, kind by kind in that order, each once. No warning
   changes an instruction or the exit code.
+- For each join that's new in a run, take the first later leave of that team or exit that no join of that
+  team on its date cancels. If an earlier run gave it, or any such move on that date, this run warns
+  once, held or not. These warnings come next, in the file's order.
 - Warnings of overlapping folders come last of all, by the release's number and then in the order that
   the other folders were first listed. Mailboxes never overlap, and `explain` gives no such warning.
 - The part of a folder's name before a slash is matched as a name too, so spaces at its end are ignored:

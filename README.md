@@ -172,13 +172,20 @@ would undo a later `place`, and release those days or ask to. `--dry-run` shows 
 
 **To correct a leaving date,** give the right one. The earlier of two dates ends a stay, so if the
 right one is later, also add a `join` on the wrong date, which cancels that leave. For an `exit`, add
-one for each team that the person was in. If the right one is earlier, add no join: the wrong one
-then changes nothing, though runs go on warning of it. These rows move Ann's leave from 30 June to
-31 December:
+one for each team that the person was in. These rows move Ann's leave from 30 June to 31 December:
 
     date,person,action,team
     2026-06-30,ann,join,sales
     2026-12-31,ann,leave,sales
+
+If the right one is earlier, add no join for now. The wrong one stays on record, and runs go on warning
+of it. **If the person comes back before the wrong date, it ends their new stay too.** The run that
+takes in their return warns of that, just once:
+
+    ann joins sales on 2026-09-01, but an earlier run ends that stay on 2026-12-31, so check that date
+
+If that date is real, do nothing. If it isn't, a join on the wrong date then puts it right, which here
+is `2026-12-31,ann,join,sales`.
 
 ## What's proved
 

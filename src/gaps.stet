@@ -4,7 +4,7 @@ import ./days { date_of }
 import ./holds { HoldName, StoreName, Target, Term }
 import ./inventory { Kind, Listing }
 import ./register { Register }
-import ./staff { Person, StrayLeave, Team }
+import ./staff { Move, Person, StrayLeave, Team }
 
 spec fn owns_any(register: Register, kind: Kind, owner: Text) -> Bool {
   any _, store in register.inventory.stores { store.kind == kind and store.owners.has(owner) }
@@ -149,4 +149,15 @@ pub fn respelled_folders(listed: [Listing]) -> List<Text> {
     .filter(row => row.kind is :folder and row.typed != row.store)
     .map(row => "folder {row.typed} is taken to be {row.store}, so check that they're the same")
   Set.of(gaps).keys()
+}
+
+// A leaving date that was corrected to an earlier one stays on record, and ends the next stay.
+pub fn stays_ended_earlier(
+  before: Register,
+  after: Register,
+  moved: [(Person, Move)],
+) -> List<Text> {
+  after.staff.stays_ended_by(before.staff, moved).map(stay => {
+    "{stay.person} joins {stay.team} on {date_of(stay.first)}, but an earlier run ends that stay on {date_of(stay.last)}, so check that date"
+  })
 }

@@ -1,7 +1,7 @@
 import random
 import time { Date }
 import ./days { Day, Days }
-import ./staff { Change, Move }
+import ./staff { Change }
 
 const today = Date { year: 2027, month: 1, day: 8 }
 

@@ -13,6 +13,12 @@ import ./staff { Change, Move, Person, Team, only_a_leave_takes_out }
 
 pub data BadLine { line: Int, problem: Text }
 
+// What a run's warnings need from its files, and the register doesn't keep.
+pub data Given {
+  listed: List<Listing>? = none,  // the inventory's rows, if there was one
+  moved: List<(Person, Move)> = [],
+}
+
 // One row's cells, trimmed, by column.
 type Row { line: Int, cells: Map<Text, Text> }
 
@@ -111,7 +117,8 @@ pub fn read_inventory(edit register: Register, text: Str) -> List<Listing> {
   listed
 }
 
-pub fn read_moves(edit register: Register, text: Str) {
+// Returns the file's rows.
+pub fn read_moves(edit register: Register, text: Str) -> List<(Person, Move)> {
   claim register.only_adds_moves_to(old register)
 
   // A day comes out of a hold only by a new leave or exit that's dated before it, and that
@@ -129,6 +136,7 @@ pub fn read_moves(edit register: Register, text: Str) {
     }
   }
 
+  var moved = List<(Person, Move)>()
   for row in read_rows(text, ["date", "person", "action", "team"]) {
     person = row.name("person", :person, edit register)
     change: Change = match row.cell("action").lower_ascii() {
@@ -139,10 +147,13 @@ pub fn read_moves(edit register: Register, text: Str) {
       else => fail row.refusal("`action` must be join, leave or exit")
     }
 
-    register.record_move(person, Move { day: row.day("date"), change })
+    move = Move { day: row.day("date"), change }
+    register.record_move(person, move)
+    moved.push((person, move))
   }
 
   proof only_a_leave_takes_out(old register.staff, register.staff)
+  moved
 }
 
 fn Row.target(self, edit register: Register) -> Target {

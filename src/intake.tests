@@ -15,7 +15,7 @@ fn hold_problem(rows: Str) -> Text {
 }
 
 fn move_problem(rows: Str) -> Text {
-  problem_in((edit register) => read_moves(edit register, moves_header + rows))
+  problem_in((edit register) => { _ = read_moves(edit register, moves_header + rows) })
 }
 
 fn inventory_problem(text: Str) -> Text {
@@ -28,7 +28,10 @@ test "a spreadsheet's export is read, however its names are spelled" {
     edit register,
     "\u{feff}Owner, Store ,Size,Kind\r\nAnn,ann@co,9 GB,Mailbox\r\n,,,\r\n",
   )
-  read_moves(edit register, moves_header + "2026-02-01, ANN ,Join,Sales\n2026-03-31,ann,exit,\n")
+  _ = read_moves(
+    edit register,
+    moves_header + "2026-02-01, ANN ,Join,Sales\n2026-03-31,ann,exit,\n",
+  )
   read_holds(
     edit register,
     holds_header + "Acme,place,team,sales,,\nACME,lift,team,SALES,,2026-02-09",
@@ -41,7 +44,7 @@ test "a spreadsheet's export is read, however its names are spelled" {
 test "every column that has a name matches it, however each file spells it" {
   var register = Register.new()
   _ = read_inventory(edit register, inventory_header + "Box,mailbox,Zoë\nDeals,FOLDER,Sales")
-  read_moves(
+  _ = read_moves(
     edit register,
     moves_header + "2026-02-01,ZOË,join,SALES\n2026-03-31,zoe\u{308}\u{a0},LEAVE,sales",
   )
@@ -65,7 +68,7 @@ test "a character that nobody can see doesn't take records out of a hold" {
     inventory_header
       + "Box,mailbox,ann\nDeals,folder,Deal\u{a0}Team\nBids,folder,Deal Team\u{200b}",
   )
-  read_moves(edit register, moves_header + "2026-02-01,\u{feff}ann,join,Deal  Te\u{ad}am")
+  _ = read_moves(edit register, moves_header + "2026-02-01,\u{feff}ann,join,Deal  Te\u{ad}am")
   read_holds(edit register, holds_header + "acme,place,team,Deal Team,,")
   expect register.inventory.stores.values().map(store => register.coverage(store).held.describe())
     == ["2026-02-01 onward", "all dates", "all dates"]

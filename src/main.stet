@@ -4,8 +4,8 @@ import io
 import system
 import time { Date }
 import unicode
-import ./intake { BadLine }
-import ./inventory { Listing, NotDropped, Store }
+import ./intake { BadLine, Given }
+import ./inventory { NotDropped, Store }
 import ./keeping
 import ./names { as_read }
 import ./register { Register, UnknownInstruction, preserved_days_are_traceable }
@@ -196,10 +196,10 @@ fn run(folder: Path, date: Date, options: Run) -> Text {
     any report.warnings(_, _, _) returned warned { result.contains(warned) }
   }
 
-  var listed: List<Listing>? = none
+  var given = Given {}
   (before, after) = change_register(folder, date, options.dry_run, (edit register, loaded) => {
-    take_in(options.inventory, text => listed = intake.read_inventory(edit register, text))
-    take_in(options.moves, text => intake.read_moves(edit register, text))
+    take_in(options.inventory, text => given.listed = intake.read_inventory(edit register, text))
+    take_in(options.moves, text => given.moved = intake.read_moves(edit register, text))
     take_in(options.holds, text => intake.read_holds(edit register, text))
     keeping.update_requests(edit register, loaded, date)
   })
@@ -209,7 +209,7 @@ fn run(folder: Path, date: Date, options: Run) -> Text {
     news,
     report.overdue(after, date, options.chase_after),
     report.awaiting_approval(after),
-    report.warnings(before, after, listed),
+    report.warnings(before, after, given),
   )
 }
 

@@ -350,6 +350,8 @@ test "a leave that's ignored because of an earlier one is warned of, until that'
       "New instructions:",
       "  #4 preserve mailbox ann@co: 2026-07-01 to 2026-12-31 (for acme)",
       "  #5 release mailbox ann@co: 2027-01-01 onward",
+      "Warnings:",
+      "  ann joins sales on 2026-06-30, but an earlier run ends that stay on 2026-12-31, so check that date",
     ]
   })
 }

@@ -3,7 +3,8 @@ import time { Date }
 import ./days { Days }
 import ./gaps
 import ./holds { StoreName }
-import ./inventory { Listing, Store }
+import ./intake { Given }
+import ./inventory { Store }
 import ./ledger { Instruction }
 import ./overlaps { Folders }
 import ./register { Register }
@@ -127,21 +128,21 @@ pub fn overlap_warnings(register: Register) -> Text {
   section("Warnings:", overlap_lines(register))
 }
 
-// `listed` is the rows of this run's inventory, if it had one.
-pub fn warnings(before: Register, after: Register, listed: List<Listing>?) -> Text {
+pub fn warnings(before: Register, after: Register, given: Given) -> Text {
   var lines = after.holds.reopened_since(before.holds)
     .map(hold => "{hold} was closed, and is now open again with all that it named before")
   lines.append(gaps.in_holds(after))
-  if listed is some(rows) {
+  if given.listed is some(rows) {
     lines.append(gaps.in_inventory(after, Set.of(rows.map(row => row.store))))
   }
 
   lines.append(gaps.teams_without_folders(after))
-  if listed is some(rows) {
+  if given.listed is some(rows) {
     lines.append(gaps.folders_without_members(after, rows))
     lines.append(gaps.respelled_folders(rows))
   }
 
+  lines.append(gaps.stays_ended_earlier(before, after, given.moved))
   section("Warnings:", lines + overlap_lines(after))
 }
 

@@ -259,3 +259,31 @@ pub fn Staff.stray_leaves(self) -> List<StrayLeave> {
 
   found
 }
+
+// The days, in order, of the leaves and exits that no join of the team on their date cancels.
+fn stay_ends(moves: [Move], team: Str) -> List<Day> {
+  joined = Set.of(moves.filter(move => move.joins(team)).map(move => move.day))
+  moves
+    .filter(move => move.leaves(team) and not joined.has(move.day))
+    .map(move => move.day)
+    .sorted()
+}
+
+pub data Stay { person: Person, team: Team, first: Day, last: Day }
+
+// The stays that new joins among these rows begin, and that a move which `earlier` had ends.
+pub fn Staff.stays_ended_by(self, earlier: Staff, rows: [(Person, Move)]) -> List<Stay> {
+  var found = Set<Stay>(), ends_by_member = Map<(Person, Team), List<Day>>()
+  for (person, move) in rows {
+    :join(team) = move.change else continue
+    known = earlier.moves.get(person) else continue
+    if known.has(move) { continue }
+    ends = ends_by_member.get_or_insert_by((person, team), () => stay_ends(@moves[person], team))
+    last = ends.first_where(day => day > move.day) else continue
+    if known.any(end => end.day == last and end.leaves(team)) {
+      _ = found.add(Stay { person, team, first: move.day, last })
+    }
+  }
+
+  found.keys()
+}

@@ -36,6 +36,12 @@ expect_spans many-lifts "$spans" "$(echo h,place,store,box,,; rows h,lift,store,
 expect_spans many-stays "$spans" h,place,team,t,, \
   "$(rows DAY,ann,join,t; rows DAY,ann,leave,t | sed 's/-10,/-20,/')"
 
+# Each stay is then begun a day sooner, and is warned of, since an earlier run ends it.
+{ echo date,person,action,team; rows DAY,ann,join,t | sed 's/-10,/-09,/'; } > moves.csv
+timeout 60 "$PROGRAM" --register many-stays run --moves moves.csv > out
+count=$(grep -c 'but an earlier run ends that stay on .*-20,' out)
+[ "$count" -eq "$spans" ] || { echo "expected $spans warnings of stays, but got $count"; exit 1; }
+
 # Closing the holds then keeps every span, in one request or in 8,000, until they're approved.
 expect_kept_then_released() {
   printf 'hold,action,kind,name,from,to\n%s\n' "$2" > holds.csv
