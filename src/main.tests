@@ -1408,6 +1408,19 @@ test "a return is warned of if a leaving date that was corrected still ends it" 
   })
 }
 
+test "a second exit is warned of on every run, though they'd left their team before the first"
+    with scenarios {
+  with_company(() => {
+    _ = move("2026-06-29,ann,leave,sales\n2026-06-30,ann,exit,\n2026-12-31,ann,exit,")
+    expected: List<Text> = [
+      "core names person ann, who left the company on 2026-12-31 with no join since leaving it on 2026-06-30",
+    ]
+    expect warnings_in(amend("core,place,person,ann,,")) == expected
+    expect warnings_in(run_with(Files {})) == expected
+    expect warnings_in(amend(each("core,close,,,,", "core,lift,person,ann,,"))).is_empty()
+  })
+}
+
 type Files { holds: Text = "", moves: Text = "", inventory: Text = "" }
 
 fn amendment_row(hold: Str, action: Str, target: Target, first: Int, last: Int) -> Text {
