@@ -148,3 +148,42 @@ test "every held store that an inventory omits is warned of" (seed: u64) {
   register.settle(today)
   expect in_inventory(register, listed) == expected
 }
+
+test "a hold on a person is warned of each exit with no join since the one before, and no other" (
+  seed: u64,
+) {
+  var rng = random.new(seed), moves = List<Move>()
+  for _ in 0..rng.below(10) {
+    team = if rng.below(2) == 0 { "sales" } else { "legal" }
+
+    // No leave shares its date with an exit, so a warning's date says which of them it's about.
+    moves.push(match rng.below(4) {
+      0 => Move { day: Day(rng.below(12)), change: :join(team) }
+      1 => Move { day: Day(rng.below(6) * 2 + 1), change: :leave(team) }
+      else => Move { day: Day(rng.below(6) * 2), change: :exit }
+    })
+  }
+
+  gaps = gaps_after(moves, :person("ann"))
+  var last_exit: Day? = none, is_back = false
+  for day in 0..12 {
+    has_joined = moves.any(move => move.day == day and move.change is :join(_))
+    if has_joined { is_back = true }
+    if not moves.has(Move { day, change: :exit }) { continue }
+
+    when = "on {date_of(day)} with no"
+    warned = gaps.filter(gap => gap.contains(when))
+    if last_exit is some(exited) and not is_back {
+      of_teams = warned.filter(gap => gap.contains("who left team"))
+      of_company: List<Text> = [
+        "acme names person ann, who left the company {when} join since leaving it on {date_of(exited)}",
+      ]
+      expect warned == if of_teams.is_empty() { of_company } else { of_teams }
+    } else {
+      expect warned.is_empty()
+    }
+
+    last_exit = day
+    is_back = has_joined
+  }
+}
