@@ -49,8 +49,11 @@
 - A leave that's reported late frees the days after its date, unless they're still covered or kept.
 - A join and a leave on one day is a return, so the person stays in the team.
 - The earlier of two leaving dates ends a stay.
-- A leave of a team that the person isn't in adds no days, and nor does a second exit with no join
-  since the first. Each run warns of it while a hold names that team or that person.
+- A leave of a team that the person isn't in adds no days. Each run warns of it while a hold names that
+  team or that person.
+- Nor does a second exit with no join since the first, where a join on either date counts. Each run warns
+  of it as a leave of each team that they've exited since their last join. If there's none, it's warned of
+  as a leave of the company, for each open hold that names the person for any day.
 - A store that an inventory leaves out stays held, and that run warns of it.
 - Every run warns of each open hold that names a team for any day, if that team owns no folder:
   none was ever listed for it, or it's been dropped from them all.

@@ -4,7 +4,7 @@ import ./days { date_of }
 import ./holds { HoldName, StoreName, Target, Term }
 import ./inventory { Kind, Listing }
 import ./register { Register }
-import ./staff { Move, Person, StrayLeave, Team }
+import ./staff { Move, Person, SecondExit, StrayLeave, Team }
 
 spec fn owns_any(register: Register, kind: Kind, owner: Text) -> Bool {
   any _, store in register.inventory.stores { store.kind == kind and store.owners.has(owner) }
@@ -75,6 +75,12 @@ fn leave_gaps(register: Register, leave: StrayLeave) -> List<Text> {
       .map(term => "{term.hold} names person {leave.person}, who left team {leave.team} {when}")
 }
 
+fn exit_gaps(register: Register, exit: SecondExit) -> List<Text> {
+  when = "on {date_of(exit.day)} with no join since leaving it on {date_of(exit.already_left)}"
+  live_terms(register, :person(exit.person))
+    .map(term => "{term.hold} names person {exit.person}, who left the company {when}")
+}
+
 pub fn in_holds(register: Register) -> List<Text> {
   with_mailbox = owners_of(register, :mailbox)
   var gaps = List<Text>()
@@ -86,7 +92,12 @@ pub fn in_holds(register: Register) -> List<Text> {
     }
   }
 
-  for leave in register.staff.stray_leaves() { gaps.append(leave_gaps(register, leave)) }
+  for missing in register.staff.missing_joins() {
+    gaps.append(match missing {
+      :team(leave) => leave_gaps(register, leave)
+      :company(exit) => exit_gaps(register, exit)
+    })
+  }
 
   gaps
 }

@@ -187,3 +187,17 @@ test "a hold on a person is warned of each exit with no join since the one befor
     is_back = has_joined
   }
 }
+
+test "a second exit is warned of in its place among the stray leaves, even one on its date" {
+  moves: List<Move> = [
+    Move { day: 30, change: :leave("sales") },
+    Move { day: 30, change: :exit },
+    Move { day: 20, change: :exit },
+    Move { day: 10, change: :leave("legal") },
+  ]
+  expect gaps_after(moves, :person("ann")) == [
+    "acme names person ann, who left team sales on 1970-01-31 with no earlier join",
+    "acme names person ann, who left the company on 1970-01-31 with no join since leaving it on 1970-01-21",
+    "acme names person ann, who left team legal on 1970-01-11 with no earlier join",
+  ]
+}

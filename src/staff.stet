@@ -217,6 +217,11 @@ pub data StrayLeave {
   already_left: Day?,  // the end of their last stay before it
 }
 
+// The person left the company on both of these days, and joined no team between them.
+pub data SecondExit { person: Person, day: Day, already_left: Day }
+
+pub type MissingJoin = team(StrayLeave) | company(SecondExit)
+
 // The last day of the latest stay that began on or before this day.
 fn end_of_stay(moves: [Move], team: Str, day: Day) -> Day? {
   joined =
@@ -229,8 +234,29 @@ fn exits_without_return(moves: [Move], exited: Day, until: Day) -> Bool {
     and not moves.any(move => move.change is :join(_) and exited <= move.day <= until)
 }
 
-fn Staff.stray_leaves_of(self, person: Str, moves: [Move]) -> List<StrayLeave> {
-  var found = List<StrayLeave>()
+fn Staff.missing_joins_at_exit(self, person: Str, moves: [Move], day: Day) -> List<MissingJoin> {
+  // An exit names no team, so it's stray only for those that an exit before it ended.
+  var found = List<MissingJoin>()
+  for team in @teams_of(person) {
+    end = end_of_stay(moves, team, day) else continue
+    if end < day and exits_without_return(moves, end, day) {
+      found.push(:team(StrayLeave { person, team, day, already_left: end }))
+    }
+  }
+
+  // With no such team, they must still have come back to the company.
+  if found.is_empty()
+      and moves.filter(move => move.change is :exit and move.day < day).map(move => move.day).max()
+        is some(exited)
+      and exits_without_return(moves, exited, day) {
+    found.push(:company(SecondExit { person, day, already_left: exited }))
+  }
+
+  found
+}
+
+fn Staff.missing_joins_of(self, person: Str, moves: [Move]) -> List<MissingJoin> {
+  var found = List<MissingJoin>()
   for move in moves {
     day = move.day
     match move.change {
@@ -238,14 +264,10 @@ fn Staff.stray_leaves_of(self, person: Str, moves: [Move]) -> List<StrayLeave> {
       :leave(team) => {
         end = end_of_stay(moves, team, day)
         if end is some(last) and last >= day { continue }
-        _ = found.push_unique(StrayLeave { person, team, day, already_left: end })
+        _ = found.push_unique(:team(StrayLeave { person, team, day, already_left: end }))
       }
-      // An exit names no team, so it's stray only for those that the exit before it ended.
-      :exit => for team in @teams_of(person) {
-        end = end_of_stay(moves, team, day) else continue
-        if end < day and exits_without_return(moves, end, day) {
-          _ = found.push_unique(StrayLeave { person, team, day, already_left: end })
-        }
+      :exit => for missing in @missing_joins_at_exit(person, moves, day) {
+        _ = found.push_unique(missing)
       }
     }
   }
@@ -253,9 +275,9 @@ fn Staff.stray_leaves_of(self, person: Str, moves: [Move]) -> List<StrayLeave> {
   found
 }
 
-pub fn Staff.stray_leaves(self) -> List<StrayLeave> {
-  var found = List<StrayLeave>()
-  for person, moves in @moves { found.append(@stray_leaves_of(person, moves)) }
+pub fn Staff.missing_joins(self) -> List<MissingJoin> {
+  var found = List<MissingJoin>()
+  for person, moves in @moves { found.append(@missing_joins_of(person, moves)) }
 
   found
 }
