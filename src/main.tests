@@ -1421,6 +1421,16 @@ test "a second exit is warned of on every run, though they'd left their team bef
   })
 }
 
+test "a close that's undone in the same file is pointed out" with scenarios {
+  with_company(() => {
+    expect amend("acme,close,,,,\nacme,place,store,ann@co,2026-05-01,") == [
+      "No new instructions.",
+      "Warnings:",
+      "  acme was closed, and is now open again with all that it named before",
+    ]
+  })
+}
+
 type Files { holds: Text = "", moves: Text = "", inventory: Text = "" }
 
 fn amendment_row(hold: Str, action: Str, target: Target, first: Int, last: Int) -> Text {
