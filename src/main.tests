@@ -1504,8 +1504,11 @@ fn play_run(edit rng: random.Rng, edit desk: Desk, today: Int) -> List<Text> {
   if preview is some(lines) { expect lines[1..] == printed }
   expect printed[..printed.find("Warnings:") else printed.size] == expected
 
-  // The model leaves out the other warnings, which come first.
+  // The model leaves out the warnings between these first ones and the last.
   warnings = warnings_in(printed)
+  others = warnings.find_last_where(warning => warning.contains("closed")).map(at => at + 1) else 0
+  expect warnings[..others] == before.reopened_by(steps)
+    .map(hold => "{hold} was closed, and is now open again with all that it named before")
   first = warnings.find_where(
     warning => ["folder", " joins ", " releases "].any(word => warning.contains(word))
   ) else warnings.size

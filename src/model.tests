@@ -124,6 +124,18 @@ pub fn Model.has_move(self, person: Text, move: Move) -> Bool { @moves.has((pers
 
 pub fn Model.is_closed(self, hold: Text) -> Bool { @closed.has(hold) }
 
+// The holds that these steps open again and leave open, in the order that they were first placed.
+pub fn Model.reopened_by(self, steps: [Step]) -> List<Text> {
+  var model = copy self, reopened = Set<Text>()
+  for step in steps {
+    if step is :place(hold, _, _, _) and model.closed.has(hold) { _ = reopened.add(hold) }
+    model.apply(step)
+  }
+
+  holds = Set.of(model.placed.map(((hold, _)) => hold)).keys()
+  holds.filter(hold => reopened.has(hold) and not model.closed.has(hold))
+}
+
 pub fn Model.was_ever_joined(self, team: Text) -> Bool {
   @moves.any(((_, move)) => move.change == :join(team))
 }
