@@ -36,7 +36,8 @@
   issues instructions. One bad row refuses the whole run. Other columns are ignored.
 - An option that's given twice is refused, so a run takes at most one file of each kind.
 - Lifting something that the hold never named, or closing an unknown hold, is refused.
-- A `place` on a closed hold opens it again with all that it named before, and the run warns of that.
+- A `place` on a closed hold opens it again with all that it named before, even if the same file closed
+  it. The run warns of that once for each such hold that ends it open, in the order first placed.
 - A hold may name a person, team or store that isn't known yet. Each run warns until it is.
 - An old holds file that's given again acts again. Its rows carry no date.
 - A hold on a team reaches its folders, and a member's mailboxes for just the days that they were in

@@ -31,6 +31,8 @@ pub fn Holds.new() -> Holds { Holds {} }
 
 pub fn Holds.is_open(self, hold: Str) -> Bool { @open_by_name.get(hold) == true }
 
+pub fn Holds.is_closed(self, hold: Str) -> Bool { @open_by_name.get(hold) == false }
+
 // The hold has this target for this day. A closed hold keeps its days, since it may open again.
 pub spec fn Holds.has_day(self, hold: Str, target: Target, day: Int) -> Bool {
   @terms.get(target) is some(by_hold) and by_hold.get(hold) is some(days) and days.has(day)
@@ -145,6 +147,7 @@ pub fn Holds.targets(self) -> List<Target> {
   @terms.keys()
 }
 
-pub fn Holds.reopened_since(self, earlier: Holds) -> List<HoldName> {
-  earlier.open_by_name.keys().filter(hold => @is_open(hold) and not earlier.is_open(hold))
+// The open holds, in the order that they were first placed.
+pub fn Holds.open_names(self) -> List<HoldName> {
+  @open_by_name.keys().filter(hold => @is_open(hold))
 }

@@ -17,6 +17,7 @@ pub data BadLine { line: Int, problem: Text }
 pub data Given {
   listed: List<Listing>? = none,  // the inventory's rows, if there was one
   moved: List<(Person, Move)> = [],
+  reopened: List<HoldName> = [],
 }
 
 // One row's cells, trimmed, by column.
@@ -187,14 +188,17 @@ fn amend_hold(edit register: Register, hold: Str, row: Row) {
   }
 }
 
-pub fn read_holds(edit register: Register, text: Str) {
+// Returns the holds that the file opens again and leaves open.
+pub fn read_holds(edit register: Register, text: Str) -> List<HoldName> {
   claim identical(register.staff, old register.staff)
   claim identical(register.inventory, old register.inventory)
   claim identical(register.requests, old register.requests)
   claim register.has_ledgers_of(old register)
 
+  var were_closed = Set<HoldName>()
   for row in read_rows(text, ["hold", "action", "kind", "name", "from", "to"]) {
     hold = row.name("hold", :hold, edit register)
+    if register.holds.is_closed(hold) { _ = were_closed.add(hold) }
     amend_hold(edit register, hold, row) catch Refusal(refusal) {
       fail row.refusal(match refusal {
         :unknown_hold => "there's no hold called {hold}"
@@ -202,4 +206,6 @@ pub fn read_holds(edit register: Register, text: Str) {
       })
     }
   }
+
+  register.holds.open_names().filter(hold => were_closed.has(hold))
 }

@@ -11,7 +11,7 @@ fn problem_in(read: fn(edit Register) fails BadLine) -> Text {
 }
 
 fn hold_problem(rows: Str) -> Text {
-  problem_in((edit register) => read_holds(edit register, holds_header + rows))
+  problem_in((edit register) => { _ = read_holds(edit register, holds_header + rows) })
 }
 
 fn move_problem(rows: Str) -> Text {
@@ -32,7 +32,7 @@ test "a spreadsheet's export is read, however its names are spelled" {
     edit register,
     moves_header + "2026-02-01, ANN ,Join,Sales\n2026-03-31,ann,exit,\n",
   )
-  read_holds(
+  _ = read_holds(
     edit register,
     holds_header + "Acme,place,team,sales,,\nACME,lift,team,SALES,,2026-02-09",
   )
@@ -53,11 +53,11 @@ test "every column that has a name matches it, however each file spells it" {
     ("Team,\u{a0}sALES", "2026-02-01 to 2026-03-31", "all dates"),
     ("Store,BOX", "all dates", ""),
   )
-  read_holds(edit register, holds_header + "Acme,Place\u{a0},{named},,")
+  _ = read_holds(edit register, holds_header + "Acme,Place\u{a0},{named},,")
   expect register.coverage(register.inventory.stores["Box"]).held.describe() == in_box
   expect register.coverage(register.inventory.stores["Deals"]).held.describe() == in_deals
 
-  read_holds(edit register, holds_header + "ACME,close,,,,")
+  _ = read_holds(edit register, holds_header + "ACME,close,,,,")
   expect not register.holds.is_open("Acme")
 }
 
@@ -69,7 +69,7 @@ test "a character that nobody can see doesn't take records out of a hold" {
       + "Box,mailbox,ann\nDeals,folder,Deal\u{a0}Team\nBids,folder,Deal Team\u{200b}",
   )
   _ = read_moves(edit register, moves_header + "2026-02-01,\u{feff}ann,join,Deal  Te\u{ad}am")
-  read_holds(edit register, holds_header + "acme,place,team,Deal Team,,")
+  _ = read_holds(edit register, holds_header + "acme,place,team,Deal Team,,")
   expect register.inventory.stores.values().map(store => register.coverage(store).held.describe())
     == ["2026-02-01 onward", "all dates", "all dates"]
   expect move_problem("2026-02-01,\u{200b},join,a") == "2: `person` is blank"

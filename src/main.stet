@@ -200,7 +200,7 @@ fn run(folder: Path, date: Date, options: Run) -> Text {
   (before, after) = change_register(folder, date, options.dry_run, (edit register, loaded) => {
     take_in(options.inventory, text => given.listed = intake.read_inventory(edit register, text))
     take_in(options.moves, text => given.moved = intake.read_moves(edit register, text))
-    take_in(options.holds, text => intake.read_holds(edit register, text))
+    take_in(options.holds, text => given.reopened = intake.read_holds(edit register, text))
     keeping.update_requests(edit register, loaded, date)
   })
 

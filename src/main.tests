@@ -1431,6 +1431,73 @@ test "a close that's undone in the same file is pointed out" with scenarios {
   })
 }
 
+test "overlapping folders, a return, a second exit and an undone close, over several runs"
+    with scenarios {
+  with_empty_register(() => {
+    placed = Files {
+      inventory: "ann@co,mailbox,ann\nbob@co,mailbox,bob\nS:/Sales,folder,sales\n"
+        + "S:/Deals,folder,legal\nS:/Deals/Acme,folder,legal\ns:\\deals\\,folder,legal\n"
+        + "S:/Deals2,folder,legal\n",
+      moves: "2026-01-01,ann,join,sales\n2026-12-31,ann,leave,sales\n2020-01-01,bob,join,sales\n"
+        + "2020-06-29,bob,leave,sales\n2020-06-30,bob,exit,\n2020-01-01,cy,join,legal\n",
+      holds: "acme,place,team,sales,,\nbeta,place,store,S:/Deals,2026-01-01,\n"
+        + "core,place,store,S:/Deals/Acme,2026-06-01,\n"
+        + "core,place,store,s:\\deals\\,2026-03-01,2026-06-30\ncore,place,store,S:/Deals2,,\n",
+    }
+
+    issued: List<Text> = [
+      "  #1 preserve mailbox ann@co: 2026-01-01 to 2026-12-31 (for acme)",
+      "  #2 preserve mailbox bob@co: 2020-01-01 to 2020-06-29 (for acme)",
+      "  #3 preserve folder S:/Sales: all dates (for acme)",
+      "  #4 preserve folder S:/Deals: 2026-01-01 onward (for beta)",
+      "  #5 preserve folder S:/Deals/Acme: 2026-06-01 onward (for core)",
+      `  #6 preserve folder s:\deals\: 2026-03-01 to 2026-06-30 (for core)`,
+      "  #7 preserve folder S:/Deals2: all dates (for core)",
+    ]
+    expect run_with(placed, day: 1) == ["New instructions:"] + issued
+    expect output_of("confirm 1 2 3 4 5 6 7") == ["Confirmed:"] + issued + ["No new instructions."]
+
+    folder_release = "  #8 release folder S:/Deals: 2026-01-01 onward"
+    overlaps: List<Text> = [
+      "  #8 releases S:/Deals, but keep what's held in S:/Deals/Acme: 2026-06-01 onward",
+      `  #8 releases S:/Deals, but keep what's held in s:\deals\: 2026-03-01 to 2026-06-30`,
+    ]
+    expect run_with(Files { holds: "beta,close,,,," }, day: 4)
+      == ["New instructions:", folder_release, "Warnings:"] + overlaps
+    expect output_of("pending")
+      == ["Waiting:", "{folder_release}, issued 2027-01-04", "Warnings:"] + overlaps
+
+    mail_release = "  #9 release mailbox ann@co: 2026-04-01 to 2026-08-31"
+    returned = Files { moves: "2026-03-31,ann,leave,sales\n2026-09-01,ann,join,sales" }
+    expect run_with(returned, day: 5)
+      == [
+        "New instructions:",
+        mail_release,
+        "Warnings:",
+        "  ann joins sales on 2026-09-01, but an earlier run ends that stay on 2026-12-31, so check that date",
+      ] + overlaps
+    expect output_of("confirm 8 9")
+      == ["Confirmed:", folder_release, mail_release, "No new instructions."]
+
+    amended = Files {
+      moves: "2026-09-01,ann,join,sales\n2026-12-31,ann,join,sales\n2024-12-31,bob,exit,\n",
+      holds: "core,close,,,,\ncore,place,person,bob,,\n"
+        + "core,lift,store,S:/Deals/Acme,2026-06-01,2026-07-31\n",
+    }
+
+    expect run_with(amended, day: 7) == [
+      "New instructions:",
+      "  #10 preserve mailbox ann@co: 2027-01-01 onward (for acme)",
+      "  #11 preserve mailbox bob@co: up to 2019-12-31, 2020-06-30 onward (for core)",
+      "  #12 release folder S:/Deals/Acme: 2026-06-01 to 2026-07-31",
+      "Warnings:",
+      "  core was closed, and is now open again with all that it named before",
+      "  core names person bob, who left the company on 2024-12-31 with no join since leaving it on 2020-06-30",
+      `  #12 releases S:/Deals/Acme, but keep what's held in s:\deals\: 2026-06-01 to 2026-06-30`,
+    ]
+  })
+}
+
 type Files { holds: Text = "", moves: Text = "", inventory: Text = "" }
 
 fn amendment_row(hold: Str, action: Str, target: Target, first: Int, last: Int) -> Text {

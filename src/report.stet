@@ -129,8 +129,9 @@ pub fn overlap_warnings(register: Register) -> Text {
 }
 
 pub fn warnings(before: Register, after: Register, given: Given) -> Text {
-  var lines = after.holds.reopened_since(before.holds)
-    .map(hold => "{hold} was closed, and is now open again with all that it named before")
+  var lines = given.reopened.map(
+    hold => "{hold} was closed, and is now open again with all that it named before"
+  )
   lines.append(gaps.in_holds(after))
   if given.listed is some(rows) {
     lines.append(gaps.in_inventory(after, Set.of(rows.map(row => row.store))))
