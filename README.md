@@ -195,8 +195,7 @@ succeeds. That it accepts good input is only tested, and so is all that it print
 
 - **What's held.** Whenever the register is saved, the days that it lists as to be preserved in each
   store are just those that an open hold covers or a waiting request keeps, and no waiting release
-  includes such a day. Each of those days is traced to exactly the holds that cover it. Tracing a kept
-  day to the hold that keeps it is only tested.
+  includes such a day. Each of those days is traced to exactly the holds that cover or keep it.
 - **No release without approval.** No change to a register turns approval off. Once it's on, a day that
   a hold covers or keeps stays held for that hold until its request for that day is approved.
 - **Requests.** With approval on, a run's new requests have just the days that each hold lost, under
@@ -266,8 +265,9 @@ Damage that changes no held day, such as a changed date of confirmation, may not
 edit of the file that turns approval off.
 
 A run for 20,000 people and 500 holds takes a second or two. One for 100,000 people, with 500 folders
-that they all share, takes 10 to 20 seconds and about 600 MB. At that size, even `explain STORE` takes
-some 6 seconds, to check the register.
+that they all share, takes 2 to 5 seconds and about 600 MB, even if a hold names each of them. Requests
+for thousands of holds can double that memory. At that size, even `explain STORE` takes a second or so,
+to check the register.
 
 With approval on, closing all of those 500 holds at once, or approving that, also takes a second or two.
 A request records its days in each store. So if each of the 500 covers all 20,000 people, closing them

@@ -3,7 +3,7 @@ import ./days { Days, earliest, has_day_under, latest }
 import ./holds { HoldName, Holds, Target, Term }
 import ./inventory { Store }
 import ./requests { Requests }
-import ./staff { Staff }
+import ./staff { Staff, Team }
 
 // The store's records of this day belong to the target.
 spec fn reaches(staff: Staff, store: Store, target: Target, day: Int) -> Bool {
@@ -59,6 +59,19 @@ spec fn is_listed(found: [Cover], hold: Str, target: Target, day: Int) -> Bool {
   }
 }
 
+spec fn has_term(terms: [Term], hold: Str, day: Int) -> Bool {
+  any term in terms { term.hold == hold and term.days.has(day) }
+}
+
+// The same as `reaches`, for any folder, through one team that owns it.
+spec fn reaches_team(staff: Staff, team: Str, target: Target, day: Int) -> Bool {
+  match target {
+    :person(person) => staff.is_member(person, team, day)
+    :team(name) => name == team and earliest <= day <= latest
+    :store(_) => false
+  }
+}
+
 fn mailbox_links(staff: Staff, person: Text) -> List<Link> {
   claim every target: Target, day: Int {
     is_linked(result, target, day) == match target {
@@ -77,10 +90,8 @@ fn mailbox_links(staff: Staff, person: Text) -> List<Link> {
 // A team may be the whole company, so this leaves out the members that no hold has named.
 fn folder_links(holds: Holds, staff: Staff, team: Text) -> List<Link> {
   claim every target: Target, day: Int {
-    is_linked(result, target, day) == match target {
-      :person(person) => holds.has_ever_named(target) and staff.is_member(person, team, day)
-      :team(name) => name == team and earliest <= day <= latest
-      :store(_) => false
+    if holds.has_ever_named(target) {
+      is_linked(result, target, day) == reaches_team(staff, team, target, day)
     }
   }
 
@@ -88,31 +99,6 @@ fn folder_links(holds: Holds, staff: Staff, team: Text) -> List<Link> {
     .filter(person => holds.has_ever_named(:person(person)))
     .map(person => Link { target: :person(person), days: staff.days_in(person, team) })
   links.push(Link { target: :team(team), days: Days.always() })
-  links
-}
-
-fn links_of(holds: Holds, staff: Staff, store: Store) -> List<Link> {
-  claim every target: Target, day: Int {
-    if holds.has_ever_named(target) {
-      is_linked(result, target, day) == reaches(staff, store, target, day)
-    }
-  }
-
-  var links: List<Link> = [Link { target: :store(store.name), days: Days.always() }]
-  for at, owner in store.owners {
-    invariant every target: Target, day: Int {
-      if holds.has_ever_named(target) {
-        is_linked(links, target, day)
-          == reaches(staff, Store { ..store, owners: store.owners[..at] }, target, day)
-      }
-    }
-
-    links.append(match store.kind {
-      :mailbox => mailbox_links(staff, owner)
-      :folder => folder_links(holds, staff, owner)
-    })
-  }
-
   links
 }
 
@@ -131,13 +117,12 @@ fn covers_through(holds: Holds, link: Link) -> List<Cover> {
     .filter(cover => not cover.days.is_empty())
 }
 
-// Every reason that any day of the store is held.
-fn covers_of(holds: Holds, staff: Staff, store: Store) -> List<Cover> {
+fn covers_through_all(holds: Holds, links: [Link]) -> List<Cover> {
   claim every hold: HoldName, target: Target, day: Int {
-    is_listed(result, hold, target, day) == covers(holds, staff, store, hold, target, day)
+    is_listed(result, hold, target, day)
+      == (is_linked(links, target, day) and holds.names(hold, target, day))
   }
 
-  links = links_of(holds, staff, store)
   var found = List<Cover>()
   for at, link in links {
     invariant every hold: HoldName, target: Target, day: Int {
@@ -151,97 +136,215 @@ fn covers_of(holds: Holds, staff: Staff, store: Store) -> List<Cover> {
   found
 }
 
-// The days of the store that each hold covers, through any of its targets.
-pub fn days_by_hold(holds: Holds, staff: Staff, store: Store) -> Map<HoldName, Days> {
-  claim every hold: HoldName, day: Int {
-    has_day_under(result, hold, day)
-      == any target: Target { covers(holds, staff, store, hold, target, day) }
+fn covers_by_name(holds: Holds, store: Store) -> List<Cover> {
+  claim every hold: HoldName, target: Target, day: Int {
+    is_listed(result, hold, target, day)
+      == (target == :store(store.name)
+        and earliest <= day <= latest
+        and holds.names(hold, target, day))
   }
 
-  found = covers_of(holds, staff, store)
-  var by_hold = Map<HoldName, Days>()
-  for at, cover in found {
+  covers_through(holds, Link { target: :store(store.name), days: Days.always() })
+}
+
+fn terms_of(take found: List<Cover>) -> List<Term> {
+  claim every hold: HoldName, day: Int {
+    has_term(result, hold, day) == any target: Target { is_listed(old found, hold, target, day) }
+  }
+
+  var terms = List<Term>()
+  for at, cover in take found {
     invariant every hold: HoldName, day: Int {
-      has_day_under(by_hold, hold, day)
-        == any done in found[..at] { done.hold == hold and done.days.has(day) }
+      has_term(terms, hold, day)
+        == any done in (old found)[..at] { done.hold == hold and done.days.has(day) }
     }
 
-    edit days = by_hold.get_or_insert(cover.hold, Days.empty())
-    days = days.union(cover.days)
+    terms.push(Term { hold: cover.hold, days: cover.days })
+  }
+
+  terms
+}
+
+fn merged(terms: [Term]) -> Map<HoldName, Days> {
+  claim every hold: HoldName, day: Int {
+    has_day_under(result, hold, day) == has_term(terms, hold, day)
+  }
+
+  var by_hold = Map<HoldName, Days>()
+  for at, term in terms {
+    invariant every hold: HoldName, day: Int {
+      has_day_under(by_hold, hold, day) == has_term(terms[..at], hold, day)
+    }
+
+    edit days = by_hold.get_or_insert(term.hold, Days.empty())
+    days = days.union(term.days)
   }
 
   by_hold
 }
 
-pub type Coverage {
-  pub readonly covers: List<Cover>,
-  pub readonly kept: List<Term>,  // by the requests that await approval
-  pub readonly held: Days,        // all the days of both together
+// What the holds cover in any folder through one team that owns it. `covers` may have an entry
+// for each member, and `terms` has the same days with one entry for each hold.
+type TeamShare { covers: List<Cover>, terms: List<Term> }
+
+spec fn TeamShare.is_for(self, holds: Holds, staff: Staff, team: Str) -> Bool {
+  (every hold: HoldName, target: Target, day: Int {
+    is_listed(@covers, hold, target, day)
+      == (holds.names(hold, target, day) and reaches_team(staff, team, target, day))
+  })
+    and every hold: HoldName, day: Int {
+      has_term(@terms, hold, day) == any target: Target { is_listed(@covers, hold, target, day) }
+    }
 }
 
-pub fn coverage_of(holds: Holds, staff: Staff, requests: Requests, store: Store) -> Coverage {
-  claim every day: Int {
-    result.held.has(day) == is_held(holds, staff, requests, store, day)
-  }
+fn team_share(holds: Holds, staff: Staff, team: Team) -> TeamShare {
+  claim result.is_for(holds, staff, team)
 
+  found = covers_through_all(holds, folder_links(holds, staff, team))
+  terms = merged(terms_of(found)).map((hold, days) => Term { hold, days })
+  TeamShare { covers: found, terms }
+}
+
+// Answers for any store, and goes through each team's members just once. A team may be the whole
+// company, and have hundreds of folders, so use one survey for all of the stores.
+pub type Survey {
+  pub readonly holds: read Holds,
+  pub readonly staff: read Staff,
+  shares: Map<Team, TeamShare>,
+}
+  claim every team, share in @shares { share.is_for(@holds, @staff, team) }
+
+pub spec fn Survey.is_of(self, holds: Holds, staff: Staff) -> Bool {
+  identical(@holds, holds) and identical(@staff, staff)
+}
+
+pub fn Survey.new(holds: Holds, staff: Staff) -> Survey { Survey { holds, staff, shares: Map() } }
+
+fn Survey.add_share(edit self, team: Team) {
+  if not @shares.has(team) { @shares[team] = team_share(@holds, @staff, team) }
+}
+
+// Every reason that any day of the store is covered.
+pub fn Survey.covers_in(edit self, store: Store) -> List<Cover> {
+  claim @is_of(old @holds, old @staff)
   claim every hold: HoldName, target: Target, day: Int {
-    is_listed(result.covers, hold, target, day) == covers(holds, staff, store, hold, target, day)
+    is_listed(result, hold, target, day) == covers(@holds, @staff, store, hold, target, day)
   }
 
-  found = covers_of(holds, staff, store)
+  var found = covers_by_name(@holds, store)
+  for at, owner in store.owners {
+    invariant every hold: HoldName, target: Target, day: Int {
+      is_listed(found, hold, target, day)
+        == covers(@holds, @staff, Store { ..store, owners: store.owners[..at] }, hold, target, day)
+    }
+
+    match store.kind {
+      :mailbox => found.append(covers_through_all(@holds, mailbox_links(@staff, owner)))
+      :folder => {
+        @add_share(owner)
+        found.extend(@shares[owner].covers)
+      }
+    }
+  }
+
+  found
+}
+
+// The same days without their targets, so that a folder's list doesn't grow with its members.
+fn Survey.terms_in(edit self, store: Store) -> List<Term> {
+  claim @is_of(old @holds, old @staff)
+  claim every hold: HoldName, day: Int {
+    has_term(result, hold, day)
+      == any target: Target { covers(@holds, @staff, store, hold, target, day) }
+  }
+
+  if store.kind is :mailbox { return terms_of(@covers_in(store)) }
+  var terms = terms_of(covers_by_name(@holds, store))
+  for at, team in store.owners {
+    invariant every hold: HoldName, day: Int {
+      has_term(terms, hold, day) == any target: Target {
+        covers(@holds, @staff, Store { ..store, owners: store.owners[..at] }, hold, target, day)
+      }
+    }
+
+    @add_share(team)
+    terms.extend(@shares[team].terms)
+  }
+
+  terms
+}
+
+// The days of the store that each hold covers, through any of its targets.
+pub fn Survey.days_by_hold(edit self, store: Store) -> Map<HoldName, Days> {
+  claim @is_of(old @holds, old @staff)
+  claim every hold: HoldName, day: Int {
+    has_day_under(result, hold, day)
+      == any target: Target { covers(@holds, @staff, store, hold, target, day) }
+  }
+
+  merged(@terms_in(store))
+}
+
+pub type Coverage {
+  // the days that holds cover, and those that requests keep for them
+  pub readonly terms: List<Term>,
+  pub readonly held: Days,  // all of those days together
+}
+
+pub fn Survey.coverage(edit self, requests: Requests, store: Store) -> Coverage {
+  claim @is_of(old @holds, old @staff)
+  claim every day: Int {
+    result.held.has(day) == is_held(@holds, @staff, requests, store, day)
+  }
+
+  claim every hold: HoldName, day: Int {
+    has_term(result.terms, hold, day)
+      == (requests.keeps(hold, store.name, day)
+        or any target: Target { covers(@holds, @staff, store, hold, target, day) })
+  }
+
+  var terms = @terms_in(store)
+  terms.append(requests.kept_in(store.name))
+  prove every hold: HoldName, day: Int {
+    has_term(terms, hold, day)
+      == (requests.keeps(hold, store.name, day)
+        or any target: Target { covers(@holds, @staff, store, hold, target, day) })
+  }
+
   var held = Days.empty()
-  for at, cover in found {
+  for at, term in terms {
     invariant every day: Int {
-      held.has(day) == any done in found[..at] { done.days.has(day) }
-    }
-
-    held = held.union(cover.days)
-  }
-
-  prove every cover in found {
-    every day: Int {
-      if cover.days.has(day) { is_listed(found, cover.hold, cover.target, day) }
-    }
-  }
-
-  kept = requests.kept_in(store.name)
-  spec covered = held
-  for at, term in kept {
-    invariant every day: Int {
-      held.has(day) == (covered.has(day) or any done in kept[..at] { done.days.has(day) })
+      held.has(day) == any done in terms[..at] { done.days.has(day) }
     }
 
     held = held.union(term.days)
   }
 
-  prove every term in kept {
+  prove every term in terms {
     every day: Int {
-      if term.days.has(day) { requests.keeps(term.hold, store.name, day) }
+      if term.days.has(day) { has_term(terms, term.hold, day) }
     }
   }
 
-  Coverage { covers: found, kept, held }
+  prove every day: Int {
+    held.has(day) == any hold: HoldName { has_term(terms, hold, day) }
+  }
+
+  Coverage { terms, held }
 }
 
 pub spec fn Coverage.has_hold_on(self, hold: Str, days: Days) -> Bool {
-  (any cover in @covers {
-    cover.hold == hold and any day: Int { days.has(day) and cover.days.has(day) }
-  })
-    or any term in @kept {
-      term.hold == hold and any day: Int { days.has(day) and term.days.has(day) }
-    }
+  any term in @terms {
+    term.hold == hold and any day: Int { days.has(day) and term.days.has(day) }
+  }
 }
 
 // The holds that cover or keep any of these days.
 pub fn Coverage.holds_on(self, days: Days) -> List<HoldName> {
   claim every hold: HoldName { result.has(hold) == @has_hold_on(hold, days) }
 
-  covering =
-    @covers.filter(cover => not cover.days.intersection(days).is_empty()).map(cover => cover.hold)
-  keeping = @kept.filter(term => not term.days.intersection(days).is_empty()).map(term => term.hold)
-  prove every hold in covering { @has_hold_on(hold, days) }
-  prove every hold in keeping { @has_hold_on(hold, days) }
-  var names = covering + keeping
+  var names =
+    @terms.filter(term => not term.days.intersection(days).is_empty()).map(term => term.hold)
   prove every hold: HoldName { names.has(hold) == @has_hold_on(hold, days) }
   names.sort()
   names.dedup()

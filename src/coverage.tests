@@ -15,7 +15,9 @@ fn company() -> Staff {
 fn held_by(target: Target, kind: Kind, owners: List<Text>) -> Days {
   var holds = Holds.new()
   holds.place("acme", target, Days.between(0, 99))
-  coverage_of(holds, company(), Requests.new(), Store { name: "it", kind, owners }).held
+  staff = company()
+  var survey = Survey.new(holds, staff)
+  survey.coverage(Requests.new(), Store { name: "it", kind, owners }).held
 }
 
 test "a hold on a team covers its folders, and mailboxes while their owners were members" {
@@ -42,15 +44,13 @@ test "overlapping holds are each listed with their own days" {
   holds.place("acme", :team("sales"), Days.always())
   holds.place("beta", :person("ann"), Days.between(18, 30))
   holds.place("old", :team("legal"), Days.between(0, 5))
-  coverage = coverage_of(holds, company(), Requests.new(), Store {
-    name: "it",
-    kind: :mailbox,
-    owners: ["ann"],
-  })
-
+  staff = company()
+  store = Store { name: "it", kind: :mailbox, owners: ["ann"] }
+  var survey = Survey.new(holds, staff)
+  coverage = survey.coverage(Requests.new(), store)
   expect coverage.holds_on(Days.always()) == ["acme", "beta"]
   expect coverage.holds_on(Days.between(21, 99)) == ["beta"]
-  expect coverage.covers == [
+  expect survey.covers_in(store) == [
     Cover { hold: "acme", target: :team("sales"), days: Days.between(10, 20) },
     Cover { hold: "beta", target: :person("ann"), days: Days.between(18, 30) },
   ]

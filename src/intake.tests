@@ -1,8 +1,14 @@
 import random
+import ./coverage { Coverage }
 
 const holds_header = "hold,action,kind,name,from,to\n"
 const moves_header = "date,person,action,team\n"
 const inventory_header = "store,kind,owner\n"
+
+fn coverage_in(register: Register, store: Store) -> Coverage {
+  var survey = register.survey()
+  survey.coverage(register.requests, store)
+}
 
 fn problem_in(read: fn(edit Register) fails BadLine) -> Text {
   var register = Register.new()
@@ -36,7 +42,7 @@ test "a spreadsheet's export is read, however its names are spelled" {
     edit register,
     holds_header + "Acme,place,team,sales,,\nACME,lift,team,SALES,,2026-02-09",
   )
-  coverage = register.coverage(register.inventory.stores["ann@co"])
+  coverage = coverage_in(register, register.inventory.stores["ann@co"])
   expect coverage.held.describe() == "2026-02-10 to 2026-03-31"
   expect coverage.holds_on(coverage.held) == ["Acme"]
 }
@@ -54,8 +60,8 @@ test "every column that has a name matches it, however each file spells it" {
     ("Store,BOX", "all dates", ""),
   )
   _ = read_holds(edit register, holds_header + "Acme,Place\u{a0},{named},,")
-  expect register.coverage(register.inventory.stores["Box"]).held.describe() == in_box
-  expect register.coverage(register.inventory.stores["Deals"]).held.describe() == in_deals
+  expect coverage_in(register, register.inventory.stores["Box"]).held.describe() == in_box
+  expect coverage_in(register, register.inventory.stores["Deals"]).held.describe() == in_deals
 
   _ = read_holds(edit register, holds_header + "ACME,close,,,,")
   expect not register.holds.is_open("Acme")
@@ -70,7 +76,8 @@ test "a character that nobody can see doesn't take records out of a hold" {
   )
   _ = read_moves(edit register, moves_header + "2026-02-01,\u{feff}ann,join,Deal  Te\u{ad}am")
   _ = read_holds(edit register, holds_header + "acme,place,team,Deal Team,,")
-  expect register.inventory.stores.values().map(store => register.coverage(store).held.describe())
+  expect register.inventory.stores.values()
+      .map(store => coverage_in(register, store).held.describe())
     == ["2026-02-01 onward", "all dates", "all dates"]
   expect move_problem("2026-02-01,\u{200b},join,a") == "2: `person` is blank"
 }

@@ -1,7 +1,7 @@
 // Finds the days that a run or a drop has taken out of each hold, and why, and keeps them in new
 // requests.
 import time { Date }
-import ./coverage { covers, days_by_hold }
+import ./coverage { Survey, covers }
 import ./days { Days, has_day_under }
 import ./holds { HoldName, StoreName, Target }
 import ./inventory { Store }
@@ -46,14 +46,19 @@ fn Losses.add(edit self, hold: HoldName, cause: Cause, store: Str, days: Days) {
   lost = days.union(lost)
 }
 
-// `store` is as the run leaves it, and `covered` is what each hold then covers there.
+// `store` is as the run leaves it, and `covered` is what each hold then covers there. The surveys
+// are of the holds before the run, with the staff before it and after it.
 fn Losses.add_store(
   edit self,
   before: Register,
   after: Register,
   store: Store,
   covered: Map<HoldName, Days>,
+  edit before_moves: Survey,
+  edit after_moves: Survey,
 ) {
+  proved require before_moves.is_of(before.holds, before.staff)
+  proved require after_moves.is_of(before.holds, after.staff)
   proved require after.inventory.stores.get(store.name) == store
   proved require every hold: HoldName, day: Int {
     has_day_under(covered, hold, day) == after.is_covered(hold, store.name, day)
@@ -66,8 +71,8 @@ fn Losses.add_store(
   }
 
   was = before.inventory.stores.get(store.name) else return
-  with_no_holds_file = days_by_hold(before.holds, after.staff, store)
-  covered_before = days_by_hold(before.holds, before.staff, was)
+  with_no_holds_file = after_moves.days_by_hold(store)
+  covered_before = before_moves.days_by_hold(was)
   for hold, days in covered_before {
     invariant every done: HoldName, cause: Cause, name: StoreName, day: Int {
       @has(done, cause, name, day)
@@ -179,7 +184,8 @@ pub fn update_requests(edit register: Register, before: Register, today: Date) {
 
   if not register.requests.are_required { return }
 
-  var losses = Losses {}
+  var losses = Losses {}, survey = Survey.new(register.holds, register.staff)
+  var before_moves = before.survey(), after_moves = Survey.new(before.holds, register.staff)
   for name, store in register.inventory.stores {
     invariant register.requests.are_required
     invariant every number: Int {
@@ -200,8 +206,8 @@ pub fn update_requests(edit register: Register, before: Register, today: Date) {
             and (old register).is_covered(was.hold, done, day)))
     }
 
-    covered = days_by_hold(register.holds, register.staff, store)
-    losses.add_store(before, register, store, covered)
+    covered = survey.days_by_hold(store)
+    losses.add_store(before, register, store, covered, edit before_moves, edit after_moves)
     register.requests.drop_covered(name, covered)
   }
 
@@ -266,9 +272,9 @@ pub fn keep_dropped_days(edit register: Register, before: Register, name: Str, t
 
   if not register.requests.are_required { return }
 
-  var losses = Losses {}
-  covered = days_by_hold(register.holds, register.staff, register.inventory.stores[name])
-  covered_before = days_by_hold(before.holds, before.staff, before.inventory.stores[name])
+  var losses = Losses {}, survey = before.survey()
+  covered = survey.days_by_hold(register.inventory.stores[name])
+  covered_before = survey.days_by_hold(before.inventory.stores[name])
   for hold, days in covered_before {
     invariant every done: HoldName, cause: Cause, store: StoreName, day: Int {
       losses.has(done, cause, store, day)

@@ -1,4 +1,4 @@
-import ./coverage { coverage_of }
+import ./coverage { Survey }
 import ./days { Day }
 import ./holds { Holds }
 import ./inventory { Store }
@@ -10,7 +10,9 @@ const today = Date { year: 2027, month: 1, day: 8 }
 fn holding(days: Days) -> Coverage {
   var holds = Holds.new()
   holds.place("acme", :store("it"), days)
-  coverage_of(holds, Staff.new(), Requests.new(), Store { name: "it", kind: :folder, owners: [] })
+  staff = Staff.new()
+  var survey = Survey.new(holds, staff)
+  survey.coverage(Requests.new(), Store { name: "it", kind: :folder, owners: [] })
 }
 
 fn Ledger.hold_just(edit self, days: Days) {

@@ -1,7 +1,7 @@
 // Everything that the command remembers from one run to the next.
 import json { Json }
 import time { Date }
-import ./coverage { Coverage, coverage_of, covers, is_held }
+import ./coverage { Survey, covers, is_held }
 import ./holds { HoldName, Holds, StoreName, Target }
 import ./inventory { Inventory, Kind, Store, owner_kind }
 import ./ledger { Ledger, orders }
@@ -95,9 +95,7 @@ pub fn Register.find_owner(self, store: Store, typed: Str) -> Text? {
   @spellings.find(owner_kind(store.kind), typed)
 }
 
-pub fn Register.coverage(self, store: Store) -> Coverage {
-  coverage_of(@holds, @staff, @requests, store)
-}
+pub fn Register.survey(self) -> Survey { Survey.new(@holds, @staff) }
 
 pub spec fn Register.is_covered(self, hold: Str, name: Str, day: Int) -> Bool {
   @inventory.stores.get(name) is some(store)
@@ -220,16 +218,12 @@ pub proof fn preserved_days_are_traceable(register: Register) {
   }
 }
 
-fn is_store_intact(
-  ledger: Ledger,
-  holds: Holds,
-  staff: Staff,
-  requests: Requests,
-  store: Store,
-) -> Bool {
-  claim if result { is_in_line(ledger, holds, staff, requests, store) }
+fn is_store_intact(ledger: Ledger, edit survey: Survey, requests: Requests, store: Store) -> Bool {
+  claim if result {
+    is_in_line(ledger, survey.holds, survey.staff, requests, store)
+  }
 
-  ledger.agrees_with(coverage_of(holds, staff, requests, store).held)
+  ledger.agrees_with(survey.coverage(requests, store).held)
 }
 
 // Every register that's saved passes this, so one that doesn't has been damaged. A version that
@@ -237,10 +231,10 @@ fn is_store_intact(
 pub fn Register.is_intact(self) -> Bool {
   claim if result { @is_settled() }
 
-  var issued = 0
+  var survey = @survey(), issued = 0
   for name, store in @inventory.stores {
     ledger = @ledgers.get(name) else panic("every store has a ledger")
-    if not is_store_intact(ledger, @holds, @staff, @requests, store) { return false }
+    if not is_store_intact(ledger, edit survey, @requests, store) { return false }
     issued += ledger.instructions.size
   }
 
@@ -258,19 +252,18 @@ pub spec fn Register.follows(self, earlier: Register, today: Date) -> Bool {
 
 fn settle_store(
   edit ledger: Ledger,
-  holds: Holds,
-  staff: Staff,
+  edit survey: Survey,
   requests: Requests,
   store: Store,
   today: Date,
   edit last_number: Int,
 ) {
-  claim is_in_line(ledger, holds, staff, requests, store)
+  claim is_in_line(ledger, survey.holds, survey.staff, requests, store)
   claim ledger.follows(old ledger, today)
   claim last_number >= old last_number
   claim ledger.is_numbered_between(old ledger, old last_number, last_number)
 
-  ledger.settle(coverage_of(holds, staff, requests, store), today, edit last_number)
+  ledger.settle(survey.coverage(requests, store), today, edit last_number)
 }
 
 // Issues the instructions that the changes since the last call have made necessary.
@@ -280,6 +273,7 @@ pub fn Register.settle(edit self, today: Date) {
   claim @follows(old self, today)
   claim @confirms_just(old self, [], today)
 
+  var survey = Survey.new(@holds, @staff)
   for name, store in @inventory.stores {
     invariant @last_number >= old @last_number
     invariant identical(self, Register { ..old self, ledgers: @ledgers, last_number: @last_number })
@@ -298,6 +292,6 @@ pub fn Register.settle(edit self, today: Date) {
     }
 
     edit ledger = @ledgers.get(name) else panic("every store has a ledger")
-    settle_store(edit ledger, @holds, @staff, @requests, store, today, edit @last_number)
+    settle_store(edit ledger, edit survey, @requests, store, today, edit @last_number)
   }
 }

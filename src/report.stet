@@ -1,5 +1,6 @@
 // What's printed for the records staff and the lawyers.
 import time { Date }
+import ./coverage { Survey }
 import ./days { Days }
 import ./gaps
 import ./holds { StoreName }
@@ -156,8 +157,9 @@ fn waiting_since(instruction: Instruction) -> Text {
 fn reminders(register: Register, waiting: [Entry]) -> List<Text> {
   claim result.size == waiting.size
 
+  var survey = register.survey()
   waiting.map(entry => {
-    holds = register.coverage(entry.store).holds_on(entry.instruction.days)
+    holds = survey.coverage(register.requests, entry.store).holds_on(entry.instruction.days)
     "{describe(entry.store, entry.instruction, holds)}, {waiting_since(entry.instruction)}"
   })
 }
@@ -244,10 +246,10 @@ fn history_line(store: Store, instruction: Instruction) -> Text {
 }
 
 // Why each preserved day of a store is preserved, and all that was ever ordered there.
-pub fn explain(register: Register, store: Store) -> Text {
+fn explanation(register: Register, edit survey: Survey, store: Store) -> Text {
   ledger = register.ledgers.get(store.name) else panic("every store has a ledger")
   preserved = if ledger.preserved.is_empty() { "nothing" } else { ledger.preserved.describe() }
-  reasons = register.coverage(store).covers.sorted_by(cover => cover.hold[..]).map(cover => {
+  reasons = survey.covers_in(store).sorted_by(cover => cover.hold[..]).map(cover => {
     "{cover.hold} holds {cover.days.describe()}, through {cover.target.describe()}"
   })
 
@@ -262,11 +264,18 @@ pub fn explain(register: Register, store: Store) -> Text {
   )
 }
 
+pub fn explain(register: Register, store: Store) -> Text {
+  var survey = register.survey()
+  explanation(register, edit survey, store)
+}
+
 // The same for every store that has ever had an instruction.
 pub fn explain_all(register: Register) -> Text {
-  var text = ""
+  var text = "", survey = register.survey()
   for name, store in register.inventory.stores {
-    if not register.ledgers[name].instructions.is_empty() { text.add(explain(register, store)) }
+    if not register.ledgers[name].instructions.is_empty() {
+      text.add(explanation(register, edit survey, store))
+    }
   }
 
   if text.is_empty() { "No store has ever been held.\n" } else { text }
