@@ -230,6 +230,10 @@ succeeds. That it accepts good input is only tested, and so is all that it print
 - **Reminders and warnings.** Every run, even a dry one, reports its lists of reminders and warnings.
   What goes into those lists is only tested, so no particular warning is proved to appear.
   The search for held teams with no folder is proved to miss none.
+- **Overlapping folders.** Every command that reports new instructions or chases them also searches that
+  register for waiting releases with days that are held in an overlapping folder. The search misses none,
+  and gives just those days. Which names overlap, that it finds nothing else, and that all it finds is
+  printed, there and in `pending`, are only tested.
 - **Saving.** A run, an approval or a drop saves once at most, and a dry run never does. Apart from a dry
   run, new instructions are reported only from a register that has been saved.
 
@@ -253,11 +257,12 @@ succeeds. That it accepts good input is only tested, and so is all that it print
 
 Random histories are compared with a day-by-day model. In one test, staff act late and out of order.
 In another, the history is given to the command as CSV files, and all that it prints is compared with
-the model, though of the warnings only those of a team with no folder or a folder with no members. In a
-third, some of that output is lost, and staff must be left with no release of a held day once they
-read any later output of `run`, `confirm`, `approve`, `drop-owner` or `pending`. Those two are played both
-with and without approval. In a fourth, staff must preserve each day that a hold has covered until it's
-approved. Owners are dropped in all four.
+the model, though of the warnings only those of a reopened hold, a team with no folder, a folder with no
+members, a stay that an earlier run ends, and overlapping folders. In a third, some of that output is
+lost, and staff must be left with no release of a held day once they read any later output of `run`,
+`confirm`, `approve`, `drop-owner` or `pending`. Those two are played both with and without approval. In
+a fourth, staff must preserve each day that a hold has covered until it's approved. Owners are dropped
+in all four.
 
 A register is checked as it's read, and refused if it has an unknown field, spans that are out of
 order, or a store with no ledger, or if its preserved days aren't those that its holds cover or keep.

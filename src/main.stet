@@ -232,6 +232,10 @@ fn confirm(folder: Path, date: Date, numbers: [Int]) -> Text {
     last storage.save(_, saved) returned _ and identical(saved, shown)
   }
 
+  claim if succeeds {
+    any report.overlap_warnings(_) returned warned { result.ends_with(warned) }
+  }
+
   (before, after) = change_register(folder, date, is_dry_run: false, (edit register, _) => {
     register.confirm(numbers, date) catch UnknownInstruction(e) {
       fail Failure.refused("there's no instruction #{e.number}, so nothing was confirmed")
@@ -288,6 +292,10 @@ fn approve(folder: Path, date: Date, numbers: [Int], options: Approve) -> Text {
   claim if options.dry_run { storage.save never called }
   claim before report.changes(_, shown) {
     options.dry_run or (last storage.save(_, saved) returned _ and identical(saved, shown))
+  }
+
+  claim if succeeds {
+    any report.overlap_warnings(_) returned warned { result.ends_with(warned) }
   }
 
   approval = Approval { date, by: approver_name(options.by) }
@@ -361,6 +369,10 @@ fn drop_owner(
     options.dry_run or (last storage.save(_, saved) returned _ and identical(saved, shown))
   }
 
+  claim if succeeds {
+    any report.overlap_warnings(_) returned warned { result.ends_with(warned) }
+  }
+
   var dropped = ""
   (before, after) = change_register(folder, date, options.dry_run, (edit register, loaded) => {
     store = named_store(loaded, typed_store)
@@ -387,6 +399,12 @@ fn explain(register: Register, typed: Text?) -> Text {
 
 // Returns what to print.
 fn perform(options: Options) -> Text {
+  // No command issues or chases instructions without checking them for overlapping folders.
+  claim after report.changes(_, shown) returned _ { report.overlap_lines(register: shown) called }
+  claim after report.overdue(shown, _, _) returned _ {
+    report.overlap_lines(register: shown) called
+  }
+
   folder: Path = if options.register is some(named) { named.path() } else { "legal-holds" }
   date = options.today else time.date(Clock.now())
   match options.command {

@@ -20,28 +20,93 @@ fn place_of(name: Str) -> Place {
   Place { key, outer }
 }
 
+// The names match, or one begins with the other and a slash.
+pub spec fn overlap(one: Str, other: Str) -> Bool {
+  place_of(one).key == place_of(other).key
+    or place_of(one).outer.has(place_of(other).key)
+    or place_of(other).outer.has(place_of(one).key)
+}
+
+spec fn is_filed(index: Map<Text, List<Int>>, key: Str, at: Int) -> Bool {
+  index.get(key) is some(positions) and positions.has(at)
+}
+
 // Some folders, indexed so that a search needn't compare a name with each of them.
 pub type Folders {
-  names: List<StoreName> = [],
+  pub readonly names: List<StoreName> = [],
   at_key: Map<Text, List<Int>> = Map(),  // positions in `names`
   inside_key: Map<Text, List<Int>> = Map(),
 }
+  claim every at, name in @names {
+    is_filed(@at_key, place_of(name).key, at)
+      and every key in place_of(name).outer { is_filed(@inside_key, key, at) }
+  }
 
 pub fn Folders.new() -> Folders { Folders {} }
 
+fn file_under(edit index: Map<Text, List<Int>>, keys: [Text], position: Int) {
+  claim every key: Text, at: Int {
+    is_filed(index, key, at) == (is_filed(old index, key, at) or (keys.has(key) and at == position))
+  }
+
+  for done, key in keys {
+    invariant every any_key: Text, at: Int {
+      is_filed(index, any_key, at)
+        == (is_filed(old index, any_key, at) or (keys[..done].has(any_key) and at == position))
+    }
+
+    index.get_or_insert(key, []).push(position)
+  }
+}
+
+fn filed_under(index: Map<Text, List<Int>>, keys: [Text]) -> List<Int> {
+  claim every key in keys {
+    every at: Int {
+      if is_filed(index, key, at) { result.has(at) }
+    }
+  }
+
+  var found = List<Int>()
+  for done, key in keys {
+    invariant every earlier in keys[..done] {
+      every at: Int {
+        if is_filed(index, earlier, at) { found.has(at) }
+      }
+    }
+
+    if index.get(key) is some(positions) { found.extend(positions) }
+  }
+
+  found
+}
+
 pub fn Folders.add(edit self, name: Str) {
+  claim @names == old @names + [name]
+
   place = place_of(name)
-  @at_key.get_or_insert(place.key, []).push(@names.size)
-  for key in place.outer { @inside_key.get_or_insert(key, []).push(@names.size) }
+  file_under(edit @at_key, [place.key], @names.size)
+  file_under(edit @inside_key, place.outer, @names.size)
   @names.push(name)
 }
 
 // Those that overlap this one, in the order that they were added.
 pub fn Folders.overlapping(self, name: Str) -> List<StoreName> {
+  claim every other in @names {
+    if overlap(name, other) { result.has(other) }
+  }
+
   place = place_of(name)
-  var found: List<Int> = @inside_key.get(place.key) else []
-  for key in place.outer + [place.key] { found.append(@at_key.get(key) else []) }
+  var found =
+    filed_under(@at_key, place.outer + [place.key]) + filed_under(@inside_key, [place.key])
+  prove every at, other in @names {
+    if overlap(name, other) { found.has(at) }
+  }
+
   found.sort()
   found.dedup()
+  prove every at, other in @names {
+    if overlap(name, other) { found.has(at) }
+  }
+
   found.map(at => @names[at])
 }

@@ -7,7 +7,7 @@ import ./holds { StoreName }
 import ./intake { Given }
 import ./inventory { Store }
 import ./ledger { Instruction }
-import ./overlaps { Folders }
+import ./overlaps { Folders, overlap }
 import ./register { Register }
 
 type Entry { store: read Store, instruction: read Instruction }
@@ -91,6 +91,12 @@ pub fn changes(before: Register, after: Register) -> Text {
 }
 
 fn held_folders(register: Register) -> Folders {
+  claim every name, store in register.inventory.stores {
+    if store.kind is :folder and not register.ledgers[name].preserved.is_empty() {
+      result.names.has(name)
+    }
+  }
+
   var folders = Folders.new()
   for name, store in register.inventory.stores {
     if store.kind is :folder and not register.ledgers[name].preserved.is_empty() {
@@ -105,19 +111,72 @@ fn overlap_line(number: Int, released: Str, other: Str, days: Days) -> Text {
   "#{number} releases {released}, but keep what's held in {other}: {days.describe()}"
 }
 
-// A line for each waiting release, and each overlapping folder that holds or keeps any of its days.
-fn overlap_lines(register: Register) -> List<Text> {
+fn is_folder(register: Register, name: Str) -> Bool {
+  register.inventory.stores.get(name) is some(store) and store.kind is :folder
+}
+
+// If the other folder holds or keeps any of this release's days, one of the lines gives them.
+spec fn warns_of(
+  lines: [Text],
+  register: Register,
+  folder: Str,
+  release: Instruction,
+  other: Str,
+) -> Bool {
+  ledger = register.ledgers.get(other) else return true
+  days = release.days.intersection(ledger.preserved)
+  days.is_empty() or lines.has(overlap_line(release.number, folder, other, days))
+}
+
+fn overlaps_of(register: Register, held: Folders, folder: Str, release: Instruction) -> List<Text> {
+  claim every other in held.names {
+    if overlap(folder, other) { warns_of(result, register, folder, release, other) }
+  }
+
+  var lines = List<Text>()
+  others = held.overlapping(folder)
+  for at, other in others {
+    invariant every done in others[..at] { warns_of(lines, register, folder, release, done) }
+
+    days = release.days.intersection(register.ledgers[other].preserved)
+    if not days.is_empty() {
+      lines.push(overlap_line(release.number, folder, other, days))
+    }
+  }
+
+  lines
+}
+
+pub fn overlap_lines(register: Register) -> List<Text> {
+  claim every name, ledger in register.ledgers {
+    every release in ledger.instructions {
+      every other: StoreName {
+        if release.is_waiting()
+            and release.action is :release
+            and is_folder(register, name)
+            and is_folder(register, other)
+            and overlap(name, other) {
+          warns_of(result, register, name, release, other)
+        }
+      }
+    }
+  }
+
   var lines = List<Text>()
   releases = entries(register, each => each.is_waiting() and each.action is :release)
   if releases.is_empty() { return lines }
   held = held_folders(register)
-  for release in releases {
-    if release.store.kind is :mailbox { continue }
-    for other in held.overlapping(release.store.name) {
-      days = release.instruction.days.intersection(register.ledgers[other].preserved)
-      if not days.is_empty() {
-        lines.push(overlap_line(release.instruction.number, release.store.name, other, days))
+  for at, release in releases {
+    invariant every done in releases[..at] {
+      every other in held.names {
+        if is_folder(register, done.store.name) and overlap(done.store.name, other) {
+          warns_of(lines, register, done.store.name, done.instruction, other)
+        }
       }
+    }
+
+    if is_folder(register, release.store.name) {
+      lines.append(overlaps_of(register, held, release.store.name, release.instruction))
     }
   }
 
