@@ -1,9 +1,7 @@
 # Notes
 
 ## Open questions
-- Should a drop wait for a lawyer once approval is required? Its ticket doesn't mention approval, and
-  as written would release days at once, against rule 10. So the owner is dropped, but the days that
-  each hold loses are kept in a request with the new cause `dropped`, which the command also prints.
+None.
 
 ## Rules that must always hold
 1. Nothing is released while any open hold covers it. That includes a release that was issued
@@ -34,7 +32,8 @@
   counts as one. But two such spellings that a register already has as separate names stay separate.
 - A run reads the inventory, then the moves, then the holds in their file's order, and only then
   issues instructions. One bad row refuses the whole run. Other columns are ignored.
-- An option that's given twice is refused, so a run takes at most one file of each kind.
+- An option that's given twice is refused, so a run takes at most one file of each kind. But `--dry-run`
+  may be repeated.
 - Lifting something that the hold never named, or closing an unknown hold, is refused.
 - A `place` on a closed hold opens it again with all that it named before, even if the same file closed
   it. The run warns of that once for each such hold that ends it open, in the order first placed.
@@ -90,8 +89,9 @@
   warnings about what a hold names are only for open holds.
 - A run makes one request for each hold and cause. The cause is `closed` if the hold ends the run
   closed, else `moves` for days that it would have lost with no holds file, and `lifted` for the rest.
-- A drop keeps the days that each hold loses as a run does, in one request for each hold, with the cause
-  `dropped`. It lists just those requests, after its instructions, and leaves earlier ones as they were.
+- A drop waits for a lawyer too. It keeps the days that each hold loses as a run does, in one request for
+  each hold, with the cause `dropped`. It lists just those requests, after its instructions, and leaves
+  earlier ones as they were.
 - Requests are numbered from R1, by hold as in `(for …)`, with `moves` before `lifted`.
 - A request never grows. A day that its hold covers again drops out of it for good, unless it's been
   approved. With no days left it lapses and is shown nowhere, and its number isn't used again.

@@ -404,6 +404,12 @@ test "a file option that's given twice is refused, and not read just once" with 
   })
 }
 
+test "--dry-run may be repeated" with scenarios {
+  with_company(() => {
+    expect output_of("run --dry-run --dry-run") == output_of("run --dry-run")
+  })
+}
+
 test "a release is chased too, whatever files the run is given" with scenarios {
   with_company(() => {
     _ = output_of("confirm 1 2")
