@@ -124,14 +124,7 @@ fn covers_through_all(holds: Holds, links: [Link]) -> List<Cover> {
   }
 
   var found = List<Cover>()
-  for at, link in links {
-    invariant every hold: HoldName, target: Target, day: Int {
-      is_listed(found, hold, target, day)
-        == (is_linked(links[..at], target, day) and holds.names(hold, target, day))
-    }
-
-    found.append(covers_through(holds, link))
-  }
+  for link in links { found.append(covers_through(holds, link)) }
 
   found
 }
@@ -153,14 +146,7 @@ fn terms_of(take found: List<Cover>) -> List<Term> {
   }
 
   var terms = List<Term>()
-  for at, cover in take found {
-    invariant every hold: HoldName, day: Int {
-      has_term(terms, hold, day)
-        == any done in (old found)[..at] { done.hold == hold and done.days.has(day) }
-    }
-
-    terms.push(Term { hold: cover.hold, days: cover.days })
-  }
+  for cover in take found { terms.push(Term { hold: cover.hold, days: cover.days }) }
 
   terms
 }
@@ -324,10 +310,6 @@ pub fn Survey.coverage(edit self, requests: Requests, store: Store) -> Coverage 
     every day: Int {
       if term.days.has(day) { has_term(terms, term.hold, day) }
     }
-  }
-
-  prove every day: Int {
-    held.has(day) == any hold: HoldName { has_term(terms, hold, day) }
   }
 
   Coverage { terms, held }

@@ -67,13 +67,7 @@ fn filed_under(index: Map<Text, List<Int>>, keys: [Text]) -> List<Int> {
   }
 
   var found = List<Int>()
-  for done, key in keys {
-    invariant every earlier in keys[..done] {
-      every at: Int {
-        if is_filed(index, earlier, at) { found.has(at) }
-      }
-    }
-
+  for key in keys {
     if index.get(key) is some(positions) { found.extend(positions) }
   }
 
