@@ -64,7 +64,12 @@ pub fn Days.without(self, other: Days) -> Days {
 pub fn Days.intersection(self, other: Days) -> Days {
   claim every day: Int { result.has(day) == (@has(day) and other.has(day)) }
 
-  @without(@without(other))
+  // Each span that's cut out takes a pass over the rest, so cut by the set that has fewer.
+  if @spans.size < other.spans.size {
+    other.without(@complement())
+  } else {
+    @without(other.complement())
+  }
 }
 
 pub fn Days.union(self, other: Days) -> Days {

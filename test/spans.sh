@@ -55,3 +55,13 @@ expect_kept_then_released() {
 
 expect_kept_then_released one-hold h,close,,,,
 expect_kept_then_released many-holds "$(rows hN,close,,,,)"
+
+# Every span of a folder is released, while 1,000 folders inside it are held.
+{ printf 'store,kind,owner\nS:,folder,outer\n'; seq -f 'S:/%.0f,folder,inner' 1000; } > stores.csv
+{ echo hold,action,kind,name,from,to; rows g,place,team,outer,DAY,DAY; echo h,place,team,inner,2160-01-01,; } > holds.csv
+"$PROGRAM" --register nested init > out
+"$PROGRAM" --register nested run --inventory stores.csv --holds holds.csv > out
+printf 'hold,action,kind,name,from,to\ng,close,,,,\n' > holds.csv
+timeout 30 "$PROGRAM" --register nested run --holds holds.csv > out
+count=$(grep -c ' releases S:, but keep .*: 2160-01-10 to ' out)
+[ "$count" -eq 1000 ] || { echo "nested: expected 1000 warnings, but got $count"; exit 1; }
