@@ -195,7 +195,8 @@ succeeds. That it accepts good input is only tested, and so is all that it print
 
 - **What's held.** Whenever the register is saved, the days that it lists as to be preserved in each
   store are just those that an open hold covers or a waiting request keeps, and no waiting release
-  includes such a day. Each of those days is traced to exactly the holds that cover or keep it.
+  includes such a day. Each of those days is traced to exactly the holds that cover or keep it. The
+  lines of `explain` that trace a kept day to its request are only tested.
 - **No release without approval.** No change to a register turns approval off. Once it's on, a day that
   a hold covers or keeps stays held for that hold until its request for that day is approved.
 - **Requests.** With approval on, a run's new requests have just the days that each hold lost, under
