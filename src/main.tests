@@ -9,56 +9,14 @@ import ./desk { Desk, all_days, cells_of, dates, january, spelled }
 import ./holds { Target }
 import ./model { Step, day_count, draw_drop, draw_step }
 import ./names { disguise }
-
-const holds_header = "hold,action,kind,name,from,to\n"
-const moves_header = "date,person,action,team\n"
-const inventory_header = "store,kind,owner\n"
-const saved = "legal-holds/register.json"
-
-// Runs a command that has to succeed, and returns the lines that it prints.
-fn output_of(arguments: Str) -> List<Text> {
-  outcome = run_command(arguments)
-  expect outcome.stderr == "" and outcome.exit_code == 0
-  outcome.stdout.lines().map(line => "{line}")
-}
-
-fn amend(rows: Str) -> List<Text> {
-  write_file("holds.csv", holds_header + rows)
-  output_of("--today 2027-01-01 run --holds holds.csv")
-}
-
-fn move(rows: Str) -> List<Text> {
-  write_file("moves.csv", moves_header + rows)
-  output_of("--today 2027-01-01 run --moves moves.csv")
-}
-
-fn failure(exit_code: u8, message: Str) -> CommandResult {
-  CommandResult { exit_code, stderr: "holds: {message}\n" }
-}
-
-// Ann has been in sales since March, and acme holds that team's records from January.
-fn with_company(scene: fn()) {
-  scenarios.run(main, autostart: false, () => {
-    write_file("stores.csv", "store,kind,owner\nann@co,mailbox,ann\nS:/Deals,folder,sales\n")
-    expect output_of("init") == ["Started an empty register."]
-    expect output_of("run --inventory stores.csv") == [
-      "No new instructions.",
-      "Warnings:",
-      "  folder S:/Deals is listed for team sales, which nobody has joined",
-    ]
-    expect move("2026-03-01,ann,join,sales") == ["No new instructions."]
-    expect amend("acme,place,team,sales,2026-01-01,") == [
-      "New instructions:",
-      "  #1 preserve mailbox ann@co: 2026-03-01 onward (for acme)",
-      "  #2 preserve folder S:/Deals: 2026-01-01 onward (for acme)",
-    ]
-    scene()
-  })
+import ./scenes/setup {
+  Files, company_stores, failure, output_of, run_with, saved, warnings_in, with_company,
+  with_empty_register, with_lawyers, with_no_register, with_wrong_owners, wrong_stores,
 }
 
 test "a leaver's earlier records stay held" with scenarios {
   with_company(() => {
-    expect move("2026-09-30,ann,exit,") == [
+    expect run_with(Files { moves: "2026-09-30,ann,exit," }) == [
       "Withdrawn and replaced, so don't carry these out:",
       "  #1 preserve mailbox ann@co: 2026-03-01 onward (for acme)",
       "New instructions:",
@@ -71,7 +29,8 @@ test "a leaver's earlier records stay held" with scenarios {
 test "a hold that takes over from another in the same run frees nothing" with scenarios {
   with_company(() => {
     for _ in 0..2 {
-      expect amend("acme,close,,,,\nbeta,place,team,sales,2026-01-01,") == ["No new instructions."]
+      expect run_with(Files { holds: "acme,close,,,,\nbeta,place,team,sales,2026-01-01," })
+        == ["No new instructions."]
     }
   })
 }
@@ -79,9 +38,8 @@ test "a hold that takes over from another in the same run frees nothing" with sc
 test "a run with a mistake in any file records nothing" with scenarios {
   with_company(() => {
     was = read_file(saved)
-    write_file("moves.csv", moves_header + "2026-09-30,ann,exit,")
-    write_file("holds.csv", holds_header + "acme,close,,,,\nacne,close,,,,")
-    expect run_command("run --moves moves.csv --holds holds.csv")
+    files = Files { moves: "2026-09-30,ann,exit,", holds: "acme,close,,,,\nacne,close,,,," }
+    expect run_command("run {files.write()}")
       == failure(1, "holds.csv, line 3: there's no hold called acne")
     expect run_command("run --moves moves.csv --holds x")
       == failure(2, "\"x\": no such file or folder")
@@ -111,34 +69,34 @@ test "lost output is reported" with scenarios {
 
 test "two runs at once act as if one ran after the other" with scenarios {
   with_company(() => {
-    write_file("a.csv", holds_header + "acme,close,,,,")
-    write_file("b.csv", holds_header + "beta,place,person,ann,,")
-    check_concurrent("--today 2027-01-02 run --holds a.csv", "--today 2027-01-02 run --holds b.csv")
+    first = Files { holds: "acme,close,,,," }.write("a-")
+    second = Files { holds: "beta,place,person,ann,," }.write("b-")
+    check_concurrent("--today 2027-01-02 run {first}", "--today 2027-01-02 run {second}")
   })
 }
 
 test "whatever fails, a run is recorded whole or not at all" with scenarios {
   with_company(() => {
-    write_file("a.csv", holds_header + "acme,close,,,,\nbeta,place,person,ann,,")
-    check_all_or_nothing("--today 2027-01-02 run --holds a.csv")
+    files = Files { holds: "acme,close,,,,\nbeta,place,person,ann,," }
+    check_all_or_nothing("--today 2027-01-02 run {files.write()}")
   })
 }
 
 test "whatever fails, a confirmation and its repairs are recorded whole or not at all"
     with scenarios {
   with_company(() => {
-    _ = amend("acme,close,,,,")
+    _ = run_with(Files { holds: "acme,close,,,," })
     check_all_or_nothing("--today 2027-01-02 confirm 1 3")
   })
 }
 
 test "after a failed save, nothing is shown that a power cut can take back" with scenarios {
   with_company(() => {
-    write_file("a.csv", holds_header + "acme,close,,,,")
+    files = Files { holds: "acme,close,,,," }
 
     // The second sync comes after the new register has taken the old one's name.
     set_disk_fault(each(:full, :error_after(0), :error_after(1)))
-    outcome = run_command("run --holds a.csv")
+    outcome = run_command("run {files.write()}")
     expect outcome.exit_code == 3 and outcome.stdout == ""
     set_disk_fault(:ok)
 
@@ -160,13 +118,14 @@ test "a register that can't be made durable isn't shown" with scenarios {
 test "days are released only when the last hold on them ends" with scenarios {
   with_company(() => {
     _ = output_of("confirm 1 2")
-    expect amend("beta,place,person,ann,2026-06-01,2026-06-30") == ["No new instructions."]
-    expect amend("acme,close,,,,") == [
+    expect run_with(Files { holds: "beta,place,person,ann,2026-06-01,2026-06-30" })
+      == ["No new instructions."]
+    expect run_with(Files { holds: "acme,close,,,," }) == [
       "New instructions:",
       "  #3 release mailbox ann@co: 2026-03-01 to 2026-05-31, 2026-07-01 onward",
       "  #4 release folder S:/Deals: 2026-01-01 to 2026-05-31, 2026-07-01 onward",
     ]
-    expect amend("beta,close,,,,") == [
+    expect run_with(Files { holds: "beta,close,,,," }) == [
       "New instructions:",
       "  #5 release mailbox ann@co: 2026-06-01 to 2026-06-30",
       "  #6 release folder S:/Deals: 2026-06-01 to 2026-06-30",
@@ -202,7 +161,7 @@ test "a wrong number confirms nothing, and a reminder names today's holds" with 
   with_company(() => {
     expect run_command("confirm 1 3")
       == failure(1, "there's no instruction #3, so nothing was confirmed")
-    _ = amend("acme,close,,,,\nbeta,place,team,sales,2026-01-01,")
+    _ = run_with(Files { holds: "acme,close,,,,\nbeta,place,team,sales,2026-01-01," })
     expect output_of("pending") == [
       "Waiting:",
       "  #1 preserve mailbox ann@co: 2026-03-01 onward (for beta), issued 2027-01-01",
@@ -215,8 +174,8 @@ test "a new hold withdraws a waiting release, and repairs it if it's carried out
     with scenarios {
   with_company(() => {
     _ = output_of("confirm 1 2")
-    _ = amend("acme,close,,,,")
-    expect amend("beta,place,store,ann@co,2026-05-01,") == [
+    _ = run_with(Files { holds: "acme,close,,,," })
+    expect run_with(Files { holds: "beta,place,store,ann@co,2026-05-01," }) == [
       "Withdrawn and replaced, so don't carry these out:",
       "  #3 release mailbox ann@co: 2026-03-01 onward",
       "New instructions:",
@@ -237,9 +196,9 @@ test "a new hold withdraws a waiting release, and repairs it if it's carried out
 test "a withdrawn release is repeated until its days are confirmed as preserved" with scenarios {
   with_company(() => {
     _ = output_of("confirm 1 2")
-    _ = amend("acme,close,,,,")
-    write_file("holds.csv", holds_header + "beta,place,store,ann@co,,")
-    lost = start_command("--today 2027-01-01 run --holds holds.csv")
+    _ = run_with(Files { holds: "acme,close,,,," })
+    files = Files { holds: "beta,place,store,ann@co,," }
+    lost = start_command("--today 2027-01-01 run {files.write()}")
     lost.close_output()
     expect lost.wait_for_exit(1m) == 3
 
@@ -247,8 +206,7 @@ test "a withdrawn release is repeated until its days are confirmed as preserved"
       "Withdrawn and replaced, so don't carry these out:",
       "  #3 release mailbox ann@co: 2026-03-01 onward",
     ]
-    expect output_of("--today 2027-01-01 run --holds holds.csv")
-      == notice + ["No new instructions."]
+    expect run_with(files) == notice + ["No new instructions."]
     expect output_of("confirm 4")[2..] == notice + ["No new instructions."]
     expect output_of("pending")
       == notice
@@ -262,16 +220,16 @@ test "a withdrawn release is repeated until its days are confirmed as preserved"
 
 test "a confirmation during a run is kept" with scenarios {
   with_company(() => {
-    write_file("a.csv", holds_header + "acme,close,,,,")
-    check_concurrent("--today 2027-01-02 run --holds a.csv", "--today 2027-01-02 confirm 1")
+    files = Files { holds: "acme,close,,,," }
+    check_concurrent("--today 2027-01-02 run {files.write()}", "--today 2027-01-02 confirm 1")
     check_concurrent("--today 2027-01-02 confirm 2", "pending")
   })
 }
 
 test "each preserved day is traced to its holds" with scenarios {
   with_company(() => {
-    _ = amend("beta,place,person,ann,2026-09-01,2026-10-31")
-    _ = move("2026-09-30,ann,exit,")
+    _ = run_with(Files { holds: "beta,place,person,ann,2026-09-01,2026-10-31" })
+    _ = run_with(Files { moves: "2026-09-30,ann,exit," })
     _ = output_of("--today 2027-01-05 confirm 3")
     mailbox = output_of("explain ANN@co")
     expect mailbox == [
@@ -291,8 +249,7 @@ test "each preserved day is traced to its holds" with scenarios {
 test "a mailbox stays held when an inventory drops it or hands it on" with scenarios {
   with_company(() => {
     for rows in ["", "ann@co,mailbox,bob"] {
-      write_file("stores.csv", "store,kind,owner\n{rows}")
-      expect output_of("run --inventory stores.csv")[0] == "No new instructions."
+      expect run_with(Files { inventory: rows })[0] == "No new instructions."
       expect output_of("explain ann@co")[1] == "  to be preserved: 2026-03-01 onward"
     }
   })
@@ -301,11 +258,14 @@ test "a mailbox stays held when an inventory drops it or hands it on" with scena
 test "each run warns of what an open hold can't reach, until that's mended" with scenarios {
   with_company(() => {
     _ = output_of("confirm 1 2")
-    _ = amend("beta,place,person,anne,,\nbeta,place,team,sails,,\nbeta,place,store,S:/Old,,")
-    expect move(
-      "2026-05-01,bob,join,sales\n2026-05-01,cy,leave,sales\n2026-05-01,cy,leave,legal\n"
-        + "2025-01-01,di,join,sales\n2025-12-31,di,leave,sales"
-    )
+    _ = run_with(Files {
+      holds: "beta,place,person,anne,,\nbeta,place,team,sails,,\nbeta,place,store,S:/Old,,",
+    })
+
+    expect run_with(Files {
+      moves: "2026-05-01,bob,join,sales\n2026-05-01,cy,leave,sales\n2026-05-01,cy,leave,legal\n"
+        + "2025-01-01,di,join,sales\n2025-12-31,di,leave,sales",
+    })
       == [
         "No new instructions.",
         "Warnings:",
@@ -317,13 +277,10 @@ test "each run warns of what an open hold can't reach, until that's mended" with
         "  beta names team sails, which has no folder in the inventory",
       ]
 
-    _ = amend("beta,lift,person,anne,,\nbeta,lift,team,sails,,")
-    _ = move("2025-06-01,cy,join,sales")
-    write_file(
-      "stores.csv",
-      "store,kind,owner\nbob@co,mailbox,bob\ncy@co,mailbox,cy\nS:/Old,folder,it\nann@co,mailbox,ann",
-    )
-    expect output_of("run --inventory stores.csv") == [
+    _ = run_with(Files { holds: "beta,lift,person,anne,,\nbeta,lift,team,sails,," })
+    _ = run_with(Files { moves: "2025-06-01,cy,join,sales" })
+    inventory = "bob@co,mailbox,bob\ncy@co,mailbox,cy\nS:/Old,folder,it\nann@co,mailbox,ann"
+    expect run_with(Files { inventory }) == [
       "New instructions:",
       "  #3 preserve mailbox bob@co: 2026-05-01 onward (for acme)",
       "  #4 preserve mailbox cy@co: 2026-01-01 to 2026-05-01 (for acme)",
@@ -340,13 +297,13 @@ test "a leave that's ignored because of an earlier one is warned of, until that'
   with_company(() => {
     _ = output_of("confirm 1 2")
     ending = each("leave,sales", "exit,")
-    _ = move("2026-06-30,ann,{ending}")
-    expect move("2026-12-31,ann,{ending}") == [
+    _ = run_with(Files { moves: "2026-06-30,ann,{ending}" })
+    expect run_with(Files { moves: "2026-12-31,ann,{ending}" }) == [
       "No new instructions.",
       "Warnings:",
       "  acme names team sales, which ann left on 2026-12-31 with no join since leaving on 2026-06-30",
     ]
-    expect move("2026-06-30,ann,join,sales")[2..] == [
+    expect run_with(Files { moves: "2026-06-30,ann,join,sales" })[2..] == [
       "New instructions:",
       "  #4 preserve mailbox ann@co: 2026-07-01 to 2026-12-31 (for acme)",
       "  #5 release mailbox ann@co: 2027-01-01 onward",
@@ -358,15 +315,15 @@ test "a leave that's ignored because of an earlier one is warned of, until that'
 
 test "a hold on a person is warned of their leave with no join" with scenarios {
   with_company(() => {
-    _ = amend("beta,place,person,ann,,")
-    expect move("2026-02-01,ann,leave,legal").last()
+    _ = run_with(Files { holds: "beta,place,person,ann,," })
+    expect run_with(Files { moves: "2026-02-01,ann,leave,legal" }).last()
       == "  beta names person ann, who left team legal on 2026-02-01 with no earlier join"
   })
 }
 
 test "a run with no files warns too" with scenarios {
   with_company(() => {
-    warned = amend("beta,place,store,S:/Old,,")
+    warned = run_with(Files { holds: "beta,place,store,S:/Old,," })
     expect warned.last() == "  beta names store S:/Old, which isn't in the inventory"
     expect output_of("--today 2027-01-01 run") == warned
   })
@@ -374,8 +331,8 @@ test "a run with no files warns too" with scenarios {
 
 test "opening a closed hold again is pointed out" with scenarios {
   with_company(() => {
-    _ = amend("acme,close,,,,")
-    expect amend("acme,place,store,ann@co,2026-05-01,").last()
+    _ = run_with(Files { holds: "acme,close,,,," })
+    expect run_with(Files { holds: "acme,place,store,ann@co,2026-05-01," }).last()
       == "  acme was closed, and is now open again with all that it named before"
   })
 }
@@ -383,21 +340,21 @@ test "opening a closed hold again is pointed out" with scenarios {
 test "a dry run shows what a run would issue, and records nothing" with scenarios {
   with_company(() => {
     was = read_file(saved)
-    write_file("holds.csv", holds_header + "acme,close,,,,")
-    preview = output_of("--today 2027-01-01 run --holds holds.csv --dry-run")
+    files = Files { holds: "acme,close,,,," }
+    preview = run_with(files, is_dry_run: true)
     expect read_file(saved) == was
     expect preview[0] == "DRY RUN: nothing was recorded, so don't act on this."
-    expect preview[1..] == amend("acme,close,,,,")
+    expect preview[1..] == run_with(files)
   })
 }
 
 test "a file option that's given twice is refused, and not read just once" with scenarios {
   with_company(() => {
     was = read_file(saved)
-    write_file("a.csv", holds_header + "beta,place,team,sales,,")
-    write_file("b.csv", holds_header + "acme,close,,,,")
+    first = Files { holds: "beta,place,team,sales,," }.write("a-")
+    second = Files { holds: "acme,close,,,," }.write("b-")
     option = each("--holds", "--moves", "--inventory")
-    outcome = run_command("run {option} a.csv {option} b.csv")
+    outcome = run_command("run {first} {second}".replace("--holds", option))
     expect outcome.exit_code == 2 and outcome.stdout == ""
     expect outcome.stderr.contains(option) and outcome.stderr.contains("was given twice")
     expect read_file(saved) == was
@@ -413,13 +370,14 @@ test "--dry-run may be repeated" with scenarios {
 test "a release is chased too, whatever files the run is given" with scenarios {
   with_company(() => {
     _ = output_of("confirm 1 2")
-    _ = amend("acme,lift,team,sales,,2026-01-31")
-    write_file("holds.csv", holds_header)
-    write_file("moves.csv", moves_header)
-    files = each("", " --holds holds.csv")
-      + each("", " --moves moves.csv")
-      + each("", " --inventory stores.csv")
-    expect output_of("--today 2027-01-08 run{files}") == [
+    _ = run_with(Files { holds: "acme,lift,team,sales,,2026-01-31" })
+    files = Files {
+      holds: each(none, ""),
+      moves: each(none, ""),
+      inventory: each(none, company_stores),
+    }
+
+    expect run_with(files, day: 8) == [
       "No new instructions.",
       "Overdue, so please carry out and confirm:",
       "  #3 release folder S:/Deals: 2026-01-01 to 2026-01-31, issued 2027-01-01",
@@ -429,8 +387,7 @@ test "a release is chased too, whatever files the run is given" with scenarios {
 
 test "a run that issues and warns still chases, but not what it withdraws" with scenarios {
   with_company(() => {
-    write_file("moves.csv", moves_header + "2026-09-30,ann,exit,\n2026-05-01,bob,join,sales")
-    expect output_of("--today 2027-01-08 run --moves moves.csv") == [
+    expect run_with(Files { moves: "2026-09-30,ann,exit,\n2026-05-01,bob,join,sales" }, day: 8) == [
       "Withdrawn and replaced, so don't carry these out:",
       "  #1 preserve mailbox ann@co: 2026-03-01 onward (for acme)",
       "New instructions:",
@@ -451,9 +408,11 @@ test "every span of a long instruction is printed" with scenarios {
     years = List.filled_by(100, at => 1900 + at)
     rows = years.map(year => "beta,place,store,ann@co,{year}-02-28,{year}-03-01").join("\n")
     spans = years.map(year => "{year}-02-28 to {year}-03-01").join(", ")
-    expect amend(rows) == ["New instructions:", "  #3 preserve mailbox ann@co: {spans} (for beta)"]
+    expect run_with(Files { holds: rows })
+      == ["New instructions:", "  #3 preserve mailbox ann@co: {spans} (for beta)"]
     _ = output_of("confirm 3")
-    expect amend("beta,close,,,,") == ["New instructions:", "  #4 release mailbox ann@co: {spans}"]
+    expect run_with(Files { holds: "beta,close,,,," })
+      == ["New instructions:", "  #4 release mailbox ann@co: {spans}"]
   })
 }
 
@@ -461,10 +420,9 @@ test "a store that's wholly free is still explained, but not one that was never 
     with scenarios {
   with_company(() => {
     _ = output_of("--today 2027-01-01 confirm 1 2")
-    _ = amend("acme,close,,,,")
+    _ = run_with(Files { holds: "acme,close,,,," })
     _ = output_of("--today 2027-01-02 confirm 3")
-    write_file("stores.csv", "store,kind,owner\nbob@co,mailbox,bob")
-    _ = output_of("run --inventory stores.csv")
+    _ = run_with(Files { inventory: "bob@co,mailbox,bob" })
     expect output_of("explain") == [
       "mailbox ann@co (ann)",
       "  to be preserved: nothing",
@@ -485,8 +443,8 @@ test "a store that's wholly free is still explained, but not one that was never 
 test "with no --today, instructions are dated and chased by the clock" with scenarios {
   with_company(() => {
     _ = output_of("confirm 1 2")
-    write_file("holds.csv", holds_header + "beta,place,store,ann@co,,")
-    _ = output_of("run --holds holds.csv")
+    files = Files { holds: "beta,place,store,ann@co,," }
+    _ = output_of("run {files.write()}")
     move_clock(6 * 24h)
     expect output_of("run") == ["No new instructions."]
     move_clock(24h)
@@ -498,9 +456,8 @@ test "with no --today, instructions are dated and chased by the clock" with scen
 test "names with quotes, backslashes and accents survive being saved" with scenarios {
   with_company(() => {
     _ = output_of("confirm 1 2")
-    write_file("stores.csv", "store,kind,owner\n" + `"S:\É, ""old""",folder,R&D`)
-    _ = output_of("run --inventory stores.csv")
-    _ = amend(`"Ünal v. ""Co""",place,team,r&d,,`)
+    _ = run_with(Files { inventory: `"S:\É, ""old""",folder,R&D` })
+    _ = run_with(Files { holds: `"Ünal v. ""Co""",place,team,r&d,,` })
     expect output_of("pending") == [
       "Waiting:",
       `  #3 preserve folder S:\É, "old": all dates (for Ünal v. "Co"), issued 2027-01-01`,
@@ -512,7 +469,7 @@ test "a name that an older register saved with a no-break space is matched" with
   with_company(() => {
     older = (read_file(saved) else panic("it was saved")).replace("sales", "sales\u{a0}uk")
     write_file(saved, older)
-    expect amend("acme,lift,team,Sales UK,,2026-01-31").last()
+    expect run_with(Files { holds: "acme,lift,team,Sales UK,,2026-01-31" }).last()
       == "  #4 release folder S:/Deals: 2026-01-01 to 2026-01-31"
   })
 }
@@ -547,29 +504,11 @@ test "a register that's damaged but well formed is refused, and releases nothing
 }
 
 test "a register that couldn't be started is reported as not saved" with scenarios {
-  scenarios.run(main, autostart: false, () => {
+  with_no_register(() => {
     set_disk_fault(each(:full, :error))
     outcome = run_command("init")
     expect outcome.exit_code == 3 and outcome.stdout == ""
   })
-}
-
-// Runs on this day of January.
-fn run_with(files: Files, day: Int = 1, is_dry_run: Bool = false) -> List<Text> {
-  flag = if is_dry_run { " --dry-run" } else { "" }
-  output_of("--today {january(day)} run{flag}{files.write()}")
-}
-
-fn with_empty_register(scene: fn()) {
-  scenarios.run(main, autostart: false, () => {
-    expect output_of("init") == ["Started an empty register."]
-    scene()
-  })
-}
-
-fn warnings_in(printed: [Text]) -> List<Text> {
-  heading = printed.find("Warnings:") else return []
-  printed[heading + 1..].map(line => "{line.trim()}")
 }
 
 test "a folder whose owner is misspelled doesn't escape a hold silently" with scenarios {
@@ -809,17 +748,6 @@ test "an older register opens, and its instructions keep their own dates" with s
   })
 }
 
-// The same company, where releases need approval.
-fn with_lawyers(scene: fn()) {
-  with_company(() => {
-    for _ in 0..2 {
-      expect output_of("require-approval") == ["Releases now need approval."]
-    }
-
-    scene()
-  })
-}
-
 test "a closed hold's days are kept, and their preserves stand and are chased" with scenarios {
   with_lawyers(() => {
     files = Files { holds: "acme,close,,,,\nbeta,place,store,S:/Old,," }
@@ -865,7 +793,7 @@ test "correcting a wrong close or leave troubles no staff" with scenarios {
     expect output_of("explain") == explained
 
     // The days don't go back into R1 when they're lost again.
-    expect amend("acme,close,,,,")
+    expect run_with(Files { holds: "acme,close,,,," })
       == ["No new instructions.", "Awaiting approval:", "  R2 acme (closed), requested 2027-01-01"]
   })
 }
@@ -875,18 +803,19 @@ test "an older register can require approval, and its waiting release stands" wi
     write_file(saved, older_register)
     waiting = output_of("pending")
     expect output_of("require-approval") == ["Releases now need approval."]
-    expect amend("acme,close,,,,").last() == "  R1 acme (closed), requested 2027-01-01"
+    expect run_with(Files { holds: "acme,close,,,," }).last()
+      == "  R1 acme (closed), requested 2027-01-01"
     expect output_of("pending") == waiting
   })
 }
 
 test "requiring approval is recorded whole or not at all, even during a run" with scenarios {
   with_company(() => {
-    write_file("a.csv", holds_header + "acme,close,,,,")
+    files = Files { holds: "acme,close,,,," }
     if each(true, false) {
       check_all_or_nothing("require-approval")
     } else {
-      check_concurrent("require-approval", "--today 2027-01-02 run --holds a.csv")
+      check_concurrent("require-approval", "--today 2027-01-02 run {files.write()}")
     }
   })
 }
@@ -894,8 +823,11 @@ test "requiring approval is recorded whole or not at all, even during a run" wit
 test "a day is released only once every hold that lost it is approved" with scenarios {
   with_lawyers(() => {
     _ = output_of("confirm 1 2")
-    _ = amend("beta,place,team,sales,2026-01-01,\ncoda,place,store,ann@co,2026-06-01,")
-    _ = amend("beta,close,,,,\nacme,close,,,,")
+    _ = run_with(Files {
+      holds: "beta,place,team,sales,2026-01-01,\ncoda,place,store,ann@co,2026-06-01,",
+    })
+
+    _ = run_with(Files { holds: "beta,close,,,,\nacme,close,,,," })
     (first, second) = each(("R1", "R2"), ("R2", "R1"))
     expect output_of("approve {first} --by lee")[2..] == ["No new instructions."]
     expect output_of("approve {second} --by kim")[2..] == [
@@ -909,16 +841,16 @@ test "a day is released only once every hold that lost it is approved" with scen
 test "approving again changes nothing, even once the hold has lost the same days again"
     with scenarios {
   with_lawyers(() => {
-    _ = amend("beta,place,team,sales,2026-01-01,\nacme,close,,,,")
+    _ = run_with(Files { holds: "beta,place,team,sales,2026-01-01,\nacme,close,,,," })
     approved: List<Text> = [
       "Approved:",
       "  R1 acme (closed), requested 2027-01-01, approved 2027-01-05 by Lee Chan",
       "No new instructions.",
     ]
     expect output_of("--today 2027-01-05 approve R1 R01 --by ' Lee Chan '") == approved
-    _ = amend("acme,place,team,sales,2026-01-01,\nbeta,close,,,,")
+    _ = run_with(Files { holds: "acme,place,team,sales,2026-01-01,\nbeta,close,,,," })
     expect output_of("approve R2 --by kim").last() == "No new instructions."
-    expect amend("acme,close,,,,")
+    expect run_with(Files { holds: "acme,close,,,," })
       == ["No new instructions.", "Awaiting approval:", "  R3 acme (closed), requested 2027-01-01"]
 
     was = read_file(saved)
@@ -929,7 +861,7 @@ test "approving again changes nothing, even once the hold has lost the same days
 
 test "a dry approval shows what a real one would issue, and records nothing" with scenarios {
   with_lawyers(() => {
-    _ = amend("acme,close,,,,")
+    _ = run_with(Files { holds: "acme,close,,,," })
     was = read_file(saved)
     preview = output_of("approve R1 --by lee --dry-run")
     expect read_file(saved) == was
@@ -941,7 +873,7 @@ test "a dry approval shows what a real one would issue, and records nothing" wit
 test "an unknown or lapsed request, or a bad name, approves nothing" with scenarios {
   with_lawyers(() => {
     for row in ["close,,,,", "place,team,sales,2026-01-01,", "close,,,,"] {
-      _ = amend("acme,{row}")
+      _ = run_with(Files { holds: "acme,{row}" })
     }
 
     was = read_file(saved)
@@ -964,7 +896,7 @@ test "an unknown or lapsed request, or a bad name, approves nothing" with scenar
 
 test "approve needs a name, and requests that are each R and a number" with scenarios {
   with_lawyers(() => {
-    _ = amend("acme,close,,,,")
+    _ = run_with(Files { holds: "acme,close,,,," })
     was = read_file(saved)
     misspelled =
       ["1", "r1", "R", "R-1", "R+1", "R1x", "RR1", "''"].map(form => "R1 {form} --by lee")
@@ -980,18 +912,18 @@ test "approve needs a name, and requests that are each R and a number" with scen
 test "whatever fails, requests and approvals are recorded whole or not at all" with scenarios {
   with_lawyers(() => {
     _ = run_with(Files { moves: "2026-09-30,ann,exit,", holds: "acme,lift,team,sales,,2026-03-31" })
-    write_file("a.csv", holds_header + "acme,close,,,,")
+    files = Files { holds: "acme,close,,,," }
     check_all_or_nothing(
-      "--today 2027-01-02 " + each("approve R1 R2 --by lee", "run --holds a.csv")
+      "--today 2027-01-02 " + each("approve R1 R2 --by lee", "run {files.write()}")
     )
   })
 }
 
 test "an approval and another command at once act as if one ran after the other" with scenarios {
   with_lawyers(() => {
-    _ = amend("acme,close,,,,")
-    write_file("a.csv", holds_header + "acme,place,team,sales,2026-01-01,")
-    other = each("run --holds a.csv", "approve R1 --by kim", "confirm 1")
+    _ = run_with(Files { holds: "acme,close,,,," })
+    files = Files { holds: "acme,place,team,sales,2026-01-01," }
+    other = each("run {files.write()}", "approve R1 --by kim", "confirm 1")
     check_concurrent("--today 2027-01-02 approve R1 --by lee", "--today 2027-01-02 {other}")
   })
 }
@@ -1090,7 +1022,7 @@ test "a day's cause is what the run would have done with its other files" with s
 
 test "until approval is required, there are no requests" with scenarios {
   with_company(() => {
-    _ = amend("acme,close,,,,")
+    _ = run_with(Files { holds: "acme,close,,,," })
     expect output_of("requests") == ["No requests are waiting."]
     expect run_command("approve R1 --by lee")
       == failure(1, "there's no request R1, so nothing was approved")
@@ -1099,10 +1031,10 @@ test "until approval is required, there are no requests" with scenarios {
 
 test "after a failed save, no request is shown that a power cut can take back" with scenarios {
   with_lawyers(() => {
-    _ = move("2026-09-30,ann,exit,")
-    write_file("a.csv", holds_header + "acme,close,,,,")
+    _ = run_with(Files { moves: "2026-09-30,ann,exit," })
+    files = Files { holds: "acme,close,,,," }
     set_disk_fault(each(:full, :error_after(0), :error_after(1)))
-    outcome = run_command(each("run --holds a.csv", "approve R1 --by lee"))
+    outcome = run_command(each("run {files.write()}", "approve R1 --by lee"))
     expect outcome.exit_code == 3 and outcome.stdout == ""
     set_disk_fault(:ok)
 
@@ -1114,7 +1046,7 @@ test "after a failed save, no request is shown that a power cut can take back" w
 
 test "a register whose requests are damaged is refused, and releases nothing" with scenarios {
   with_lawyers(() => {
-    _ = amend("acme,close,,,,")
+    _ = run_with(Files { holds: "acme,close,,,," })
     (part, damage) = each(
       (`[[1,`, `[[2,`),
       (`[[1,{"spans":[{"first":20454`, `[[1,{"spans":[{"first":20954`),
@@ -1125,29 +1057,6 @@ test "a register whose requests are damaged is refused, and releases nothing" wi
     outcome = run_command(each("run", "requests", "approve R1 --by lee"))
     expect outcome.exit_code == 2 and outcome.stdout == ""
     expect read_file(saved) == damaged
-  })
-}
-
-// Bob is listed for Ann's mailbox by mistake, and so is legal for sales's folder.
-fn with_wrong_owners(scene: fn()) {
-  with_empty_register(() => {
-    files = Files {
-      inventory: "ann@co,mailbox,ann\nann@co,mailbox,bob\nbob@co,mailbox,bob\n"
-        + "S:/Deals,folder,sales\nS:/Deals,folder,legal\nS:/Law,folder,legal\n",
-      moves: "2026-03-01,ann,join,sales\n2026-01-01,bob,join,legal\n",
-      holds: "acme,place,person,ann,2026-06-01,2026-06-30\nbeta,place,team,legal,2026-01-01,\n",
-    }
-
-    issued: List<Text> = [
-      "  #1 preserve mailbox ann@co: 2026-01-01 onward (for acme, beta)",
-      "  #2 preserve mailbox bob@co: 2026-01-01 onward (for beta)",
-      "  #3 preserve folder S:/Deals: 2026-01-01 onward (for acme, beta)",
-      "  #4 preserve folder S:/Law: 2026-01-01 onward (for beta)",
-    ]
-    expect run_with(files) == ["New instructions:"] + issued
-    expect output_of("confirm 1 2 4 --today 2027-01-02")
-      == ["Confirmed:", issued[0], issued[1], issued[3], "No new instructions."]
-    scene()
   })
 }
 
@@ -1274,7 +1183,7 @@ test "listing an owner again before their drop is approved troubles no staff" wi
 test "a drop frees no day that an earlier request keeps" with scenarios {
   with_wrong_owners(() => {
     _ = output_of("require-approval")
-    _ = amend("beta,close,,,,")
+    _ = run_with(Files { holds: "beta,close,,,," })
     waiting = output_of("requests")
     expect output_of("drop-owner ann@co bob")
       == ["Dropped bob from mailbox ann@co.", "No new instructions."]
@@ -1291,7 +1200,8 @@ test "whatever fails, a drop is recorded whole or not at all" with scenarios {
 
 test "a drop and another command at once act as if one ran after the other" with scenarios {
   with_wrong_owners(() => {
-    other = each("drop-owner S:/Deals sales", "run --inventory inventory.csv", "require-approval")
+    files = Files { inventory: wrong_stores }
+    other = each("drop-owner S:/Deals sales", "run {files.write()}", "require-approval")
     check_concurrent("--today 2027-01-05 drop-owner S:/Deals legal", "--today 2027-01-05 {other}")
   })
 }
@@ -1308,7 +1218,7 @@ test "a release warns of the days that are held under another of the folder's na
     })
 
     _ = output_of("confirm 3 4 5 6")
-    expect amend("beta,close,,,,") == [
+    expect run_with(Files { holds: "beta,close,,,," }) == [
       "New instructions:",
       "  #7 release folder {freed}: 2026-01-01 onward",
       "Warnings:",
@@ -1326,7 +1236,7 @@ test "each command that issues or chases a release ends with the days that anoth
     })
 
     _ = output_of("confirm 1 2 3")
-    _ = amend("acme,close,,,,\nbeta,close,,,,")
+    _ = run_with(Files { holds: "acme,close,,,,\nbeta,close,,,," })
     for command in [
       "approve R1 --by lee --dry-run",
       "approve R1 --by lee",
@@ -1371,17 +1281,17 @@ test "a release warns of just the held folders that it's in or contains, however
   with_empty_register(() => {
     var rng = random.new(seed)
     var keys = Set<Text>()
-    var files = Files { moves: "2026-01-01,ann,join,it" }
+    var inventory = "", holds = ""
     places = List
       .filled_by(12, _ => draw_place(edit rng))
       .filter(place => keys.add(unicode.name_key(place.typed)))
     for place in places {
-      files.inventory.add("{place.typed},{place.kind},it\n")
-      files.holds.add("acme,place,store,{place.typed},,\n")
-      if place.is_held { files.holds.add("beta,place,store,{place.typed},,\n") }
+      inventory.add("{place.typed},{place.kind},it\n")
+      holds.add("acme,place,store,{place.typed},,\n")
+      if place.is_held { holds.add("beta,place,store,{place.typed},,\n") }
     }
 
-    _ = run_with(files)
+    _ = run_with(Files { inventory, holds, moves: "2026-01-01,ann,join,it" })
     var expected = List<Text>()
     for at, freed in places.filter(place => not place.is_held) {
       for held in places.filter(place => place.is_held) {
@@ -1393,22 +1303,22 @@ test "a release warns of just the held folders that it's in or contains, however
       }
     }
 
-    expect warnings_in(amend("acme,close,,,,")) == expected
+    expect warnings_in(run_with(Files { holds: "acme,close,,,," })) == expected
   })
 }
 
 test "a return is warned of if a leaving date that was corrected still ends it" with scenarios {
   with_company(() => {
     (ending, team) = each(("leave,sales", "sales"), ("exit,", "sales"), ("exit,", "legal"))
-    _ = move("2026-12-31,ann,{ending}")
-    _ = move("2026-03-31,ann,{ending}")
-    expect warnings_in(move("2026-09-01,ann,join,{team}")) == [
+    _ = run_with(Files { moves: "2026-12-31,ann,{ending}" })
+    _ = run_with(Files { moves: "2026-03-31,ann,{ending}" })
+    expect warnings_in(run_with(Files { moves: "2026-09-01,ann,join,{team}" })) == [
       "ann joins {team} on 2026-09-01, but an earlier run ends that stay on 2026-12-31, so check that date",
     ]
 
     // It's said just once, and a join on the wrong date puts it right.
-    expect warnings_in(move("2026-09-01,ann,join,{team}")).is_empty()
-    expect warnings_in(move("2026-12-31,ann,join,{team}")).is_empty()
+    expect warnings_in(run_with(Files { moves: "2026-09-01,ann,join,{team}" })).is_empty()
+    expect warnings_in(run_with(Files { moves: "2026-12-31,ann,join,{team}" })).is_empty()
     held = if team == "sales" { ", 2026-09-01 onward" } else { "" }
     expect output_of("explain ann@co")[1] == "  to be preserved: 2026-03-01 to 2026-03-31{held}"
   })
@@ -1417,19 +1327,23 @@ test "a return is warned of if a leaving date that was corrected still ends it" 
 test "a second exit is warned of on every run, though they'd left their team before the first"
     with scenarios {
   with_company(() => {
-    _ = move("2026-06-29,ann,leave,sales\n2026-06-30,ann,exit,\n2026-12-31,ann,exit,")
+    _ = run_with(Files {
+      moves: "2026-06-29,ann,leave,sales\n2026-06-30,ann,exit,\n2026-12-31,ann,exit,",
+    })
+
     expected: List<Text> = [
       "core names person ann, who left the company on 2026-12-31 with no join since leaving it on 2026-06-30",
     ]
-    expect warnings_in(amend("core,place,person,ann,,")) == expected
+    expect warnings_in(run_with(Files { holds: "core,place,person,ann,," })) == expected
     expect warnings_in(run_with(Files {})) == expected
-    expect warnings_in(amend(each("core,close,,,,", "core,lift,person,ann,,"))).is_empty()
+    expect warnings_in(run_with(Files { holds: each("core,close,,,,", "core,lift,person,ann,,") }))
+      .is_empty()
   })
 }
 
 test "a close that's undone in the same file is pointed out" with scenarios {
   with_company(() => {
-    expect amend("acme,close,,,,\nacme,place,store,ann@co,2026-05-01,") == [
+    expect run_with(Files { holds: "acme,close,,,,\nacme,place,store,ann@co,2026-05-01," }) == [
       "No new instructions.",
       "Warnings:",
       "  acme was closed, and is now open again with all that it named before",
@@ -1504,8 +1418,6 @@ test "overlapping folders, a return, a second exit and an undone close, over sev
   })
 }
 
-type Files { holds: Text = "", moves: Text = "", inventory: Text = "" }
-
 fn amendment_row(hold: Str, action: Str, target: Target, first: Int, last: Int) -> Text {
   (kind, name) = cells_of(target)
   from = if first == 0 { "" } else { dates[first] }
@@ -1513,40 +1425,38 @@ fn amendment_row(hold: Str, action: Str, target: Target, first: Int, last: Int) 
   "{hold},{action},{kind},{name},{from},{to}\n"
 }
 
-fn Files.add(edit self, step: Step) {
-  match step {
-    :place(hold, target, first, last) =>
-      @holds.add(amendment_row(hold, "place", target, first, last))
-    :lift(hold, target, first, last) => @holds.add(amendment_row(hold, "lift", target, first, last))
-    :close(hold) => @holds.add("{hold},close,,,,\n")
-    :move(person, moved) => @moves.add(match moved.change {
-      :join(team) => "{dates[moved.day]},{person},join,{team}\n"
-      :leave(team) => "{dates[moved.day]},{person},leave,{team}\n"
-      :exit => "{dates[moved.day]},{person},exit,\n"
-    })
-    :list(store, kind, owner) => @inventory.add("{store},{kind.name},{owner}\n")
-  }
+fn unless_empty(rows: Text) -> Text? {
+  if rows.is_empty() { none } else { rows }
 }
 
-// Writes the files that have any rows, and returns the options that name them.
-fn Files.write(self) -> Text {
-  var options = ""
-  for (name, header, rows) in [
-    ("holds", holds_header, @holds[..]),
-    ("moves", moves_header, @moves[..]),
-    ("inventory", inventory_header, @inventory[..]),
-  ] {
-    if rows.is_empty() { continue }
-    write_file("{name}.csv", header + rows)
-    options.add(" --{name} {name}.csv")
+fn files_of(steps: [Step]) -> Files {
+  var holds = "", moves = "", inventory = ""
+  for step in steps {
+    match step {
+      :place(hold, target, first, last) =>
+        holds.add(amendment_row(hold, "place", target, first, last))
+      :lift(hold, target, first, last) =>
+        holds.add(amendment_row(hold, "lift", target, first, last))
+      :close(hold) => holds.add("{hold},close,,,,\n")
+      :move(person, moved) => moves.add(match moved.change {
+        :join(team) => "{dates[moved.day]},{person},join,{team}\n"
+        :leave(team) => "{dates[moved.day]},{person},leave,{team}\n"
+        :exit => "{dates[moved.day]},{person},exit,\n"
+      })
+      :list(store, kind, owner) => inventory.add("{store},{kind.name},{owner}\n")
+    }
   }
 
-  options
+  Files {
+    holds: unless_empty(holds),
+    moves: unless_empty(moves),
+    inventory: unless_empty(inventory),
+  }
 }
 
 // Returns what the run printed.
 fn play_run(edit rng: random.Rng, edit desk: Desk, today: Int) -> List<Text> {
-  var files = Files {}, steps = List<Step>(), next = copy desk, is_refused = false
+  var steps = List<Step>(), next = copy desk, is_refused = false
   for _ in 0..rng.below(9) {
     step = draw_step(edit rng)
 
@@ -1554,13 +1464,12 @@ fn play_run(edit rng: random.Rng, edit desk: Desk, today: Int) -> List<Text> {
     if step is :move(_, moved) and not (0 < moved.day < day_count - 1) { continue }
     if next.model.refuses(step) and rng.below(10) > 0 { continue }
     if next.model.refuses(step) { is_refused = true }
-    files.add(step)
     next.apply(step)
     steps.push(step)
   }
 
   chase_after = rng.below(9)
-  command = "--today {january(today)} run --chase-after {chase_after}{files.write()}"
+  command = "--today {january(today)} run --chase-after {chase_after} {files_of(steps).write()}"
   if is_refused {
     outcome = run_command(command)
     expect outcome.exit_code == 1 and outcome.stdout == ""
@@ -1656,10 +1565,9 @@ fn expect_explained(desk: Desk) {
 }
 
 test "in a random history, every command prints what the model says" (seed: u64) with scenarios {
-  scenarios.run(main, autostart: false, () => {
+  with_empty_register(() => {
     var rng = random.new(seed), desk = Desk.new()
     has_lawyers = each(false, true)
-    _ = output_of("init")
     for round in 1..=12 {
       today = round + rng.below(4)  // This sometimes goes back.
       _ = play_run(edit rng, edit desk, today)
@@ -1706,10 +1614,9 @@ fn Tray.read(edit self, printed: [Text]) {
 test "whatever was lost before it, any output leaves staff with no release of a held day" (
   seed: u64,
 ) with scenarios {
-  scenarios.run(main, autostart: false, () => {
+  with_empty_register(() => {
     var rng = random.new(seed), desk = Desk.new(), tray = Tray {}
     has_lawyers = each(false, true)
-    _ = output_of("init")
     for round in 0..60 {
       today = 1 + round / 2
       done = tray.papers.keys().filter(_ => rng.below(2) == 0)
