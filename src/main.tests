@@ -10,7 +10,7 @@ import ./holds { Target }
 import ./model { Step, day_count, draw_drop, draw_step }
 import ./names { disguise }
 import ./scenes/setup {
-  Files, company_stores, failure, output_of, run_with, saved, warnings_in, with_company,
+  Files, company_stores, failure, output_of, refusal_of, run_with, saved, warnings_in, with_company,
   with_empty_register, with_lawyers, with_no_register, with_wrong_owners, wrong_stores,
 }
 
@@ -92,15 +92,19 @@ test "whatever fails, a confirmation and its repairs are recorded whole or not a
 
 test "after a failed save, nothing is shown that a power cut can take back" with scenarios {
   with_company(() => {
-    files = Files { holds: "acme,close,,,," }
+    closing = "run " + Files { holds: "acme,close,,,," }.write()
+    (has_request, failing) = each((false, closing), (true, closing), (true, "approve R1 --by lee"))
+    if has_request {
+      _ = output_of("require-approval")
+      _ = run_with(Files { moves: "2026-09-30,ann,exit," })
+    }
 
     // The second sync comes after the new register has taken the old one's name.
     set_disk_fault(each(:full, :error_after(0), :error_after(1)))
-    outcome = run_command("run {files.write()}")
-    expect outcome.exit_code == 3 and outcome.stdout == ""
+    _ = refusal_of(failing, exit_code: 3)
     set_disk_fault(:ok)
 
-    command = each("pending", "explain")
+    command = each("pending", "requests", "explain")
     shown = output_of(command)
     power_loss()
     expect output_of(command) == shown
@@ -110,8 +114,7 @@ test "after a failed save, nothing is shown that a power cut can take back" with
 test "a register that can't be made durable isn't shown" with scenarios {
   with_company(() => {
     set_disk_fault(:error)
-    outcome = run_command(each("pending", "requests", "explain"))
-    expect outcome.exit_code == 2 and outcome.stdout == ""
+    _ = refusal_of(each("pending", "requests", "explain"), exit_code: 2)
   })
 }
 
@@ -354,9 +357,8 @@ test "a file option that's given twice is refused, and not read just once" with 
     first = Files { holds: "beta,place,team,sales,," }.write("a-")
     second = Files { holds: "acme,close,,,," }.write("b-")
     option = each("--holds", "--moves", "--inventory")
-    outcome = run_command("run {first} {second}".replace("--holds", option))
-    expect outcome.exit_code == 2 and outcome.stdout == ""
-    expect outcome.stderr.contains(option) and outcome.stderr.contains("was given twice")
+    message = refusal_of("run {first} {second}".replace("--holds", option), exit_code: 2)
+    expect message.contains(option) and message.contains("was given twice")
     expect read_file(saved) == was
   })
 }
@@ -479,8 +481,7 @@ test "a register with a field that isn't known is refused, and not read as havin
   with_company(() => {
     damaged = (read_file(saved) else panic("it was saved")).replace(`"terms"`, `"termz"`)
     write_file(saved, damaged)
-    outcome = run_command("run")
-    expect outcome.exit_code == 2 and outcome.stdout == ""
+    _ = refusal_of("run", exit_code: 2)
     expect read_file(saved) == damaged
   })
 }
@@ -506,8 +507,7 @@ test "a register that's damaged but well formed is refused, and releases nothing
 test "a register that couldn't be started is reported as not saved" with scenarios {
   with_no_register(() => {
     set_disk_fault(each(:full, :error))
-    outcome = run_command("init")
-    expect outcome.exit_code == 3 and outcome.stdout == ""
+    _ = refusal_of("init", exit_code: 3)
   })
 }
 
@@ -901,8 +901,7 @@ test "approve needs a name, and requests that are each R and a number" with scen
     misspelled =
       ["1", "r1", "R", "R-1", "R+1", "R1x", "RR1", "''"].map(form => "R1 {form} --by lee")
     for arguments in misspelled + ["--by lee", "R1", "R1 --by", "R1 --by lee --by kim"] {
-      outcome = run_command("approve {arguments}")
-      expect outcome.exit_code == 2 and outcome.stdout == ""
+      _ = refusal_of("approve {arguments}", exit_code: 2)
     }
 
     expect read_file(saved) == was
@@ -1029,21 +1028,6 @@ test "until approval is required, there are no requests" with scenarios {
   })
 }
 
-test "after a failed save, no request is shown that a power cut can take back" with scenarios {
-  with_lawyers(() => {
-    _ = run_with(Files { moves: "2026-09-30,ann,exit," })
-    files = Files { holds: "acme,close,,,," }
-    set_disk_fault(each(:full, :error_after(0), :error_after(1)))
-    outcome = run_command(each("run {files.write()}", "approve R1 --by lee"))
-    expect outcome.exit_code == 3 and outcome.stdout == ""
-    set_disk_fault(:ok)
-
-    shown = output_of("requests")
-    power_loss()
-    expect output_of("requests") == shown
-  })
-}
-
 test "a register whose requests are damaged is refused, and releases nothing" with scenarios {
   with_lawyers(() => {
     _ = run_with(Files { holds: "acme,close,,,," })
@@ -1054,8 +1038,7 @@ test "a register whose requests are damaged is refused, and releases nothing" wi
     )
     damaged = (read_file(saved) else panic("it was saved")).replace(part, damage)
     write_file(saved, damaged)
-    outcome = run_command(each("run", "requests", "approve R1 --by lee"))
-    expect outcome.exit_code == 2 and outcome.stdout == ""
+    _ = refusal_of(each("run", "requests", "approve R1 --by lee"), exit_code: 2)
     expect read_file(saved) == damaged
   })
 }
@@ -1118,8 +1101,7 @@ test "a drop that's refused or mistyped records nothing" with scenarios {
     }
 
     for names in ["", "S:/Deals", "S:/Deals legal sales"] {
-      outcome = run_command("drop-owner {names}")
-      expect outcome.exit_code == 2 and outcome.stdout == ""
+      _ = refusal_of("drop-owner {names}", exit_code: 2)
     }
 
     expect read_file(saved) == was
@@ -1454,6 +1436,20 @@ fn files_of(steps: [Step]) -> Files {
   }
 }
 
+// Returns what the command printed, which is nothing.
+fn play_refused(command: Str, naming: Str = "") -> List<Text> {
+  expect refusal_of(command, exit_code: 1).contains(naming)
+  []
+}
+
+// Returns what the command printed. Sometimes a dry run comes first, and has to show the same.
+fn play_accepted(edit rng: random.Rng, command: Str) -> List<Text> {
+  preview: List<Text>? = if rng.below(3) == 0 { output_of("{command} --dry-run") } else { none }
+  printed = output_of(command)
+  if preview is some(lines) { expect lines[1..] == printed }
+  printed
+}
+
 // Returns what the run printed.
 fn play_run(edit rng: random.Rng, edit desk: Desk, today: Int) -> List<Text> {
   var steps = List<Step>(), next = copy desk, is_refused = false
@@ -1470,20 +1466,14 @@ fn play_run(edit rng: random.Rng, edit desk: Desk, today: Int) -> List<Text> {
 
   chase_after = rng.below(9)
   command = "--today {january(today)} run --chase-after {chase_after} {files_of(steps).write()}"
-  if is_refused {
-    outcome = run_command(command)
-    expect outcome.exit_code == 1 and outcome.stdout == ""
-    return []
-  }
+  if is_refused { return play_refused(command) }
 
   before = copy desk.model
   next.update_forms(before, steps, today)
   desk = next
   expected =
     desk.changes(today, Set()) + desk.overdue(today, chase_after) + desk.awaiting_approval()
-  preview: List<Text>? = if rng.below(3) == 0 { output_of("{command} --dry-run") } else { none }
-  printed = output_of(command)
-  if preview is some(lines) { expect lines[1..] == printed }
+  printed = play_accepted(edit rng, command)
   expect printed[..printed.find("Warnings:") else printed.size] == expected
 
   // The model leaves out the warnings between these first ones and the last.
@@ -1513,14 +1503,8 @@ fn play_lawyer(edit rng: random.Rng, edit desk: Desk, today: Int) -> List<Text> 
   operands = numbers.map(number => "R{number}").join(" ")
   name = "lawyer{rng.below(9)}"
   command = "--today {january(today)} approve {operands} --by {name}"
-  expected = desk.approve(numbers, name, today) else {
-    outcome = run_command(command)
-    expect outcome.exit_code == 1 and outcome.stdout == ""
-    return []
-  }
-
-  if rng.below(3) == 0 { expect output_of("{command} --dry-run")[1..] == expected }
-  printed = output_of(command)
+  expected = desk.approve(numbers, name, today) else return play_refused(command)
+  printed = play_accepted(edit rng, command)
   expect printed == expected
   printed
 }
@@ -1530,14 +1514,8 @@ fn play_drop(edit rng: random.Rng, edit desk: Desk, today: Int) -> List<Text> {
   choices = desk.model.droppable() + [draw_drop(edit rng)]
   (store, owner) = choices[rng.below(choices.size)]
   command = "--today {january(today)} drop-owner {store} {owner}"
-  expected = desk.drop_owner(store, owner, today) else {
-    outcome = run_command(command)
-    expect outcome.exit_code == 1 and outcome.stdout == "" and outcome.stderr.contains(store)
-    return []
-  }
-
-  if rng.below(3) == 0 { expect output_of("{command} --dry-run")[1..] == expected }
-  printed = output_of(command)
+  expected = desk.drop_owner(store, owner, today) else return play_refused(command, naming: store)
+  printed = play_accepted(edit rng, command)
   expect printed == expected
   printed
 }

@@ -41,6 +41,13 @@ pub fn failure(exit_code: u8, message: Str) -> CommandResult {
   CommandResult { exit_code, stderr: "holds: {message}\n" }
 }
 
+// Runs a command that has to fail with this code and print nothing, and returns its message.
+pub fn refusal_of(arguments: Str, exit_code: u8) -> Text {
+  outcome = run_command(arguments)
+  expect outcome.exit_code == exit_code and outcome.stdout == ""
+  outcome.stderr
+}
+
 pub fn warnings_in(printed: [Text]) -> List<Text> {
   heading = printed.find("Warnings:") else return []
   printed[heading + 1..].map(line => "{line.trim()}")
