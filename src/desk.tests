@@ -1,7 +1,8 @@
 // A model of what the records staff and the lawyers should be told, word for word. It keeps a slip
 // for each instruction and a form for each request, and calls none of the real code.
 import ./holds { Target }
-import ./model { Model, Step, day_count, hold_names }
+import ./model { Model, Step, all_days, day_count, hold_names }
+import ./staff { Move }
 
 // The model's days, across a leap day. The first also stands for all the days before it, and the
 // last for all those after it.
@@ -9,8 +10,6 @@ pub const dates: List<Text> = [
   "2024-02-26", "2024-02-27", "2024-02-28", "2024-02-29", "2024-03-01", "2024-03-02", "2024-03-03",
   "2024-03-04",
 ]
-
-pub const all_days: List<Int> = List.filled_by(day_count, day => day)
 
 // Commands are run on days of January.
 pub fn january(day: Int) -> Text { "2027-01-{day.zero_pad(2)}" }
@@ -92,8 +91,7 @@ pub fn Desk.apply(edit self, step: Step) {
   }
 }
 
-// `steps` is the rows of this run's files, which have all been applied to what was `before`.
-pub fn Desk.update_forms(edit self, before: Model, steps: [Step], today: Int) {
+fn Desk.update_forms(edit self, before: Model, steps: [Step], today: Int) {
   if not @needs_approval { return }
   for edit form in @forms {
     if form.is_waiting() {
@@ -179,7 +177,7 @@ fn Desk.withdrawals(self, news: [Int]) -> List<Text> {
 }
 
 // `doubtful` is the days of stores that staff may or may not be preserving.
-pub fn Desk.changes(edit self, today: Int, take doubtful: Set<(Text, Int)>) -> List<Text> {
+fn Desk.changes(edit self, today: Int, take doubtful: Set<(Text, Int)>) -> List<Text> {
   held = @held()
   var withdrawn = List<Int>(), unsure = doubtful
   for edit slip in @slips {
@@ -216,6 +214,27 @@ pub fn Desk.changes(edit self, today: Int, take doubtful: Set<(Text, Int)>) -> L
   issued = @slips[earlier..].map(slip => @line(slip, slip.holds))
   @withdrawals(withdrawn)
     + if issued.is_empty() { ["No new instructions."] } else { under("New instructions:", issued) }
+}
+
+// `steps` is the rows of this run's files, which have all been applied to what was `before`.
+pub fn Desk.run(
+  edit self,
+  before: Model,
+  steps: [Step],
+  today: Int,
+  chase_after: Int,
+) -> List<Text> {
+  @update_forms(before, steps, today)
+  changes = @changes(today, Set())
+  warnings = before.reopened_by(steps)
+      .map(hold => "{hold} was closed, and is now open again with all that it named before")
+    + @target_warnings()
+    + @move_warnings()
+    + @omission_warnings(steps)
+    + @folder_warnings(steps)
+    + @join_warnings(before, steps)
+    + @overlap_warnings()
+  changes + @overdue(today, chase_after) + @awaiting_approval() + under("Warnings:", warnings)
 }
 
 pub fn Desk.confirm(edit self, numbers: [Int], today: Int) -> List<Text> {
@@ -279,7 +298,7 @@ pub fn Desk.approve(edit self, numbers: [Int], name: Str, today: Int) -> List<Te
   under("Approved:", lines) + @changes(today, Set()) + @last_lines()
 }
 
-pub fn Desk.awaiting_approval(self) -> List<Text> {
+fn Desk.awaiting_approval(self) -> List<Text> {
   under("Awaiting approval:", @forms.filter(form => form.is_waiting()).map(form => form.line))
 }
 
@@ -304,24 +323,129 @@ fn Desk.reminders(self, is_wanted: fn(Slip) -> Bool) -> List<Text> {
   })
 }
 
-pub fn Desk.overdue(self, today: Int, chase_after: Int) -> List<Text> {
+fn Desk.overdue(self, today: Int, chase_after: Int) -> List<Text> {
   under(
     "Overdue, so please carry out and confirm:",
     @reminders(slip => today >= slip.first_asked + chase_after or today < slip.issued),
   )
 }
 
-// `steps` is the rows of this run's files, which have all been applied.
-pub fn Desk.folder_warnings(self, steps: [Step]) -> List<Text> {
+fn Desk.owns_any(self, kind: Str, owner: Text) -> Bool {
+  @stores.any((_, listing) => listing.kind == kind and listing.owners.has(owner))
+}
+
+fn Desk.lacks(self, hold: Text, target: Target) -> List<Text> {
+  match target {
+    :person(person) if not @owns_any("mailbox", person) => ["who has no mailbox in the inventory"]
+    :store(store) if not @stores.has(store) => ["which isn't in the inventory"]
+    :team(team) if @model.joiners(team).is_empty() => ["which nobody has joined"]
+    :team(team) => @model.joiners(team)
+      .filter(person => not @owns_any("mailbox", person))
+      .filter(
+        person => all_days.any(
+          day => @model.names(hold, target, day) and @model.is_member(person, team, day)
+        )
+      )
+      .map(person => "whose member {person} has no mailbox in the inventory")
+    else => []
+  }
+}
+
+fn Desk.target_warnings(self) -> List<Text> {
   var lines = List<Text>()
-  for (hold, team) in @model.held_teams() {
-    if not @stores.any((_, listing) => listing.kind == "folder" and listing.owners.has(team)) {
-      lines.push("{hold} names team {team}, which has no folder in the inventory")
+  for target in @model.targets() {
+    (kind, name) = cells_of(target)
+    for hold in @model.holds_naming(target) {
+      lines.append(@lacks(hold, target).map(lack => "{hold} names {kind} {name}, {lack}"))
+    }
+  }
+
+  lines
+}
+
+fn Desk.last_day_in(self, person: Text, team: Text, until: Int) -> Int? {
+  all_days.filter(day => day <= until and @model.is_member(person, team, day)).last()
+}
+
+// The teams that this move leaves, though the person isn't in them. `exits` is the days of their
+// earlier exits that no join has followed.
+fn Desk.teams_left_again(
+  self,
+  person: Text,
+  moves: [Move],
+  move: Move,
+  exits: [Int],
+) -> List<Text> {
+  teams: List<Text> = match move.change {
+    :join(_) => []
+    :leave(team) => [team]
+    :exit => moves
+      .filter_map(each => if each.change is :join(team) { copy team } else { none })
+      .filter(team => @last_day_in(person, team, move.day) is some(day) and exits.has(day))
+  }
+
+  teams.filter(team => not @model.is_member(person, team, move.day))
+}
+
+fn Desk.move_warnings(self) -> List<Text> {
+  var lines = Set<Text>()
+  for person, moves in @model.moves_by_person() {
+    for move in moves {
+      exits = all_days.filter(day => {
+        day < move.day
+          and moves.has(Move { day, change: :exit })
+          and not moves.any(each => each.change is :join(_) and day <= each.day <= move.day)
+      })
+
+      teams = @teams_left_again(person, moves, move, exits)
+      for team in teams {
+        lack = match @last_day_in(person, team, move.day) {
+          some(day) => "no join since leaving on {dates[day]}"
+          none => "no earlier join"
+        }
+
+        when = "on {dates[move.day]} with {lack}"
+        for hold in @model.holds_naming(:team(team)) {
+          _ = lines.add("{hold} names team {team}, which {person} left {when}")
+        }
+
+        for hold in @model.holds_naming(:person(person)) {
+          _ = lines.add("{hold} names person {person}, who left team {team} {when}")
+        }
+      }
+
+      if move.change is :exit and teams.is_empty() and exits.last() is some(day) {
+        when = "on {dates[move.day]} with no join since leaving it on {dates[day]}"
+        for hold in @model.holds_naming(:person(person)) {
+          _ = lines.add("{hold} names person {person}, who left the company {when}")
+        }
+      }
+    }
+  }
+
+  lines.keys()
+}
+
+fn Desk.omission_warnings(self, steps: [Step]) -> List<Text> {
+  listed = steps.filter_map(step => if step is :list(store, _, _) { store } else { none })
+  if listed.is_empty() { return [] }
+  @stores.keys()
+    .filter(store => not listed.has(store) and all_days.any(day => @told.has((store, day))))
+    .map(store => "{store} is still held, but this inventory doesn't list it")
+}
+
+fn Desk.folder_warnings(self, steps: [Step]) -> List<Text> {
+  var lines = List<Text>()
+  for target in @model.targets() {
+    if target is :team(team) and not @owns_any("folder", team) {
+      for hold in @model.holds_naming(target) {
+        lines.push("{hold} names team {team}, which has no folder in the inventory")
+      }
     }
   }
 
   for step in steps {
-    if step is :list(store, :folder, team) and not @model.was_ever_joined(team) {
+    if step is :list(store, :folder, team) and @model.joiners(team).is_empty() {
       _ = lines.push_unique("folder {store} is listed for team {team}, which nobody has joined")
     }
   }
@@ -329,8 +453,7 @@ pub fn Desk.folder_warnings(self, steps: [Step]) -> List<Text> {
   lines
 }
 
-// `steps` is the rows of this run's files, which have all been applied to what was `before`.
-pub fn Desk.join_warnings(self, before: Model, steps: [Step]) -> List<Text> {
+fn Desk.join_warnings(self, before: Model, steps: [Step]) -> List<Text> {
   var lines = List<Text>()
   for step in steps {
     :move(person, move) = step else continue
@@ -346,7 +469,7 @@ pub fn Desk.join_warnings(self, before: Model, steps: [Step]) -> List<Text> {
 }
 
 // What staff must spare when they carry out each waiting release.
-pub fn Desk.overlap_warnings(self) -> List<Text> {
+fn Desk.overlap_warnings(self) -> List<Text> {
   held = @held()
   var lines = List<Text>()
   for slip in @slips.filter(slip => slip.is_release and slip.is_waiting()) {

@@ -12,6 +12,7 @@ const mailboxes: List<Text> = ["m1", "m2"]
 const folders: List<Text> = ["f", "f/1", "f/2"]
 pub const hold_names: List<Text> = ["acme", "beta"]
 pub const day_count = 8
+pub const all_days: List<Int> = List.filled_by(day_count, day => day)
 
 // One row of an input file.
 pub type Step =
@@ -95,7 +96,7 @@ pub fn Model.drop_owner(edit self, store: Text, owner: Text) {
 }
 
 // Walks through the calendar. A leave takes effect that night, unless they joined that same day.
-fn Model.is_member(self, person: Text, team: Text, day: Day) -> Bool {
+pub fn Model.is_member(self, person: Text, team: Text, day: Day) -> Bool {
   var is_in = false
   for date in 0..=day {
     has_joined = @moves.has((person, Move { day: date, change: :join(team) }))
@@ -136,24 +137,32 @@ pub fn Model.reopened_by(self, steps: [Step]) -> List<Text> {
   holds.filter(hold => reopened.has(hold) and not model.closed.has(hold))
 }
 
-pub fn Model.was_ever_joined(self, team: Text) -> Bool {
-  @moves.any(((_, move)) => move.change == :join(team))
+// Everyone who has ever joined the team, in the order that those joins were given.
+pub fn Model.joiners(self, team: Text) -> List<Text> {
+  Set.of(@moves.filter(((_, move)) => move.change == :join(team)).map(((person, _)) => person))
+    .keys()
 }
 
-// Each open hold with each team that it names for any day. Teams come in the order first named.
-pub fn Model.held_teams(self) -> List<(Text, Text)> {
-  var found = List<(Text, Text)>()
-  for (_, target) in @placed {
-    :team(team) = target else continue
-    for (hold, other) in @placed {
-      has_days = @named.any(((by, named, _)) => by == hold and named == target)
-      if other == target and has_days and not @closed.has(hold) {
-        _ = found.push_unique((hold, team))
-      }
-    }
-  }
+// Each person's moves. People and moves both come once each, in the order first given.
+pub fn Model.moves_by_person(self) -> Map<Text, List<Move>> {
+  var by_person = Map<Text, List<Move>>()
+  for (person, move) in @moves { _ = by_person.get_or_insert(person, []).push_unique(move) }
 
-  found
+  by_person
+}
+
+pub fn Model.names(self, hold: Text, target: Target, day: Int) -> Bool {
+  not @closed.has(hold) and @named.has((hold, target, day))
+}
+
+// Everything that a hold has named, in the order first named.
+pub fn Model.targets(self) -> List<Target> { Set.of(@placed.map(((_, target)) => target)).keys() }
+
+// The open holds that name the target for any day, in the order that they first named it.
+pub fn Model.holds_naming(self, target: Target) -> List<Text> {
+  @placed
+    .filter(((hold, named)) => named == target and all_days.any(day => @names(hold, target, day)))
+    .map(((hold, _)) => hold)
 }
 
 // The targets through which the hold covers this day of the store.
@@ -169,7 +178,7 @@ pub fn Model.reasons(self, hold: Text, store: Text, day: Day) -> List<Target> {
     }
   }
 
-  targets.filter(target => not @closed.has(hold) and @named.has((hold, target, Int(day))))
+  targets.filter(target => @names(hold, target, day))
 }
 
 pub fn Model.covers(self, hold: Text, store: Text, day: Day) -> Bool {

@@ -1,10 +1,10 @@
 // Plays random histories through the command, and compares what it prints with desk.tests's model.
 import random
 import server/scenarios
-import ../desk { Desk, all_days, cells_of, dates, january, spelled }
+import ../desk { Desk, cells_of, dates, january, spelled }
 import ../holds { Target }
-import ../model { Step, day_count, draw_drop, draw_step }
-import ./setup { Files, output_of, refusal_of, warnings_in, with_empty_register }
+import ../model { Step, all_days, day_count, draw_drop, draw_step }
+import ./setup { Files, output_of, refusal_of, with_empty_register }
 
 fn amendment_row(hold: Str, action: Str, target: Target, first: Int, last: Int) -> Text {
   (kind, name) = cells_of(target)
@@ -49,10 +49,10 @@ fn play_refused(command: Str, naming: Str = "") -> List<Text> {
 }
 
 // Returns what the command printed. Sometimes a dry run comes first, and has to show the same.
-fn play_accepted(edit rng: random.Rng, command: Str) -> List<Text> {
-  preview: List<Text>? = if rng.below(3) == 0 { output_of("{command} --dry-run") } else { none }
+fn play_accepted(edit rng: random.Rng, command: Str, expected: [Text]) -> List<Text> {
+  if rng.below(3) == 0 { expect output_of("{command} --dry-run")[1..] == expected }
   printed = output_of(command)
-  if preview is some(lines) { expect lines[1..] == printed }
+  expect printed == expected
   printed
 }
 
@@ -74,25 +74,9 @@ fn play_run(edit rng: random.Rng, edit desk: Desk, today: Int) -> List<Text> {
   command = "--today {january(today)} run --chase-after {chase_after} {files_of(steps).write()}"
   if is_refused { return play_refused(command) }
 
-  before = copy desk.model
-  next.update_forms(before, steps, today)
+  expected = next.run(desk.model, steps, today, chase_after)
   desk = next
-  expected =
-    desk.changes(today, Set()) + desk.overdue(today, chase_after) + desk.awaiting_approval()
-  printed = play_accepted(edit rng, command)
-  expect printed[..printed.find("Warnings:") else printed.size] == expected
-
-  // The model leaves out the warnings between these first ones and the last.
-  warnings = warnings_in(printed)
-  others = warnings.find_last_where(warning => warning.contains("closed")).map(at => at + 1) else 0
-  expect warnings[..others] == before.reopened_by(steps)
-    .map(hold => "{hold} was closed, and is now open again with all that it named before")
-  first = warnings.find_where(
-    warning => ["folder", " joins ", " releases "].any(word => warning.contains(word))
-  ) else warnings.size
-  expect warnings[first..]
-    == desk.folder_warnings(steps) + desk.join_warnings(before, steps) + desk.overlap_warnings()
-  printed
+  play_accepted(edit rng, command, expected)
 }
 
 // Requires approval, or if that's been done, approves a few requests. Some may be approved already,
@@ -110,9 +94,7 @@ fn play_lawyer(edit rng: random.Rng, edit desk: Desk, today: Int) -> List<Text> 
   name = "lawyer{rng.below(9)}"
   command = "--today {january(today)} approve {operands} --by {name}"
   expected = desk.approve(numbers, name, today) else return play_refused(command)
-  printed = play_accepted(edit rng, command)
-  expect printed == expected
-  printed
+  play_accepted(edit rng, command, expected)
 }
 
 // Drops an owner, or tries one that may be refused. Returns what `drop-owner` printed.
@@ -121,9 +103,7 @@ fn play_drop(edit rng: random.Rng, edit desk: Desk, today: Int) -> List<Text> {
   (store, owner) = choices[rng.below(choices.size)]
   command = "--today {january(today)} drop-owner {store} {owner}"
   expected = desk.drop_owner(store, owner, today) else return play_refused(command, naming: store)
-  printed = play_accepted(edit rng, command)
-  expect printed == expected
-  printed
+  play_accepted(edit rng, command, expected)
 }
 
 // Each set of the model's days, by how it's printed.
