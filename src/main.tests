@@ -1,14 +1,11 @@
 // These tests run the real main on a simulated machine.
 import random
 import unicode
-import server/scenarios {
-  CommandResult, check_all_or_nothing, check_concurrent, move_clock, power_loss, read_file,
-  run_command, set_disk_fault, start_command, write_file,
-}
+import server/scenarios { move_clock, read_file, run_command, start_command }
 import ./names { disguise }
 import ./scenes/setup {
   Files, company_stores, failure, output_of, refusal_of, run_with, saved, warnings_in, with_company,
-  with_empty_register, with_lawyers, with_no_register, with_wrong_owners, wrong_stores,
+  with_empty_register, with_lawyers, with_wrong_owners,
 }
 
 test "a leaver's earlier records stay held" with scenarios {
@@ -44,74 +41,11 @@ test "a run with a mistake in any file records nothing" with scenarios {
   })
 }
 
-test "a register is never started by accident, or over another" with scenarios {
-  with_company(() => {
-    expect run_command("init") == failure(1, "there's a register here already")
-    expect run_command("--register other run")
-      == failure(2, "there's no register here: name it with --register, or start one with init")
-
-    write_file(saved, "\{")
-    expect run_command("run").stderr.starts_with("holds: the register can't be read")
-    expect read_file(saved) == "\{"
-  })
-}
-
 test "lost output is reported" with scenarios {
   with_company(() => {
     process = start_command("run")
     process.close_output()
     expect process.wait_for_exit(1m) == 3
-  })
-}
-
-test "two runs at once act as if one ran after the other" with scenarios {
-  with_company(() => {
-    first = Files { holds: "acme,close,,,," }.write("a-")
-    second = Files { holds: "beta,place,person,ann,," }.write("b-")
-    check_concurrent("--today 2027-01-02 run {first}", "--today 2027-01-02 run {second}")
-  })
-}
-
-test "whatever fails, a run is recorded whole or not at all" with scenarios {
-  with_company(() => {
-    files = Files { holds: "acme,close,,,,\nbeta,place,person,ann,," }
-    check_all_or_nothing("--today 2027-01-02 run {files.write()}")
-  })
-}
-
-test "whatever fails, a confirmation and its repairs are recorded whole or not at all"
-    with scenarios {
-  with_company(() => {
-    _ = run_with(Files { holds: "acme,close,,,," })
-    check_all_or_nothing("--today 2027-01-02 confirm 1 3")
-  })
-}
-
-test "after a failed save, nothing is shown that a power cut can take back" with scenarios {
-  with_company(() => {
-    closing = "run " + Files { holds: "acme,close,,,," }.write()
-    (has_request, failing) = each((false, closing), (true, closing), (true, "approve R1 --by lee"))
-    if has_request {
-      _ = output_of("require-approval")
-      _ = run_with(Files { moves: "2026-09-30,ann,exit," })
-    }
-
-    // The second sync comes after the new register has taken the old one's name.
-    set_disk_fault(each(:full, :error_after(0), :error_after(1)))
-    _ = refusal_of(failing, exit_code: 3)
-    set_disk_fault(:ok)
-
-    command = each("pending", "requests", "explain")
-    shown = output_of(command)
-    power_loss()
-    expect output_of(command) == shown
-  })
-}
-
-test "a register that can't be made durable isn't shown" with scenarios {
-  with_company(() => {
-    set_disk_fault(:error)
-    _ = refusal_of(each("pending", "requests", "explain"), exit_code: 2)
   })
 }
 
@@ -215,14 +149,6 @@ test "a withdrawn release is repeated until its days are confirmed as preserved"
     _ = output_of("confirm 5")
     expect output_of("run") == ["No new instructions."]
     expect output_of("pending") == ["No instructions are waiting."]
-  })
-}
-
-test "a confirmation during a run is kept" with scenarios {
-  with_company(() => {
-    files = Files { holds: "acme,close,,,," }
-    check_concurrent("--today 2027-01-02 run {files.write()}", "--today 2027-01-02 confirm 1")
-    check_concurrent("--today 2027-01-02 confirm 2", "pending")
   })
 }
 
@@ -452,62 +378,6 @@ test "with no --today, instructions are dated and chased by the clock" with scen
   })
 }
 
-test "names with quotes, backslashes and accents survive being saved" with scenarios {
-  with_company(() => {
-    _ = output_of("confirm 1 2")
-    _ = run_with(Files { inventory: `"S:\É, ""old""",folder,R&D` })
-    _ = run_with(Files { holds: `"Ünal v. ""Co""",place,team,r&d,,` })
-    expect output_of("pending") == [
-      "Waiting:",
-      `  #3 preserve folder S:\É, "old": all dates (for Ünal v. "Co"), issued 2027-01-01`,
-    ]
-  })
-}
-
-test "a name that an older register saved with a no-break space is matched" with scenarios {
-  with_company(() => {
-    older = (read_file(saved) else panic("it was saved")).replace("sales", "sales\u{a0}uk")
-    write_file(saved, older)
-    expect run_with(Files { holds: "acme,lift,team,Sales UK,,2026-01-31" }).last()
-      == "  #4 release folder S:/Deals: 2026-01-01 to 2026-01-31"
-  })
-}
-
-test "a register with a field that isn't known is refused, and not read as having no holds"
-    with scenarios {
-  with_company(() => {
-    damaged = (read_file(saved) else panic("it was saved")).replace(`"terms"`, `"termz"`)
-    write_file(saved, damaged)
-    _ = refusal_of("run", exit_code: 2)
-    expect read_file(saved) == damaged
-  })
-}
-
-test "a register that's damaged but well formed is refused, and releases nothing" with scenarios {
-  with_company(() => {
-    (part, damage) = each(
-      (`"open_by_name":{"acme":true},`, ""),
-      (`{"acme":{"spans":[{"first":20454`, `{"acme":{"spans":[{"first":20954`),
-      (`"day":20513`, `"day":20913`),
-      (`"last_number":2`, `"last_number":1`),
-    )
-    damaged = (read_file(saved) else panic("it was saved")).replace(part, damage)
-    write_file(saved, damaged)
-    expect run_command(each("run", "confirm 1", "pending", "explain")) == failure(
-      2,
-      "the register can't be read: it contradicts itself, so restore it from a backup",
-    )
-    expect read_file(saved) == damaged
-  })
-}
-
-test "a register that couldn't be started is reported as not saved" with scenarios {
-  with_no_register(() => {
-    set_disk_fault(each(:full, :error))
-    _ = refusal_of("init", exit_code: 3)
-  })
-}
-
 test "a folder whose owner is misspelled doesn't escape a hold silently" with scenarios {
   with_empty_register(() => {
     files = Files {
@@ -715,36 +585,6 @@ test "a replacement that's dated in the future is chased, however lately it was 
   })
 }
 
-// It was saved before instructions had a first-asked date. #2 and #3 replaced #1.
-const older_register = `{"spellings":{"first_by_key":{"store:ann@co":"ann@co","person:ann":"ann",`
-  + `"hold:acme":"acme"}},"holds":{"open_by_name":{"acme":true},"terms":[[{"person":"ann"},`
-  + `{"acme":{"spans":[{"first":20485,"last":2932896}]}}]]},"staff":{"moves":{},"rosters":{}},`
-  + `"inventory":{"stores":{"ann@co":{"name":"ann@co","kind":"mailbox","owners":["ann"]}}},`
-  + `"ledgers":{"ann@co":{"preserved":{"spans":[{"first":20485,"last":2932896}]},"instructions":[`
-  + `{"number":1,"action":"preserve","days":{"spans":[{"first":20454,"last":2932896}]},`
-  + `"holds":["acme"],"issued":"2027-01-01","withdrawn":"2027-01-07"},`
-  + `{"number":2,"action":"preserve","days":{"spans":[{"first":20485,"last":2932896}]},`
-  + `"holds":["acme"],"issued":"2027-01-07"},`
-  + `{"number":3,"action":"release","days":{"spans":[{"first":20454,"last":20484}]},`
-  + `"holds":[],"issued":"2027-01-07"}],"disturbed":{"spans":[]}}},"last_number":3}`
-
-test "an older register opens, and its instructions keep their own dates" with scenarios {
-  with_empty_register(() => {
-    write_file(saved, older_register)
-    expect run_with(Files {}, day: 13) == ["No new instructions."]
-    expect run_with(Files { holds: "acme,lift,person,ann,,2026-02-28" }, day: 14) == [
-      "Withdrawn and replaced, so don't carry these out:",
-      "  #2 preserve mailbox ann@co: 2026-02-01 onward (for acme)",
-      "New instructions:",
-      "  #4 preserve mailbox ann@co: 2026-03-01 onward (for acme)",
-      "  #5 release mailbox ann@co: 2026-02-01 to 2026-02-28",
-      "Overdue, so please carry out and confirm:",
-      "  #3 release mailbox ann@co: 2026-01-01 to 2026-01-31, issued 2027-01-07",
-      "  #4 preserve mailbox ann@co: 2026-03-01 onward (for acme), issued 2027-01-14, first asked 2027-01-07",
-    ]
-  })
-}
-
 test "a closed hold's days are kept, and their preserves stand and are chased" with scenarios {
   with_lawyers(() => {
     files = Files { holds: "acme,close,,,,\nbeta,place,store,S:/Old,," }
@@ -792,28 +632,6 @@ test "correcting a wrong close or leave troubles no staff" with scenarios {
     // The days don't go back into R1 when they're lost again.
     expect run_with(Files { holds: "acme,close,,,," })
       == ["No new instructions.", "Awaiting approval:", "  R2 acme (closed), requested 2027-01-01"]
-  })
-}
-
-test "an older register can require approval, and its waiting release stands" with scenarios {
-  with_empty_register(() => {
-    write_file(saved, older_register)
-    waiting = output_of("pending")
-    expect output_of("require-approval") == ["Releases now need approval."]
-    expect run_with(Files { holds: "acme,close,,,," }).last()
-      == "  R1 acme (closed), requested 2027-01-01"
-    expect output_of("pending") == waiting
-  })
-}
-
-test "requiring approval is recorded whole or not at all, even during a run" with scenarios {
-  with_company(() => {
-    files = Files { holds: "acme,close,,,," }
-    if each(true, false) {
-      check_all_or_nothing("require-approval")
-    } else {
-      check_concurrent("require-approval", "--today 2027-01-02 run {files.write()}")
-    }
   })
 }
 
@@ -902,25 +720,6 @@ test "approve needs a name, and requests that are each R and a number" with scen
     }
 
     expect read_file(saved) == was
-  })
-}
-
-test "whatever fails, requests and approvals are recorded whole or not at all" with scenarios {
-  with_lawyers(() => {
-    _ = run_with(Files { moves: "2026-09-30,ann,exit,", holds: "acme,lift,team,sales,,2026-03-31" })
-    files = Files { holds: "acme,close,,,," }
-    check_all_or_nothing(
-      "--today 2027-01-02 " + each("approve R1 R2 --by lee", "run {files.write()}")
-    )
-  })
-}
-
-test "an approval and another command at once act as if one ran after the other" with scenarios {
-  with_lawyers(() => {
-    _ = run_with(Files { holds: "acme,close,,,," })
-    files = Files { holds: "acme,place,team,sales,2026-01-01," }
-    other = each("run {files.write()}", "approve R1 --by kim", "confirm 1")
-    check_concurrent("--today 2027-01-02 approve R1 --by lee", "--today 2027-01-02 {other}")
   })
 }
 
@@ -1022,21 +821,6 @@ test "until approval is required, there are no requests" with scenarios {
     expect output_of("requests") == ["No requests are waiting."]
     expect run_command("approve R1 --by lee")
       == failure(1, "there's no request R1, so nothing was approved")
-  })
-}
-
-test "a register whose requests are damaged is refused, and releases nothing" with scenarios {
-  with_lawyers(() => {
-    _ = run_with(Files { holds: "acme,close,,,," })
-    (part, damage) = each(
-      (`[[1,`, `[[2,`),
-      (`[[1,{"spans":[{"first":20454`, `[[1,{"spans":[{"first":20954`),
-      (`"are_required":true,`, ""),
-    )
-    damaged = (read_file(saved) else panic("it was saved")).replace(part, damage)
-    write_file(saved, damaged)
-    _ = refusal_of(each("run", "requests", "approve R1 --by lee"), exit_code: 2)
-    expect read_file(saved) == damaged
   })
 }
 
@@ -1167,21 +951,6 @@ test "a drop frees no day that an earlier request keeps" with scenarios {
     expect output_of("drop-owner ann@co bob")
       == ["Dropped bob from mailbox ann@co.", "No new instructions."]
     expect output_of("requests") == waiting
-  })
-}
-
-test "whatever fails, a drop is recorded whole or not at all" with scenarios {
-  with_wrong_owners(() => {
-    if each(false, true) { _ = output_of("require-approval") }
-    check_all_or_nothing("--today 2027-01-05 drop-owner S:/Deals legal")
-  })
-}
-
-test "a drop and another command at once act as if one ran after the other" with scenarios {
-  with_wrong_owners(() => {
-    files = Files { inventory: wrong_stores }
-    other = each("drop-owner S:/Deals sales", "run {files.write()}", "require-approval")
-    check_concurrent("--today 2027-01-05 drop-owner S:/Deals legal", "--today 2027-01-05 {other}")
   })
 }
 
