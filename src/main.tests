@@ -120,3 +120,81 @@ test "overlapping folders, a return, a second exit and an undone close, over sev
     ]
   })
 }
+
+test "a shared mailbox, a release that's confirmed late and a drop, over several commands"
+    with scenarios {
+  with_empty_register(() => {
+    placed = Files {
+      inventory: "desk@co,mailbox,ann\ndesk@co,mailbox,bob\nS:/Deals,folder,sales\n",
+      moves: "2026-01-01,ann,join,sales\n2026-02-01,cy,join,sales\n",
+      holds: "acme,place,team,sales,2026-01-01,\nbeta,place,person,bob,2025-01-01,2025-06-30\n"
+        + "beta,place,person,di,,\nbeta,place,store,S:/Old,,\n",
+    }
+
+    first =
+      "  #1 preserve mailbox desk@co: 2025-01-01 to 2025-06-30, 2026-01-01 onward (for acme, beta)"
+    second = "  #2 preserve folder S:/Deals: 2026-01-01 onward (for acme)"
+    unreached: List<Text> = [
+      "  beta names person di, who has no mailbox in the inventory",
+      "  beta names store S:/Old, which isn't in the inventory",
+    ]
+    expect output_of("run {placed.write()} --chase-after 0 --today 2027-01-01")
+      == [
+        "New instructions:",
+        first,
+        second,
+        "Overdue, so please carry out and confirm:",
+        "{first}, issued 2027-01-01",
+        "{second}, issued 2027-01-01",
+        "Warnings:",
+        "  acme names team sales, whose member cy has no mailbox in the inventory",
+      ] + unreached
+
+    third = "  #3 preserve mailbox desk@co: 2025-01-01 to 2025-06-30 (for beta)"
+    fourth = "  #4 release mailbox desk@co: 2026-01-01 onward"
+    fifth = "  #5 release folder S:/Deals: 2026-01-01 onward"
+    withdrawn = "Withdrawn and replaced, so don't carry these out:"
+    expect run_with(Files { holds: "acme,close,,,,\n" }, day: 4)
+      == [withdrawn, first, second, "New instructions:", third, fourth, fifth, "Warnings:"]
+        + unreached
+
+    holds =
+      "core,place,store,S:/Deals,2026-06-01,\nbeta,lift,person,di,,\nbeta,lift,store,S:/Old,,\n"
+    sixth = "  #6 preserve folder S:/Deals: 2026-06-01 onward (for core)"
+    seventh = "  #7 release folder S:/Deals: 2026-01-01 to 2026-05-31"
+    expect run_with(Files { holds }, day: 5)
+      == [withdrawn, fifth, "New instructions:", sixth, seventh]
+
+    eighth = "  #8 preserve folder S:/Deals: 2026-06-01 onward (for core)"
+    expect output_of("confirm 5 6 --today 2027-01-06") == [
+      "Confirmed:",
+      "{fifth}, withdrawn 2027-01-05, so CHECK WHETHER HELD RECORDS WERE DESTROYED",
+      sixth,
+      "New instructions:",
+      eighth,
+    ]
+    expect output_of("require-approval") == ["Releases now need approval."]
+    expect output_of("drop-owner desk@co bob --today 2027-01-07") == [
+      "Dropped bob from mailbox desk@co.",
+      "No new instructions.",
+      "Awaiting approval:",
+      "  R1 beta (dropped), requested 2027-01-07",
+    ]
+    expect output_of("explain") == [
+      "mailbox desk@co (ann)",
+      "  to be preserved: 2025-01-01 to 2025-06-30",
+      "  R1 beta (dropped), requested 2027-01-07: 2025-01-01 to 2025-06-30",
+      "{first}, issued 2027-01-01, withdrawn 2027-01-04",
+      "{third}, issued 2027-01-04, waiting",
+      "{fourth}, issued 2027-01-04, waiting",
+      "folder S:/Deals (sales)",
+      "  to be preserved: 2026-06-01 onward",
+      "  core holds 2026-06-01 onward, through store S:/Deals",
+      "{second}, issued 2027-01-01, withdrawn 2027-01-04",
+      "{fifth}, issued 2027-01-04, withdrawn 2027-01-05, confirmed 2027-01-06",
+      "{sixth}, issued 2027-01-05, confirmed 2027-01-06",
+      "{seventh}, issued 2027-01-05, waiting",
+      "{eighth}, issued 2027-01-06, waiting",
+    ]
+  })
+}
