@@ -193,7 +193,7 @@ fn run(folder: Path, date: Date, options: Run) -> Text {
 
   // Every run warns too, even a dry one.
   claim if succeeds {
-    any report.warnings(_, _, _) returned warned { result.contains(warned) }
+    any report.run_warnings(_, _, _) returned warned { result.contains(warned) }
   }
 
   var given = Given {}
@@ -209,7 +209,7 @@ fn run(folder: Path, date: Date, options: Run) -> Text {
     news,
     report.overdue(after, date, options.chase_after),
     report.awaiting_approval(after),
-    report.warnings(before, after, given),
+    report.run_warnings(before, after, given),
   )
 }
 

@@ -2,13 +2,13 @@
 import time { Date }
 import ./coverage { Survey }
 import ./days { Days }
-import ./gaps
 import ./holds { StoreName }
 import ./intake { Given }
 import ./inventory { Store }
 import ./ledger { Instruction }
 import ./overlaps { Folders, overlap }
 import ./register { Register }
+import ./warnings
 
 type Entry { store: read Store, instruction: read Instruction }
 
@@ -183,28 +183,14 @@ pub fn overlap_lines(register: Register) -> List<Text> {
   lines
 }
 
-// The end of every other command that can issue or list a release. A run has these in `warnings`.
+// The end of every other command that can issue or list a release. A run has these in
+// `run_warnings`.
 pub fn overlap_warnings(register: Register) -> Text {
   section("Warnings:", overlap_lines(register))
 }
 
-pub fn warnings(before: Register, after: Register, given: Given) -> Text {
-  var lines = given.reopened.map(
-    hold => "{hold} was closed, and is now open again with all that it named before"
-  )
-  lines.append(gaps.in_holds(after))
-  if given.listed is some(rows) {
-    lines.append(gaps.in_inventory(after, Set.of(rows.map(row => row.store))))
-  }
-
-  lines.append(gaps.teams_without_folders(after))
-  if given.listed is some(rows) {
-    lines.append(gaps.folders_without_members(after, rows))
-    lines.append(gaps.respelled_folders(rows))
-  }
-
-  lines.append(gaps.stays_ended_earlier(before, after, given.moved))
-  section("Warnings:", lines + overlap_lines(after))
+pub fn run_warnings(before: Register, after: Register, given: Given) -> Text {
+  section("Warnings:", warnings.of_run(before, after, given) + overlap_lines(after))
 }
 
 fn waiting_since(instruction: Instruction) -> Text {

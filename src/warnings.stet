@@ -1,10 +1,31 @@
-// Finds where an open hold may not be reaching its records, as after a misspelled name. These are
-// warnings and not refusals, so that one gap doesn't delay preserving everything else.
+// Words the warnings, and puts them in order. Each points to records that may be missed or lost, or
+// to a row that may not do what was meant. None is a refusal, so that one gap doesn't delay
+// preserving everything else.
 import ./days { date_of }
 import ./holds { HoldName, StoreName, Target, Term }
+import ./intake { Given }
 import ./inventory { Kind, Listing }
 import ./register { Register }
 import ./staff { Move, Person, SecondExit, StrayLeave, Team }
+
+pub fn of_run(before: Register, after: Register, given: Given) -> List<Text> {
+  var lines = reopened_holds(given.reopened) + in_holds(after)
+  if given.listed is some(rows) {
+    lines.append(in_inventory(after, Set.of(rows.map(row => row.store))))
+  }
+
+  lines.append(teams_without_folders(after))
+  if given.listed is some(rows) {
+    lines.append(folders_without_members(after, rows))
+    lines.append(respelled_folders(rows))
+  }
+
+  lines + stays_ended_earlier(before, after, given.moved)
+}
+
+fn reopened_holds(holds: [HoldName]) -> List<Text> {
+  holds.map(hold => "{hold} was closed, and is now open again with all that it named before")
+}
 
 spec fn owns_any(register: Register, kind: Kind, owner: Text) -> Bool {
   any _, store in register.inventory.stores { store.kind == kind and store.owners.has(owner) }
@@ -81,7 +102,8 @@ fn exit_gaps(register: Register, exit: SecondExit) -> List<Text> {
     .map(term => "{term.hold} names person {exit.person}, who left the company {when}")
 }
 
-pub fn in_holds(register: Register) -> List<Text> {
+// Where an open hold may not be reaching its records, as after a misspelled name.
+fn in_holds(register: Register) -> List<Text> {
   with_mailbox = owners_of(register, :mailbox)
   var gaps = List<Text>()
   for target in register.holds.targets() {
@@ -103,7 +125,7 @@ pub fn in_holds(register: Register) -> List<Text> {
 }
 
 // A held store that an inventory leaves out may have been deleted.
-pub fn in_inventory(register: Register, listed: Set<StoreName>) -> List<Text> {
+fn in_inventory(register: Register, listed: Set<StoreName>) -> List<Text> {
   var gaps = List<Text>()
   for name, ledger in register.ledgers {
     if not ledger.preserved.is_empty() and not listed.has(name) {
@@ -119,7 +141,7 @@ fn no_folder_gap(hold: Str, team: Str) -> Text {
 }
 
 // The team's folders may have been listed under a misspelling of its name.
-pub fn teams_without_folders(register: Register) -> List<Text> {
+fn teams_without_folders(register: Register) -> List<Text> {
   claim every hold: HoldName, team: Team, day: Int {
     if register.holds.names(hold, :team(team), day) and not owns_any(register, :folder, team) {
       result.has(no_folder_gap(hold, team))
@@ -147,7 +169,7 @@ pub fn teams_without_folders(register: Register) -> List<Text> {
 }
 
 // A team that nobody has joined may be a misspelling of one that's held.
-pub fn folders_without_members(register: Register, listed: [Listing]) -> List<Text> {
+fn folders_without_members(register: Register, listed: [Listing]) -> List<Text> {
   gaps = listed
     .filter(row => row.kind is :folder and not register.staff.was_ever_joined(row.owner))
     .map(row => "folder {row.store} is listed for team {row.owner}, which nobody has joined")
@@ -155,7 +177,7 @@ pub fn folders_without_members(register: Register, listed: [Listing]) -> List<Te
 }
 
 // Instructions give only a folder's first spelling, and some systems tell the spellings apart.
-pub fn respelled_folders(listed: [Listing]) -> List<Text> {
+fn respelled_folders(listed: [Listing]) -> List<Text> {
   gaps = listed
     .filter(row => row.kind is :folder and row.typed != row.store)
     .map(row => "folder {row.typed} is taken to be {row.store}, so check that they're the same")
@@ -163,11 +185,7 @@ pub fn respelled_folders(listed: [Listing]) -> List<Text> {
 }
 
 // A leaving date that was corrected to an earlier one stays on record, and ends the next stay.
-pub fn stays_ended_earlier(
-  before: Register,
-  after: Register,
-  moved: [(Person, Move)],
-) -> List<Text> {
+fn stays_ended_earlier(before: Register, after: Register, moved: [(Person, Move)]) -> List<Text> {
   after.staff.stays_ended_by(before.staff, moved).map(stay => {
     "{stay.person} joins {stay.team} on {date_of(stay.first)}, but an earlier run ends that stay on {date_of(stay.last)}, so check that date"
   })
