@@ -12,6 +12,7 @@ import ./register { Register, UnknownInstruction, preserved_days_are_traceable }
 import ./report
 import ./requests { Approval, Refusal }
 import ./storage
+import ./warnings
 
 // Only a settled register can be saved, and nothing else writes a file.
 claim never uses files except [
@@ -140,10 +141,10 @@ fn take_in(file: cli.File?, read: fn(Str) fails BadLine) {
 }
 
 // A run's sections, in the order that they're printed.
-fn run_output(news: Text, reminders: Text, awaited: Text, warnings: Text) -> Text {
-  claim result.contains(reminders) and result.contains(awaited) and result.contains(warnings)
+fn run_output(news: Text, reminders: Text, awaited: Text, warned: Text) -> Text {
+  claim result.contains(reminders) and result.contains(awaited) and result.contains(warned)
 
-  news + reminders + awaited + warnings
+  news + reminders + awaited + warned
 }
 
 fn run(folder: Path, date: Date, options: Run) -> Text {
@@ -400,9 +401,9 @@ fn explain(register: Register, typed: Text?) -> Text {
 // Returns what to print.
 fn perform(options: Options) -> Text {
   // No command issues or chases instructions without checking them for overlapping folders.
-  claim after report.changes(_, shown) returned _ { report.overlap_lines(register: shown) called }
+  claim after report.changes(_, shown) returned _ { warnings.of_overlaps(register: shown) called }
   claim after report.overdue(shown, _, _) returned _ {
-    report.overlap_lines(register: shown) called
+    warnings.of_overlaps(register: shown) called
   }
 
   folder: Path = if options.register is some(named) { named.path() } else { "legal-holds" }

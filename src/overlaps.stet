@@ -1,8 +1,13 @@
-// One folder may be inside another, or be listed under two names. Each is a store of its own, so
-// one can be released while the other is held. Only their names can show that they overlap.
+// Finds the waiting releases with days that an overlapping folder holds. One folder may be inside
+// another, or be listed under two names. Each is a store of its own, so one can be released while
+// the other is held. Only their names can show that they overlap.
 import unicode
+import ./days { Days }
+import ./entries
 import ./holds { StoreName }
+import ./ledger { Instruction }
 import ./names { as_read }
+import ./register { Register }
 
 // A name's surrounding spaces never count, so nor do any that these slashes leave at its end.
 const ignored_at_end = ascii_set("/ ")
@@ -21,7 +26,7 @@ fn place_of(name: Str) -> Place {
 }
 
 // The names match, or one begins with the other and a slash.
-pub spec fn overlap(one: Str, other: Str) -> Bool {
+spec fn overlap(one: Str, other: Str) -> Bool {
   place_of(one).key == place_of(other).key
     or place_of(one).outer.has(place_of(other).key)
     or place_of(other).outer.has(place_of(one).key)
@@ -32,8 +37,8 @@ spec fn is_filed(index: Map<Text, List<Int>>, key: Str, at: Int) -> Bool {
 }
 
 // Some folders, indexed so that a search needn't compare a name with each of them.
-pub type Folders {
-  pub readonly names: List<StoreName> = [],
+type Folders {
+  names: List<StoreName> = [],
   at_key: Map<Text, List<Int>> = Map(),  // positions in `names`
   inside_key: Map<Text, List<Int>> = Map(),
 }
@@ -42,7 +47,7 @@ pub type Folders {
       and every key in place_of(name).outer { is_filed(@inside_key, key, at) }
   }
 
-pub fn Folders.new() -> Folders { Folders {} }
+fn Folders.new() -> Folders { Folders {} }
 
 fn file_under(edit index: Map<Text, List<Int>>, keys: [Text], position: Int) {
   claim every key: Text, at: Int {
@@ -74,7 +79,7 @@ fn filed_under(index: Map<Text, List<Int>>, keys: [Text]) -> List<Int> {
   found
 }
 
-pub fn Folders.add(edit self, name: Str) {
+fn Folders.add(edit self, name: Str) {
   claim @names == old @names + [name]
 
   place = place_of(name)
@@ -84,7 +89,7 @@ pub fn Folders.add(edit self, name: Str) {
 }
 
 // Those that overlap this one, in the order that they were added.
-pub fn Folders.overlapping(self, name: Str) -> List<StoreName> {
+fn Folders.overlapping(self, name: Str) -> List<StoreName> {
   claim every other in @names {
     if overlap(name, other) { result.has(other) }
   }
@@ -103,4 +108,103 @@ pub fn Folders.overlapping(self, name: Str) -> List<StoreName> {
   }
 
   found.map(at => @names[at])
+}
+
+fn held_folders(register: Register) -> Folders {
+  claim every name, store in register.inventory.stores {
+    if store.kind is :folder and not register.ledgers[name].preserved.is_empty() {
+      result.names.has(name)
+    }
+  }
+
+  var folders = Folders.new()
+  for name, store in register.inventory.stores {
+    if store.kind is :folder and not register.ledgers[name].preserved.is_empty() {
+      folders.add(name)
+    }
+  }
+
+  folders
+}
+
+fn is_folder(register: Register, name: Str) -> Bool {
+  register.inventory.stores.get(name) is some(store) and store.kind is :folder
+}
+
+// The release with this number frees these days of one folder, and the other holds or keeps them.
+pub data Clash { number: Int, released: StoreName, held: StoreName, days: Days }
+
+// If the other folder holds or keeps any of this release's days, one of the clashes gives them.
+spec fn has_clash(
+  found: [Clash],
+  register: Register,
+  folder: StoreName,
+  release: Instruction,
+  other: StoreName,
+) -> Bool {
+  ledger = register.ledgers.get(other) else return true
+  days = release.days.intersection(ledger.preserved)
+  days.is_empty()
+    or found.has(Clash { number: release.number, released: folder, held: other, days })
+}
+
+fn clashes_of(
+  register: Register,
+  held: Folders,
+  folder: StoreName,
+  release: Instruction,
+) -> List<Clash> {
+  claim every other in held.names {
+    if overlap(folder, other) { has_clash(result, register, folder, release, other) }
+  }
+
+  var found = List<Clash>()
+  others = held.overlapping(folder)
+  for at, other in others {
+    invariant every done in others[..at] { has_clash(found, register, folder, release, done) }
+
+    days = release.days.intersection(register.ledgers[other].preserved)
+    if not days.is_empty() {
+      found.push(Clash { number: release.number, released: folder, held: other, days })
+    }
+  }
+
+  found
+}
+
+// By the release's number, and then in the order that the other folders were first listed.
+pub fn clashes(register: Register) -> List<Clash> {
+  claim every name, ledger in register.ledgers {
+    every release in ledger.instructions {
+      every other: StoreName {
+        if release.is_waiting()
+            and release.action is :release
+            and is_folder(register, name)
+            and is_folder(register, other)
+            and overlap(name, other) {
+          has_clash(result, register, name, release, other)
+        }
+      }
+    }
+  }
+
+  var found = List<Clash>()
+  releases = entries.find(register, each => each.is_waiting() and each.action is :release)
+  if releases.is_empty() { return found }
+  held = held_folders(register)
+  for at, release in releases {
+    invariant every done in releases[..at] {
+      every other in held.names {
+        if is_folder(register, done.store.name) and overlap(done.store.name, other) {
+          has_clash(found, register, done.store.name, done.instruction, other)
+        }
+      }
+    }
+
+    if is_folder(register, release.store.name) {
+      found.append(clashes_of(register, held, release.store.name, release.instruction))
+    }
+  }
+
+  found
 }

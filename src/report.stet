@@ -1,60 +1,21 @@
 // What's printed for the records staff and the lawyers.
 import time { Date }
 import ./coverage { Survey }
-import ./days { Days }
-import ./holds { StoreName }
+import ./entries { Entry, lists }
 import ./intake { Given }
 import ./inventory { Store }
 import ./ledger { Instruction }
-import ./overlaps { Folders, overlap }
 import ./register { Register }
 import ./warnings
-
-type Entry { store: read Store, instruction: read Instruction }
-
-spec fn lists(found: [Entry], store: Str, instruction: Instruction) -> Bool {
-  any entry in found {
-    entry.store.name == store and entry.instruction == instruction
-  }
-}
-
-// The instructions of every store that pass the test, in the order that they were issued.
-fn entries(register: Register, is_wanted: fn(Instruction) -> Bool) -> List<Entry> {
-  claim every name, ledger in register.ledgers {
-    every instruction in ledger.instructions {
-      lists(result, name, instruction) == is_wanted(instruction)
-    }
-  }
-
-  var found = List<Entry>()
-  for name, ledger in register.ledgers {
-    store = register.inventory.stores.get(name) else panic("every ledger has a store")
-    spec earlier = found
-    for at, instruction in ledger.instructions {
-      // Without these three, the proof is slow and sometimes isn't found.
-      invariant every entry in found { is_wanted(entry.instruction) }
-      invariant every any_store: StoreName, each: Instruction {
-        if lists(earlier, any_store, each) { lists(found, any_store, each) }
-      }
-
-      invariant every done in ledger.instructions[..at] {
-        if is_wanted(done) { lists(found, name, done) }
-      }
-
-      if is_wanted(instruction) { found.push(Entry { store, instruction }) }
-    }
-  }
-
-  found.sort_by_int(entry => entry.instruction.number)
-  found
-}
 
 fn describe(store: Store, instruction: Instruction, holds: [Text]) -> Text {
   reason = if holds.is_empty() { "" } else { " (for {holds.join(", ")})" }
   "#{instruction.number} {instruction.action.name} {store.describe()}: {instruction.days.describe()}{reason}"
 }
 
-fn Entry.as_issued(self) -> Text { describe(@store, @instruction, @instruction.holds) }
+fn as_issued(entry: Entry) -> Text {
+  describe(entry.store, entry.instruction, entry.instruction.holds)
+}
 
 // A heading and its lines, or nothing if there are no lines.
 fn section(heading: Str, lines: [Text]) -> Text {
@@ -67,21 +28,22 @@ fn withdrawals(register: Register, is_news: fn(Instruction) -> Bool) -> Text {
   var recalled = Set<Int>()
   for _, ledger in register.ledgers { recalled.extend(ledger.releases_to_recall()) }
 
-  withdrawn = entries(register, each => {
+  withdrawn = entries.find(register, each => {
     each.withdrawn is not none and (is_news(each) or recalled.has(each.number))
   })
 
   section(
     "Withdrawn and replaced, so don't carry these out:",
-    withdrawn.map(entry => entry.as_issued()),
+    withdrawn.map(entry => as_issued(entry)),
   )
 }
 
 // What a run changed.
 pub fn changes(before: Register, after: Register) -> Text {
   were_waiting =
-    Set.of(entries(before, each => each.is_waiting()).map(entry => entry.instruction.number))
-  issued = entries(after, each => each.number > before.last_number).map(entry => entry.as_issued())
+    Set.of(entries.find(before, each => each.is_waiting()).map(entry => entry.instruction.number))
+  issued =
+    entries.find(after, each => each.number > before.last_number).map(entry => as_issued(entry))
   withdrawals(after, each => were_waiting.has(each.number))
     + if issued.is_empty() {
       "No new instructions.\n"
@@ -90,107 +52,14 @@ pub fn changes(before: Register, after: Register) -> Text {
     }
 }
 
-fn held_folders(register: Register) -> Folders {
-  claim every name, store in register.inventory.stores {
-    if store.kind is :folder and not register.ledgers[name].preserved.is_empty() {
-      result.names.has(name)
-    }
-  }
-
-  var folders = Folders.new()
-  for name, store in register.inventory.stores {
-    if store.kind is :folder and not register.ledgers[name].preserved.is_empty() {
-      folders.add(name)
-    }
-  }
-
-  folders
-}
-
-fn overlap_line(number: Int, released: Str, other: Str, days: Days) -> Text {
-  "#{number} releases {released}, but keep what's held in {other}: {days.describe()}"
-}
-
-fn is_folder(register: Register, name: Str) -> Bool {
-  register.inventory.stores.get(name) is some(store) and store.kind is :folder
-}
-
-// If the other folder holds or keeps any of this release's days, one of the lines gives them.
-spec fn warns_of(
-  lines: [Text],
-  register: Register,
-  folder: Str,
-  release: Instruction,
-  other: Str,
-) -> Bool {
-  ledger = register.ledgers.get(other) else return true
-  days = release.days.intersection(ledger.preserved)
-  days.is_empty() or lines.has(overlap_line(release.number, folder, other, days))
-}
-
-fn overlaps_of(register: Register, held: Folders, folder: Str, release: Instruction) -> List<Text> {
-  claim every other in held.names {
-    if overlap(folder, other) { warns_of(result, register, folder, release, other) }
-  }
-
-  var lines = List<Text>()
-  others = held.overlapping(folder)
-  for at, other in others {
-    invariant every done in others[..at] { warns_of(lines, register, folder, release, done) }
-
-    days = release.days.intersection(register.ledgers[other].preserved)
-    if not days.is_empty() {
-      lines.push(overlap_line(release.number, folder, other, days))
-    }
-  }
-
-  lines
-}
-
-pub fn overlap_lines(register: Register) -> List<Text> {
-  claim every name, ledger in register.ledgers {
-    every release in ledger.instructions {
-      every other: StoreName {
-        if release.is_waiting()
-            and release.action is :release
-            and is_folder(register, name)
-            and is_folder(register, other)
-            and overlap(name, other) {
-          warns_of(result, register, name, release, other)
-        }
-      }
-    }
-  }
-
-  var lines = List<Text>()
-  releases = entries(register, each => each.is_waiting() and each.action is :release)
-  if releases.is_empty() { return lines }
-  held = held_folders(register)
-  for at, release in releases {
-    invariant every done in releases[..at] {
-      every other in held.names {
-        if is_folder(register, done.store.name) and overlap(done.store.name, other) {
-          warns_of(lines, register, done.store.name, done.instruction, other)
-        }
-      }
-    }
-
-    if is_folder(register, release.store.name) {
-      lines.append(overlaps_of(register, held, release.store.name, release.instruction))
-    }
-  }
-
-  lines
-}
-
 // The end of every other command that can issue or list a release. A run has these in
 // `run_warnings`.
 pub fn overlap_warnings(register: Register) -> Text {
-  section("Warnings:", overlap_lines(register))
+  section("Warnings:", warnings.of_overlaps(register))
 }
 
 pub fn run_warnings(before: Register, after: Register, given: Given) -> Text {
-  section("Warnings:", warnings.of_run(before, after, given) + overlap_lines(after))
+  section("Warnings:", warnings.of_run(before, after, given))
 }
 
 fn waiting_since(instruction: Instruction) -> Text {
@@ -216,7 +85,7 @@ fn entries_to_chase(register: Register, today: Date, chase_after: Int) -> List<E
     }
   }
 
-  entries(register, each => each.is_overdue(today, chase_after))
+  entries.find(register, each => each.is_overdue(today, chase_after))
 }
 
 pub fn overdue(register: Register, today: Date, chase_after: Int) -> Text {
@@ -227,7 +96,7 @@ pub fn overdue(register: Register, today: Date, chase_after: Int) -> Text {
 }
 
 pub fn pending(register: Register) -> Text {
-  lines = reminders(register, entries(register, each => each.is_waiting()))
+  lines = reminders(register, entries.find(register, each => each.is_waiting()))
   if lines.is_empty() { return "No instructions are waiting.\n" }
   withdrawals(register, _ => false) + section("Waiting:", lines) + overlap_warnings(register)
 }
@@ -241,8 +110,9 @@ fn late_note(instruction: Instruction) -> Text {
 }
 
 pub fn confirmations(register: Register, numbers: Set<Int>) -> Text {
-  section("Confirmed:", entries(register, each => numbers.has(each.number))
-    .map(entry => { entry.as_issued() + late_note(entry.instruction) }))
+  section("Confirmed:", entries
+    .find(register, each => numbers.has(each.number))
+    .map(entry => { as_issued(entry) + late_note(entry.instruction) }))
 }
 
 fn request_line(register: Register, number: Int) -> Text {

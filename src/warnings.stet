@@ -5,6 +5,7 @@ import ./days { date_of }
 import ./holds { HoldName, StoreName, Target, Term }
 import ./intake { Given }
 import ./inventory { Kind, Listing }
+import ./overlaps { Clash }
 import ./register { Register }
 import ./staff { Move, Person, SecondExit, StrayLeave, Team }
 
@@ -20,7 +21,7 @@ pub fn of_run(before: Register, after: Register, given: Given) -> List<Text> {
     lines.append(respelled_folders(rows))
   }
 
-  lines + stays_ended_earlier(before, after, given.moved)
+  lines + stays_ended_earlier(before, after, given.moved) + of_overlaps(after)
 }
 
 fn reopened_holds(holds: [HoldName]) -> List<Text> {
@@ -189,4 +190,15 @@ fn stays_ended_earlier(before: Register, after: Register, moved: [(Person, Move)
   after.staff.stays_ended_by(before.staff, moved).map(stay => {
     "{stay.person} joins {stay.team} on {date_of(stay.first)}, but an earlier run ends that stay on {date_of(stay.last)}, so check that date"
   })
+}
+
+fn overlap_line(clash: Clash) -> Text {
+  "#{clash.number} releases {clash.released}, but keep what's held in {clash.held}: {clash.days.describe()}"
+}
+
+// These are the only warnings that commands other than `run` give too.
+pub fn of_overlaps(register: Register) -> List<Text> {
+  claim every clash in overlaps.clashes(register) { result.has(overlap_line(clash)) }
+
+  overlaps.clashes(register).map(clash => overlap_line(clash))
 }
