@@ -31,7 +31,7 @@ spec fn is_in_team(moves: [Move], team: Str, day: Int) -> Bool {
   any move in moves { move.joins(team) and lasts_until(moves, team, move.day, day) }
 }
 
-fn last_day_in_team(moves: [Move], team: Str, joined: Day) -> Day {
+pub fn last_day_in_team(moves: [Move], team: Str, joined: Day) -> Day {
   claim joined <= result
   claim every day: Int {
     (joined <= day <= result) == lasts_until(moves, team, joined, day)
@@ -64,7 +64,7 @@ fn days_in_team(moves: [Move], team: Str) -> Days {
 }
 
 pub type Staff {
-  moves: Map<Person, List<Move>> = Map(),
+  pub readonly moves: Map<Person, List<Move>> = Map(),
   rosters: Map<Team, Set<Person>> = Map(),  // everyone who has ever joined each team
 }
   claim every person, moves in @moves {
@@ -208,104 +208,3 @@ pub fn Staff.members_of(self, team: Str) -> List<Person> {
 }
 
 pub fn Staff.was_ever_joined(self, team: Str) -> Bool { @rosters.has(team) }
-
-// The person left the team on this day, so they were in it, but no join says since when.
-pub data StrayLeave {
-  person: Person,
-  team: Team,
-  day: Day,
-  already_left: Day?,  // the end of their last stay before it
-}
-
-// The person left the company on both of these days, and joined no team between them.
-pub data SecondExit { person: Person, day: Day, already_left: Day }
-
-pub type MissingJoin = team(StrayLeave) | company(SecondExit)
-
-// The last day of the latest stay that began on or before this day.
-fn end_of_stay(moves: [Move], team: Str, day: Day) -> Day? {
-  joined =
-    try moves.filter(move => move.joins(team) and move.day <= day).map(move => move.day).max()
-  last_day_in_team(moves, team, joined)
-}
-
-fn exits_without_return(moves: [Move], exited: Day, until: Day) -> Bool {
-  moves.has(Move { day: exited, change: :exit })
-    and not moves.any(move => move.change is :join(_) and exited <= move.day <= until)
-}
-
-fn Staff.missing_joins_at_exit(self, person: Str, moves: [Move], day: Day) -> List<MissingJoin> {
-  // An exit names no team, so it's stray only for those that an exit before it ended.
-  var found = List<MissingJoin>()
-  for team in @teams_of(person) {
-    end = end_of_stay(moves, team, day) else continue
-    if end < day and exits_without_return(moves, end, day) {
-      found.push(:team(StrayLeave { person, team, day, already_left: end }))
-    }
-  }
-
-  // With no such team, they must still have come back to the company.
-  if found.is_empty()
-      and moves.filter(move => move.change is :exit and move.day < day).map(move => move.day).max()
-        is some(exited)
-      and exits_without_return(moves, exited, day) {
-    found.push(:company(SecondExit { person, day, already_left: exited }))
-  }
-
-  found
-}
-
-fn Staff.missing_joins_of(self, person: Str, moves: [Move]) -> List<MissingJoin> {
-  var found = List<MissingJoin>()
-  for move in moves {
-    day = move.day
-    match move.change {
-      :join(_) => {}
-      :leave(team) => {
-        end = end_of_stay(moves, team, day)
-        if end is some(last) and last >= day { continue }
-        _ = found.push_unique(:team(StrayLeave { person, team, day, already_left: end }))
-      }
-      :exit => for missing in @missing_joins_at_exit(person, moves, day) {
-        _ = found.push_unique(missing)
-      }
-    }
-  }
-
-  found
-}
-
-pub fn Staff.missing_joins(self) -> List<MissingJoin> {
-  var found = List<MissingJoin>()
-  for person, moves in @moves { found.append(@missing_joins_of(person, moves)) }
-
-  found
-}
-
-// The days, in order, of the leaves and exits that no join of the team on their date cancels.
-fn stay_ends(moves: [Move], team: Str) -> List<Day> {
-  joined = Set.of(moves.filter(move => move.joins(team)).map(move => move.day))
-  moves
-    .filter(move => move.leaves(team) and not joined.has(move.day))
-    .map(move => move.day)
-    .sorted()
-}
-
-pub data Stay { person: Person, team: Team, first: Day, last: Day }
-
-// The stays that new joins among these rows begin, and that a move which `earlier` had ends.
-pub fn Staff.stays_ended_by(self, earlier: Staff, rows: [(Person, Move)]) -> List<Stay> {
-  var found = Set<Stay>(), ends_by_member = Map<(Person, Team), List<Day>>()
-  for (person, move) in rows {
-    :join(team) = move.change else continue
-    known = earlier.moves.get(person) else continue
-    if known.has(move) { continue }
-    ends = ends_by_member.get_or_insert_by((person, team), () => stay_ends(@moves[person], team))
-    last = ends.first_where(day => day > move.day) else continue
-    if known.any(end => end.day == last and end.leaves(team)) {
-      _ = found.add(Stay { person, team, first: move.day, last })
-    }
-  }
-
-  found.keys()
-}

@@ -7,7 +7,8 @@ import ./intake { Given }
 import ./inventory { Kind, Listing }
 import ./overlaps { Clash }
 import ./register { Register }
-import ./staff { Move, Person, SecondExit, StrayLeave, Team }
+import ./staff { Move, Person, Team }
+import ./suspect_moves { SecondExit, StrayLeave }
 
 pub fn of_run(before: Register, after: Register, given: Given) -> List<Text> {
   var lines = reopened_holds(given.reopened) + in_holds(after)
@@ -115,7 +116,7 @@ fn in_holds(register: Register) -> List<Text> {
     }
   }
 
-  for missing in register.staff.missing_joins() {
+  for missing in suspect_moves.missing_joins(register.staff) {
     gaps.append(match missing {
       :team(leave) => leave_gaps(register, leave)
       :company(exit) => exit_gaps(register, exit)
@@ -187,7 +188,7 @@ fn respelled_folders(listed: [Listing]) -> List<Text> {
 
 // A leaving date that was corrected to an earlier one stays on record, and ends the next stay.
 fn stays_ended_earlier(before: Register, after: Register, moved: [(Person, Move)]) -> List<Text> {
-  after.staff.stays_ended_by(before.staff, moved).map(stay => {
+  suspect_moves.stays_ended_earlier(after.staff, before.staff, moved).map(stay => {
     "{stay.person} joins {stay.team} on {date_of(stay.first)}, but an earlier run ends that stay on {date_of(stay.last)}, so check that date"
   })
 }
