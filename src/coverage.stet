@@ -1,6 +1,10 @@
-// Works out the days that each hold covers in a store.
-import ./days { Days, earliest, has_day_under, latest }
-import ./holds { HoldName, Holds, Target, Term }
+// Works out the days that each hold covers in a store. Ask a Survey for one of these:
+// - `days_by_hold`, for what each hold covers. This is the usual answer.
+// - `coverage`, to count the days that requests keep as well.
+// - `covers_in`, only to say which target each day is covered through. A folder may have a Cover
+//   for everyone in the company, so it's too slow for anything else.
+import ./days { Days, add_days_under, earliest, has_day_under, latest }
+import ./holds { DaysByHold, HoldName, Holds, Target }
 import ./inventory { Store }
 import ./requests { Requests }
 import ./staff { Staff, Team }
@@ -59,10 +63,6 @@ spec fn is_listed(found: [Cover], hold: Str, target: Target, day: Int) -> Bool {
   }
 }
 
-spec fn has_term(terms: [Term], hold: Str, day: Int) -> Bool {
-  any term in terms { term.hold == hold and term.days.has(day) }
-}
-
 // The same as `reaches`, for any folder, through one team that owns it.
 spec fn reaches_team(staff: Staff, team: Str, target: Target, day: Int) -> Bool {
   match target {
@@ -108,13 +108,14 @@ fn covers_through(holds: Holds, link: Link) -> List<Cover> {
       == (target == link.target and link.days.has(day) and holds.names(hold, target, day))
   }
 
-  holds.open_terms(link.target)
-    .map(term => Cover {
-      hold: term.hold,
-      target: link.target,
-      days: term.days.intersection(link.days),
-    })
-    .filter(cover => not cover.days.is_empty())
+  var found = holds.open_terms(link.target).map(term => Cover {
+    hold: term.hold,
+    target: link.target,
+    days: term.days.intersection(link.days),
+  })
+
+  found.retain(cover => not cover.days.is_empty())
+  found
 }
 
 fn covers_through_all(holds: Holds, links: [Link]) -> List<Cover> {
@@ -129,66 +130,98 @@ fn covers_through_all(holds: Holds, links: [Link]) -> List<Cover> {
   found
 }
 
-fn covers_by_name(holds: Holds, store: Store) -> List<Cover> {
+spec fn is_through_owning_team(store: Store, target: Target) -> Bool {
+  store.kind is :folder and target is not :store(_)
+}
+
+// What the holds cover by naming the store, or through a mailbox's owners. That leaves a folder's
+// teams, whose covers are the same in each of their folders.
+fn own_covers(holds: Holds, staff: Staff, store: Store) -> List<Cover> {
   claim every hold: HoldName, target: Target, day: Int {
     is_listed(result, hold, target, day)
-      == (target == :store(store.name)
-        and earliest <= day <= latest
-        and holds.names(hold, target, day))
+      == (covers(holds, staff, store, hold, target, day)
+        and not is_through_owning_team(store, target))
   }
 
-  covers_through(holds, Link { target: :store(store.name), days: Days.always() })
-}
-
-fn terms_of(take found: List<Cover>) -> List<Term> {
-  claim every hold: HoldName, day: Int {
-    has_term(result, hold, day) == any target: Target { is_listed(old found, hold, target, day) }
-  }
-
-  var terms = List<Term>()
-  for cover in take found { terms.push(Term { hold: cover.hold, days: cover.days }) }
-
-  terms
-}
-
-fn merged(terms: [Term]) -> Map<HoldName, Days> {
-  claim every hold: HoldName, day: Int {
-    has_day_under(result, hold, day) == has_term(terms, hold, day)
-  }
-
-  var by_hold = Map<HoldName, Days>()
-  for at, term in terms {
-    invariant every hold: HoldName, day: Int {
-      has_day_under(by_hold, hold, day) == has_term(terms[..at], hold, day)
+  var found = covers_through(holds, Link { target: :store(store.name), days: Days.always() })
+  if store.kind is :folder { return found }
+  for at, owner in store.owners {
+    invariant every hold: HoldName, target: Target, day: Int {
+      is_listed(found, hold, target, day)
+        == covers(holds, staff, Store { ..store, owners: store.owners[..at] }, hold, target, day)
     }
 
-    edit days = by_hold.get_or_insert(term.hold, Days.empty())
-    days = days.union(term.days)
+    found.append(covers_through_all(holds, mailbox_links(staff, owner)))
+  }
+
+  found
+}
+
+fn group_by_hold(take found: List<Cover>) -> DaysByHold {
+  claim every hold: HoldName, day: Int {
+    has_day_under(result, hold, day)
+      == any target: Target { is_listed(old found, hold, target, day) }
+  }
+
+  var by_hold: DaysByHold = Map()
+  for at, cover in take found {
+    invariant every hold: HoldName, day: Int {
+      has_day_under(by_hold, hold, day)
+        == any target: Target { is_listed((old found)[..at], hold, target, day) }
+    }
+
+    add_days_under(edit by_hold, cover.hold, cover.days)
   }
 
   by_hold
 }
 
-// What the holds cover in any folder through one team that owns it. `covers` may have an entry
-// for each member, and `terms` has the same days with one entry for each hold.
-type TeamShare { covers: List<Cover>, terms: List<Term> }
+fn add_all(edit by_hold: DaysByHold, take more: DaysByHold) {
+  claim every hold: HoldName, day: Int {
+    has_day_under(by_hold, hold, day)
+      == (has_day_under(old by_hold, hold, day) or has_day_under(old more, hold, day))
+  }
+
+  if by_hold.is_empty() {
+    by_hold = more
+    return
+  }
+
+  for hold, days in more {
+    invariant every done: HoldName, day: Int {
+      has_day_under(by_hold, done, day)
+        == (has_day_under(old by_hold, done, day)
+          or (not _rest.has(done) and has_day_under(old more, done, day)))
+    }
+
+    add_days_under(edit by_hold, hold, days)
+  }
+}
+
+// What the holds cover in any folder through one team that owns it. `by_hold` has the same days as
+// `covers`. Both are kept for speed, so that no folder has to group a cover for each member again.
+type TeamShare { covers: List<Cover>, by_hold: DaysByHold }
+  claim every hold: HoldName, day: Int {
+    has_day_under(@by_hold, hold, day)
+      == any target: Target { is_listed(@covers, hold, target, day) }
+  }
 
 spec fn TeamShare.is_for(self, holds: Holds, staff: Staff, team: Str) -> Bool {
-  (every hold: HoldName, target: Target, day: Int {
+  every hold: HoldName, target: Target, day: Int {
     is_listed(@covers, hold, target, day)
       == (holds.names(hold, target, day) and reaches_team(staff, team, target, day))
-  })
-    and every hold: HoldName, day: Int {
-      has_term(@terms, hold, day) == any target: Target { is_listed(@covers, hold, target, day) }
-    }
+  }
+}
+
+spec fn is_shared(shares: [Frozen<TeamShare>], hold: Str, target: Target, day: Int) -> Bool {
+  any share in shares { is_listed(share.covers, hold, target, day) }
 }
 
 fn team_share(holds: Holds, staff: Staff, team: Team) -> TeamShare {
   claim result.is_for(holds, staff, team)
 
   found = covers_through_all(holds, folder_links(holds, staff, team))
-  terms = merged(terms_of(found)).map((hold, days) => Term { hold, days })
-  TeamShare { covers: found, terms }
+  TeamShare { covers: found, by_hold: group_by_hold(found) }
 }
 
 // Answers for any store, and goes through each team's members just once. A team may be the whole
@@ -196,7 +229,7 @@ fn team_share(holds: Holds, staff: Staff, team: Team) -> TeamShare {
 pub type Survey {
   pub readonly holds: read Holds,
   pub readonly staff: read Staff,
-  shares: Map<Team, TeamShare>,
+  shares: Map<Team, Frozen<TeamShare>>,
 }
   claim every team, share in @shares { share.is_for(@holds, @staff, team) }
 
@@ -206,8 +239,21 @@ pub spec fn Survey.is_of(self, holds: Holds, staff: Staff) -> Bool {
 
 pub fn Survey.new(holds: Holds, staff: Staff) -> Survey { Survey { holds, staff, shares: Map() } }
 
-fn Survey.add_share(edit self, team: Team) {
-  if not @shares.has(team) { @shares[team] = team_share(@holds, @staff, team) }
+// The shares of the teams that own the store. A mailbox has none.
+fn Survey.shares_in(edit self, store: Store) -> List<Frozen<TeamShare>> {
+  claim @is_of(old @holds, old @staff)
+  claim every hold: HoldName, target: Target, day: Int {
+    is_shared(result, hold, target, day)
+      == (covers(@holds, @staff, store, hold, target, day)
+        and is_through_owning_team(store, target))
+  }
+
+  if store.kind is :mailbox { return [] }
+  for team in store.owners {
+    if not @shares.has(team) { @shares[team] = Frozen.of(team_share(@holds, @staff, team)) }
+  }
+
+  store.owners.map(team => @shares[team])
 }
 
 // Every reason that any day of the store is covered.
@@ -217,63 +263,48 @@ pub fn Survey.covers_in(edit self, store: Store) -> List<Cover> {
     is_listed(result, hold, target, day) == covers(@holds, @staff, store, hold, target, day)
   }
 
-  var found = covers_by_name(@holds, store)
-  for at, owner in store.owners {
+  var found = own_covers(@holds, @staff, store)
+  spec own = found
+  shares = @shares_in(store)
+  for at, share in shares {
     invariant every hold: HoldName, target: Target, day: Int {
       is_listed(found, hold, target, day)
-        == covers(@holds, @staff, Store { ..store, owners: store.owners[..at] }, hold, target, day)
+        == (is_listed(own, hold, target, day) or is_shared(shares[..at], hold, target, day))
     }
 
-    match store.kind {
-      :mailbox => found.append(covers_through_all(@holds, mailbox_links(@staff, owner)))
-      :folder => {
-        @add_share(owner)
-        found.extend(@shares[owner].covers)
-      }
-    }
+    found.extend(share.covers)
   }
 
   found
 }
 
-// The same days without their targets, so that a folder's list doesn't grow with its members.
-fn Survey.terms_in(edit self, store: Store) -> List<Term> {
-  claim @is_of(old @holds, old @staff)
-  claim every hold: HoldName, day: Int {
-    has_term(result, hold, day)
-      == any target: Target { covers(@holds, @staff, store, hold, target, day) }
-  }
-
-  if store.kind is :mailbox { return terms_of(@covers_in(store)) }
-  var terms = terms_of(covers_by_name(@holds, store))
-  for at, team in store.owners {
-    invariant every hold: HoldName, day: Int {
-      has_term(terms, hold, day) == any target: Target {
-        covers(@holds, @staff, Store { ..store, owners: store.owners[..at] }, hold, target, day)
-      }
-    }
-
-    @add_share(team)
-    terms.extend(@shares[team].terms)
-  }
-
-  terms
-}
-
 // The days of the store that each hold covers, through any of its targets.
-pub fn Survey.days_by_hold(edit self, store: Store) -> Map<HoldName, Days> {
+pub fn Survey.days_by_hold(edit self, store: Store) -> DaysByHold {
   claim @is_of(old @holds, old @staff)
   claim every hold: HoldName, day: Int {
     has_day_under(result, hold, day)
       == any target: Target { covers(@holds, @staff, store, hold, target, day) }
   }
 
-  merged(@terms_in(store))
+  var by_hold = group_by_hold(own_covers(@holds, @staff, store))
+  spec own = by_hold
+  shares = @shares_in(store)
+  for at, share in shares {
+    invariant every hold: HoldName, day: Int {
+      has_day_under(by_hold, hold, day)
+        == (has_day_under(own, hold, day)
+          or any target: Target { is_shared(shares[..at], hold, target, day) })
+    }
+
+    add_all(edit by_hold, share.by_hold)
+  }
+
+  by_hold
 }
 
+// The days of a store that holds cover, and those that requests keep for them.
 pub type Coverage {
-  // the days that holds cover, and those that requests keep for them
-  pub readonly terms: List<Term>,
+  pub readonly by_hold: DaysByHold,
   pub readonly held: Days,  // all of those days together
 }
 
@@ -284,51 +315,38 @@ pub fn Survey.coverage(edit self, requests: Requests, store: Store) -> Coverage 
   }
 
   claim every hold: HoldName, day: Int {
-    has_term(result.terms, hold, day)
+    has_day_under(result.by_hold, hold, day)
       == (requests.keeps(hold, store.name, day)
         or any target: Target { covers(@holds, @staff, store, hold, target, day) })
   }
 
-  var terms = @terms_in(store)
-  terms.append(requests.kept_in(store.name))
-  prove every hold: HoldName, day: Int {
-    has_term(terms, hold, day)
-      == (requests.keeps(hold, store.name, day)
-        or any target: Target { covers(@holds, @staff, store, hold, target, day) })
-  }
-
-  var held = Days.empty()
-  for at, term in terms {
+  var by_hold = @days_by_hold(store), held = Days.empty()
+  add_all(edit by_hold, requests.kept_in(store.name))
+  for _, days in by_hold {
     invariant every day: Int {
-      held.has(day) == any done in terms[..at] { done.days.has(day) }
+      held.has(day)
+        == any done: HoldName { not _rest.has(done) and has_day_under(by_hold, done, day) }
     }
 
-    held = held.union(term.days)
+    held = held.union(days)
   }
 
-  prove every term in terms {
-    every day: Int {
-      if term.days.has(day) { has_term(terms, term.hold, day) }
-    }
-  }
-
-  Coverage { terms, held }
+  Coverage { by_hold, held }
 }
 
 pub spec fn Coverage.has_hold_on(self, hold: Str, days: Days) -> Bool {
-  any term in @terms {
-    term.hold == hold and any day: Int { days.has(day) and term.days.has(day) }
-  }
+  any day: Int { days.has(day) and has_day_under(@by_hold, hold, day) }
 }
 
 // The holds that cover or keep any of these days.
 pub fn Coverage.holds_on(self, days: Days) -> List<HoldName> {
   claim every hold: HoldName { result.has(hold) == @has_hold_on(hold, days) }
 
-  var names =
-    @terms.filter(term => not term.days.intersection(days).is_empty()).map(term => term.hold)
-  prove every hold: HoldName { names.has(hold) == @has_hold_on(hold, days) }
+  var names = List<HoldName>()
+  for hold, its_days in @by_hold {
+    if not its_days.intersection(days).is_empty() { names.push(hold) }
+  }
+
   names.sort()
-  names.dedup()
   names
 }

@@ -75,7 +75,45 @@ pub fn Days.intersection(self, other: Days) -> Days {
 pub fn Days.union(self, other: Days) -> Days {
   claim every day: Int { result.has(day) == (@has(day) or other.has(day)) }
 
-  @complement().without(other).complement()
+  // Each span that's added takes a pass over the rest, so add those of the set that has fewer.
+  if @spans.size < other.spans.size { other.with_spans(@spans) } else { @with_spans(other.spans) }
+}
+
+fn Days.with_spans(self, added: [Span]) -> Days {
+  claim every day: Int { result.has(day) == (@has(day) or any_has(added, day)) }
+
+  first = added.first() else return self
+  var all = @with_span(first)
+  for span in added[1..] { all = all.with_span(span) }
+
+  all
+}
+
+fn Days.with_span(self, added: Span) -> Days {
+  claim every day: Int { result.has(day) == (@has(day) or added.has(day)) }
+
+  var spans = List<Span>(), next = added
+  for at, span in @spans {
+    invariant spans.is_empty()
+      or (at > 0
+        and spans[spans.size - 1].last <= @spans[at - 1].last
+        and spans[spans.size - 1].last + 1 < next.first)
+    invariant every day: Int {
+      (any_has(spans, day) or next.has(day)) == (any_has(@spans[..at], day) or added.has(day))
+    }
+
+    if span.last + 1 < next.first {
+      spans.push(span)
+    } else if next.last + 1 < span.first {
+      spans.push(next)
+      next = span
+    } else {
+      next = Span { first: min(span.first, next.first), last: max(span.last, next.last) }
+    }
+  }
+
+  spans.push(next)
+  Days { spans }
 }
 
 // Every day of the calendar that isn't in this set.
@@ -116,6 +154,19 @@ fn Days.without_span(self, cut: Span) -> Days {
   }
 
   Days { spans: kept }
+}
+
+pub fn add_days_under(edit by_name: Map<Text, Days>, name: Str, take days: Days) {
+  claim every any_name: Text, day: Int {
+    has_day_under(by_name, any_name, day)
+      == (has_day_under(old by_name, any_name, day) or (any_name == name and (old days).has(day)))
+  }
+
+  if edit by_name.get(name) is some(known) {
+    known = known.union(days)
+  } else {
+    by_name[name] = days
+  }
 }
 
 pub fn date_of(day: Day) -> time.Date { time.Date.from_day_number(day) }

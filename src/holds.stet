@@ -16,7 +16,11 @@ pub fn Target.describe(self) -> Text {
   }
 }
 
+// A hold names these days for some target. They needn't be the days that it covers in any store.
 pub data Term { hold: HoldName, days: Days }
+
+// The days that each hold covers, keeps or has lost in one store.
+pub type DaysByHold = Map<HoldName, Days>
 
 pub type Refusal = unknown_hold | unknown_target
 

@@ -3,7 +3,7 @@
 import time { Date }
 import ./coverage { Survey, covers }
 import ./days { Days, has_day_under }
-import ./holds { HoldName, StoreName, Target }
+import ./holds { DaysByHold, HoldName, StoreName, Target }
 import ./inventory { Store }
 import ./register { Register }
 import ./requests { Cause, Request, Requests }
@@ -53,7 +53,7 @@ fn Losses.add_store(
   before: Register,
   after: Register,
   store: Store,
-  covered: Map<HoldName, Days>,
+  covered: DaysByHold,
   edit before_moves: Survey,
   edit after_moves: Survey,
 ) {

@@ -1,8 +1,8 @@
 // Requests for a lawyer's approval. Until it's approved, each keeps the days that a hold has lost.
 import json { Json }
 import time { Date }
-import ./days { Days, has_day_under }
-import ./holds { HoldName, StoreName, Term }
+import ./days { Days, add_days_under, has_day_under }
+import ./holds { DaysByHold, HoldName, StoreName }
 
 // A hold's requests of one run are numbered in this order.
 pub type Cause = moves | lifted | closed | dropped
@@ -123,46 +123,35 @@ pub fn Requests.open(edit self, hold: Str, cause: Cause, today: Date, lost: Map<
 pub fn Requests.days_in(self, store: Str) -> Map<Int, Days> { @days.get(store) else Map() }
 
 // What the waiting requests keep in this store.
-pub fn Requests.kept_in(self, store: Str) -> List<Term> {
+pub fn Requests.kept_in(self, store: Str) -> DaysByHold {
   claim every hold: HoldName, day: Int {
-    @keeps(hold, store, day) == any term in result { term.hold == hold and term.days.has(day) }
+    has_day_under(result, hold, day) == @keeps(hold, store, day)
   }
 
-  var kept = List<Term>()
+  var kept: DaysByHold = Map()
   by_number = @days.get(store) else return kept
   for number, days in by_number {
-    invariant every term in kept {
-      any done: Int {
-        by_number.get(done) == term.days and @is_waiting_for(done, term.hold)
+    invariant every hold: HoldName, day: Int {
+      has_day_under(kept, hold, day) == any done: Int {
+        not _rest.has(done) and @has_day(done, store, day) and @is_waiting_for(done, hold)
       }
     }
 
-    invariant every done, its_days in by_number {
-      _rest.has(done)
-        or @is_approved(done)
-        or kept.has(Term { hold: @all[done - 1].hold, days: its_days })
-    }
-
     request = @get(number)
-    if request.approval is none { kept.push(Term { hold: request.hold, days }) }
+    if request.approval is none { add_days_under(edit kept, request.hold, days) }
   }
 
   kept
 }
 
-spec fn Requests.is_covered_again(
-  self,
-  number: Int,
-  covered: Map<HoldName, Days>,
-  day: Int,
-) -> Bool {
+spec fn Requests.is_covered_again(self, number: Int, covered: DaysByHold, day: Int) -> Bool {
   @numbered(number) is some(request)
     and request.approval is none
     and has_day_under(covered, request.hold, day)
 }
 
 // Takes the days that each hold now covers in this store out of that hold's waiting requests.
-pub fn Requests.drop_covered(edit self, store: Str, covered: Map<HoldName, Days>) {
+pub fn Requests.drop_covered(edit self, store: Str, covered: DaysByHold) {
   claim identical(self, Requests { ..old self, days: @days })
   claim every number: Int, any_store: StoreName, day: Int {
     @has_day(number, any_store, day)

@@ -6,10 +6,6 @@ fn just(name: Text, first: Day, last: Day) -> Map<Text, Days> {
   Map.of_pairs([(name, Days.between(first, last))])
 }
 
-fn term(hold: Text, first: Day, last: Day) -> Term {
-  Term { hold, days: Days.between(first, last) }
-}
-
 // R1 keeps days 10 to 20 of one store for acme, and R2 keeps the same days for beta.
 fn two_requests() -> Requests {
   var requests = Requests.new()
@@ -23,7 +19,8 @@ test "a day drops out only of its own hold's request, in its own store, and for 
   requests.drop_covered("other", just("beta", 0, 99))
   requests.drop_covered("it", just("acme", 0, 15))
   requests.drop_covered("it", Map())
-  expect requests.kept_in("it") == [term("acme", 16, 20), term("beta", 10, 20)]
+  expect requests.kept_in("it")
+    == Map.of_pairs([("acme", Days.between(16, 20)), ("beta", Days.between(10, 20))])
   expect requests.kept_in("other").is_empty()
 }
 
