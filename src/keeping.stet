@@ -1,12 +1,15 @@
-// Finds the days that a run or a drop has taken out of each hold, and why, and keeps them in new
-// requests.
+// Finds the days that a run or an owner's drop has taken out of each hold, and why, and keeps them
+// in new requests.
 import time { Date }
 import ./coverage { Survey, covers }
-import ./days { Days, has_day_under }
-import ./holds { DaysByHold, HoldName, StoreName, Target }
-import ./inventory { Store }
+import ./days { Days, add_days_under, has_day_under }
+import ./holds { DaysByHold, HoldName, Holds, StoreName, Target }
 import ./register { Register }
 import ./requests { Cause, Request, Requests }
+
+spec fn run_cause(is_open: Bool, is_covered_with_no_holds_file: Bool) -> Cause {
+  if not is_open { :closed } else if is_covered_with_no_holds_file { :lifted } else { :moves }
+}
 
 // The hold covered this day of the store before the run, and for this cause doesn't after it.
 spec fn is_lost(
@@ -19,12 +22,33 @@ spec fn is_lost(
 ) -> Bool {
   with_no_holds_file = after.inventory.stores.get(name) is some(store)
     and any target: Target { covers(before.holds, after.staff, store, hold, target, day) }
-  before.is_covered(hold, name, day) and not after.is_covered(hold, name, day) and match cause {
-    :closed => not after.holds.is_open(hold)
-    :moves => after.holds.is_open(hold) and not with_no_holds_file
-    :lifted => after.holds.is_open(hold) and with_no_holds_file
-    :dropped => false
+  before.is_covered(hold, name, day)
+    and not after.is_covered(hold, name, day)
+    and cause == run_cause(after.holds.is_open(hold), with_no_holds_file)
+}
+
+// The days of one store that each hold covered and no longer does. A run and a drop both keep
+// these.
+fn lost_days(covered_before: DaysByHold, covered: DaysByHold) -> DaysByHold {
+  claim every hold: HoldName, day: Int {
+    has_day_under(result, hold, day)
+      == (has_day_under(covered_before, hold, day) and not has_day_under(covered, hold, day))
   }
+
+  var lost: DaysByHold = Map()
+  for hold, days in covered_before {
+    invariant every done: HoldName, day: Int {
+      has_day_under(lost, done, day)
+        == (not _rest.has(done)
+          and has_day_under(covered_before, done, day)
+          and not has_day_under(covered, done, day))
+    }
+
+    rest = days.without(covered.get(hold) else Days.empty())
+    if not rest.is_empty() { lost[hold] = rest }
+  }
+
+  lost
 }
 
 // Each entry becomes one request.
@@ -42,54 +66,44 @@ fn Losses.add(edit self, hold: HoldName, cause: Cause, store: Str, days: Days) {
   }
 
   if days.is_empty() { return }
-  edit lost = @days.get_or_insert((hold, cause), Map()).get_or_insert(store, Days.empty())
-  lost = days.union(lost)
+  add_days_under(edit @days.get_or_insert((hold, cause), Map()), store, days)
 }
 
-// `store` is as the run leaves it, and `covered` is what each hold then covers there. The surveys
-// are of the holds before the run, with the staff before it and after it.
-fn Losses.add_store(
+// Adds the days of a store that a run has lost, each under its cause. `holds` is as the run leaves
+// them, and `with_no_holds_file` is what its other files alone would have left covered.
+fn Losses.add_by_cause(
   edit self,
-  before: Register,
-  after: Register,
-  store: Store,
-  covered: DaysByHold,
-  edit before_moves: Survey,
-  edit after_moves: Survey,
+  store: Str,
+  lost: DaysByHold,
+  holds: Holds,
+  with_no_holds_file: DaysByHold,
 ) {
-  proved require before_moves.is_of(before.holds, before.staff)
-  proved require after_moves.is_of(before.holds, after.staff)
-  proved require after.inventory.stores.get(store.name) == store
-  proved require every hold: HoldName, day: Int {
-    has_day_under(covered, hold, day) == after.is_covered(hold, store.name, day)
-  }
-
   claim every hold: HoldName, cause: Cause, name: StoreName, day: Int {
     @has(hold, cause, name, day)
       == ((old self).has(hold, cause, name, day)
-        or (name == store.name and is_lost(before, after, hold, cause, name, day)))
+        or (name == store
+          and has_day_under(lost, hold, day)
+          and cause
+            == run_cause(holds.is_open(hold), has_day_under(with_no_holds_file, hold, day))))
   }
 
-  was = before.inventory.stores.get(store.name) else return
-  with_no_holds_file = after_moves.days_by_hold(store)
-  covered_before = before_moves.days_by_hold(was)
-  for hold, days in covered_before {
+  for hold, days in lost {
     invariant every done: HoldName, cause: Cause, name: StoreName, day: Int {
       @has(done, cause, name, day)
         == ((old self).has(done, cause, name, day)
-          or (name == store.name
+          or (name == store
             and not _rest.has(done)
-            and is_lost(before, after, done, cause, name, day)))
+            and has_day_under(lost, done, day)
+            and cause
+              == run_cause(holds.is_open(done), has_day_under(with_no_holds_file, done, day))))
     }
 
-    prove every day: Int { days.has(day) == before.is_covered(hold, store.name, day) }
-    lost = days.without(covered.get(hold) else Days.empty())
-    if after.holds.is_open(hold) {
-      by_moves = lost.without(with_no_holds_file.get(hold) else Days.empty())
-      @add(hold, :moves, store.name, by_moves)
-      @add(hold, :lifted, store.name, lost.without(by_moves))
+    if holds.is_open(hold) {
+      by_moves = days.without(with_no_holds_file.get(hold) else Days.empty())
+      @add(hold, :moves, store, by_moves)
+      @add(hold, :lifted, store, days.without(by_moves))
     } else {
-      @add(hold, :closed, store.name, lost)
+      @add(hold, :closed, store, days)
     }
   }
 }
@@ -101,6 +115,12 @@ fn open_requests(edit requests: Requests, losses: Losses, today: Date) {
       == (request.requested == today
         and request.approval is none
         and losses.has(request.hold, request.cause, store, day))
+  }
+
+  claim every hold: HoldName, cause: Cause, store: StoreName, day: Int {
+    if losses.has(hold, cause, store, day) { requests.keeps(hold, store, day) }
+  } by {
+    prove requests.has_new(old requests, Request { hold, cause, requested: today }, store, day)
   }
 
   in_order = losses.days.keys().sorted_by(((hold, cause)) => (hold[..], Int(cause)))
@@ -119,7 +139,7 @@ fn open_requests(edit requests: Requests, losses: Losses, today: Date) {
 }
 
 // The earlier requests are as they were, but a waiting one has lost the days that its hold covers.
-spec fn only_drops_covered_days(register: Register, earlier: Requests) -> Bool {
+spec fn only_takes_out_covered_days(register: Register, earlier: Requests) -> Bool {
   every number: Int {
     if earlier.numbered(number) is some(was) {
       register.requests.numbered(number) == was and every store: StoreName, day: Int {
@@ -144,34 +164,10 @@ spec fn requests_just_lost_days(after: Register, before: Register, today: Date) 
 pub spec fn requests_follow(after: Register, before: Register, today: Date) -> Bool {
   if before.requests.are_required {
     after.requests.are_required
-      and only_drops_covered_days(after, before.requests)
+      and only_takes_out_covered_days(after, before.requests)
       and requests_just_lost_days(after, before, today)
   } else {
     identical(after.requests, before.requests)
-  }
-}
-
-proof fn lost_days_are_kept(after: Register, before: Register, today: Date) {
-  require requests_follow(after, before, today)
-  claim after.frees_only_by_approval(before)
-
-  if before.requests.are_required {
-    prove every hold: HoldName, cause: Cause, name: StoreName, day: Int {
-      if is_lost(before, after, hold, cause, name, day) { after.requests.keeps(hold, name, day) }
-    } by {
-      prove after.requests.has_new(
-        before.requests,
-        Request { hold, cause, requested: today },
-        name,
-        day,
-      )
-    }
-
-    prove every hold: HoldName, name: StoreName, day: Int {
-      if before.is_covered(hold, name, day) and not after.is_covered(hold, name, day) {
-        after.requests.keeps(hold, name, day)
-      }
-    }
   }
 }
 
@@ -207,12 +203,13 @@ pub fn update_requests(edit register: Register, before: Register, today: Date) {
     }
 
     covered = survey.days_by_hold(store)
-    losses.add_store(before, register, store, covered, edit before_moves, edit after_moves)
-    register.requests.drop_covered(name, covered)
+    register.requests.take_out_covered(name, covered)
+    was = before.inventory.stores.get(name) else continue
+    lost = lost_days(before_moves.days_by_hold(was), covered)
+    losses.add_by_cause(name, lost, register.holds, after_moves.days_by_hold(store))
   }
 
   open_requests(edit register.requests, losses, today)
-  proof lost_days_are_kept(register, before, today)
 }
 
 // Once approval is required, the new requests are waiting, and have just the days of this store
@@ -237,32 +234,8 @@ pub spec fn requests_follow_drop(
   }
 }
 
-proof fn dropped_days_are_kept(after: Register, before: Register, name: Str, today: Date) {
-  require requests_follow_drop(after, before, name, today)
-  require every hold: HoldName, other: StoreName, day: Int {
-    other == name or after.is_covered(hold, other, day) == before.is_covered(hold, other, day)
-  }
-
-  claim after.frees_only_by_approval(before)
-
-  if before.requests.are_required {
-    prove every hold: HoldName, day: Int {
-      if before.is_covered(hold, name, day) and not after.is_covered(hold, name, day) {
-        after.requests.keeps(hold, name, day)
-      }
-    } by {
-      prove after.requests.has_new(
-        before.requests,
-        Request { hold, cause: :dropped, requested: today },
-        name,
-        day,
-      )
-    }
-  }
-}
-
 // `register` is `before` with an owner dropped from this store.
-pub fn keep_dropped_days(edit register: Register, before: Register, name: Str, today: Date) {
+pub fn keep_days_lost_by_drop(edit register: Register, before: Register, name: Str, today: Date) {
   proved require identical(register.holds, before.holds) and identical(register.staff, before.staff)
   proved require identical(register.requests, before.requests)
   proved require any owner: Text { register.inventory.drops_just(before.inventory, name, owner) }
@@ -274,20 +247,18 @@ pub fn keep_dropped_days(edit register: Register, before: Register, name: Str, t
 
   var losses = Losses {}, survey = before.survey()
   covered = survey.days_by_hold(register.inventory.stores[name])
-  covered_before = survey.days_by_hold(before.inventory.stores[name])
-  for hold, days in covered_before {
+  lost = lost_days(survey.days_by_hold(before.inventory.stores[name]), covered)
+  for hold, days in lost {
     invariant every done: HoldName, cause: Cause, store: StoreName, day: Int {
       losses.has(done, cause, store, day)
         == (cause is :dropped
           and store == name
           and not _rest.has(done)
-          and has_day_under(covered_before, done, day)
-          and not has_day_under(covered, done, day))
+          and has_day_under(lost, done, day))
     }
 
-    losses.add(hold, :dropped, name, days.without(covered.get(hold) else Days.empty()))
+    losses.add(hold, :dropped, name, days)
   }
 
   open_requests(edit register.requests, losses, today)
-  proof dropped_days_are_kept(register, before, name, today)
 }

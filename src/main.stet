@@ -382,7 +382,7 @@ fn drop_owner(
       fail not_dropped(store, owner, why)
     }
 
-    keeping.keep_dropped_days(edit register, loaded, store.name, date)
+    keeping.keep_days_lost_by_drop(edit register, loaded, store.name, date)
     dropped = "Dropped {owner} from {store.describe()}.\n"
   })
 

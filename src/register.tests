@@ -64,7 +64,7 @@ fn sometimes_drop_an_owner(edit rng: random.Rng, edit register: Register, edit m
   model.drop_owner(store, owner)
   before = copy register
   register.drop_owner(store, owner)
-  keeping.keep_dropped_days(edit register, before, store, today)
+  keeping.keep_days_lost_by_drop(edit register, before, store, today)
 }
 
 fn finish_waiting_work(edit register: Register, edit archive: Archive) {

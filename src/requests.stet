@@ -151,7 +151,7 @@ spec fn Requests.is_covered_again(self, number: Int, covered: DaysByHold, day: I
 }
 
 // Takes the days that each hold now covers in this store out of that hold's waiting requests.
-pub fn Requests.drop_covered(edit self, store: Str, covered: DaysByHold) {
+pub fn Requests.take_out_covered(edit self, store: Str, covered: DaysByHold) {
   claim identical(self, Requests { ..old self, days: @days })
   claim every number: Int, any_store: StoreName, day: Int {
     @has_day(number, any_store, day)

@@ -14,11 +14,11 @@ fn two_requests() -> Requests {
   requests
 }
 
-test "a day drops out only of its own hold's request, in its own store, and for good" {
+test "a day is taken out only of its own hold's request, in its own store, and for good" {
   var requests = two_requests()
-  requests.drop_covered("other", just("beta", 0, 99))
-  requests.drop_covered("it", just("acme", 0, 15))
-  requests.drop_covered("it", Map())
+  requests.take_out_covered("other", just("beta", 0, 99))
+  requests.take_out_covered("it", just("acme", 0, 15))
+  requests.take_out_covered("it", Map())
   expect requests.kept_in("it")
     == Map.of_pairs([("acme", Days.between(16, 20)), ("beta", Days.between(10, 20))])
   expect requests.kept_in("other").is_empty()
@@ -26,7 +26,7 @@ test "a day drops out only of its own hold's request, in its own store, and for 
 
 test "a request with no days left lapses, and its number isn't used again" {
   var requests = two_requests()
-  requests.drop_covered("it", just("beta", 10, 20))
+  requests.take_out_covered("it", just("beta", 10, 20))
   expect requests.waiting() == [1]
   requests.open("beta", :lifted, today, just("it", 10, 20))
   expect requests.waiting() == [1, 3]

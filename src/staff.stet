@@ -161,7 +161,7 @@ pub fn Staff.record(edit self, person: Str, move: Move) {
   _ = @moves.get_or_insert(person, []).push_unique(move)
 }
 
-// Nobody drops out of a team that they joined until a leave or an exit is on record.
+// Someone who joins a team stays in it until a leave or an exit is on record.
 pub proof fn a_stay_lasts(staff: Staff, person: Person, team: Team, joined: Day, day: Day) {
   require staff.has_move(person, Move { day: joined, change: :join(team) }) and joined <= day
   claim staff.is_member(person, team, day) or any end: Move {

@@ -41,7 +41,7 @@ test "a leaver's earlier records stay held" with scenarios {
   })
 }
 
-test "a mailbox stays held when an inventory drops it or hands it on" with scenarios {
+test "a mailbox stays held when an inventory leaves it out or hands it on" with scenarios {
   with_company(() => {
     for rows in ["", "ann@co,mailbox,bob"] {
       expect run_with(Files { inventory: rows })[0] == "No new instructions."
