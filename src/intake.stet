@@ -7,7 +7,7 @@ import ./coverage { covers }
 import ./days { Day, Days, earliest, latest }
 import ./holds { HoldName, Refusal, Target }
 import ./inventory { Kind, Listing, OtherKind, Store, owner_kind }
-import ./names { NameKind, as_read }
+import ./names { NameKind, flaw_in }
 import ./register { Register }
 import ./staff { Change, Move, Person, Team, only_a_leave_takes_out }
 
@@ -31,13 +31,7 @@ fn Row.cell(self, column: Str) -> Text {
 
 fn Row.name(self, column: Str, kind: NameKind, edit register: Register) -> Text {
   name = @cell(column)
-  if as_read(name).is_empty() { fail @refusal("`{column}` is blank") }
-
-  // A line break in a name could pass for an instruction in the output.
-  if name.char_list().any(char => char.is_unsafe_to_print()) {
-    fail @refusal("`{column}` has a control character")
-  }
-
+  if flaw_in(name) is some(flaw) { fail @refusal("`{column}` {flaw.message}") }
   register.spellings.learn(kind, name)
 }
 

@@ -7,7 +7,7 @@ import unicode
 import ./intake { BadLine, Given }
 import ./inventory { NotDropped, Store }
 import ./keeping
-import ./names { as_read }
+import ./names { flaw_in }
 import ./register { Register, UnknownInstruction, preserved_days_are_traceable }
 import ./report
 import ./requests { Approval, Refusal }
@@ -262,13 +262,7 @@ fn require_approval(folder: Path, date: Date) -> Text {
 fn not_approved(why: Str) -> Failure { :refused("{why}, so nothing was approved") }
 
 fn approver_name(typed: Str) -> Text {
-  if as_read(typed).is_empty() { fail not_approved("the name is blank") }
-
-  // A line break in a name could pass for an instruction in the output.
-  if typed.char_list().any(char => char.is_unsafe_to_print()) {
-    fail not_approved("the name has a control character")
-  }
-
+  if flaw_in(typed) is some(flaw) { fail not_approved("the name {flaw.message}") }
   unicode.trim(typed)
 }
 

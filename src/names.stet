@@ -39,6 +39,19 @@ pub fn as_read(typed: Str) -> Text {
   unicode.words(visible).join(" ")
 }
 
+pub table Flaw      | message: Str {
+  blank             | "is blank"
+  control_character | "has a control character"
+}
+
+// Why this can't be used as a name, if it can't.
+pub fn flaw_in(typed: Str) -> Flaw? {
+  if as_read(typed).is_empty() { return :blank }
+
+  // A line break in a name could pass for an instruction in the output.
+  if typed.char_list().any(char => char.is_unsafe_to_print()) { :control_character } else { none }
+}
+
 fn exact_key(kind: NameKind, typed: Str) -> Text { "{kind.name}:{unicode.name_key(typed)}" }
 
 // Two folders may really differ by a space, and staff have to be told of both.

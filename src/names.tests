@@ -59,3 +59,9 @@ test "an older register's names are matched, and those that it told apart stay a
   expect spellings.learn(:hold, "x\u{200b}") == "X\u{200b}"
   expect spellings.learn(:hold, "x") == "X"
 }
+
+test "an invisible character is no flaw, unless it's all of the name or a mark of direction" {
+  expect flaw_in("a\u{200b}b") is none
+  expect flaw_in(each("", " \u{200b}", "\u{200e}")) == :blank
+  expect flaw_in(each("a\nb", "a\u{200e}b")) == :control_character
+}
