@@ -107,29 +107,38 @@ fn print(text: Str) {
 }
 
 // Every command that changes the register goes through here. `change` edits a copy, and is also
-// given the original. Returns the register before and after.
-fn change_register<E>(
+// given the original. Returns the register before and after, and what `change` returned.
+fn change_register<T: Owned, E>(
   folder: Path,
   date: Date,
   is_dry_run: Bool,
-  change: fn(edit Register, Register) fails E,
-) -> (Register, Register) {
+  change: fn(edit Register, Register) -> T fails E,
+) -> (Register, Register, T) {
   claim if is_dry_run { storage.save never called }
   claim if succeeds and not is_dry_run { storage.save returned _ }
 
   _lock = storage.lock(folder)
   before = storage.load(folder)
   var after = copy before
-  change(edit after, before)
+  outcome = change(edit after, before)
   after.settle(date)
   proof preserved_days_are_traceable(before)
   proof preserved_days_are_traceable(after)
   if not is_dry_run { storage.save(folder, after) }
-  (before, after)
+  (before, after, outcome)
 }
 
 fn dry_run_notice(is_dry_run: Bool) -> Text {
   if is_dry_run { "DRY RUN: nothing was recorded, so don't act on this.\n" } else { "" }
+}
+
+// What `confirm`, `approve` and `drop-owner` print. `done` says what the command itself did.
+fn change_output(done: Text, before: Register, after: Register, is_dry_run: Bool) -> Text {
+  dry_run_notice(is_dry_run)
+    + done
+    + report.changes(before, after)
+    + report.new_requests(before, after)
+    + report.overlap_warnings(after)
 }
 
 fn take_in(file: cli.File?, read: fn(Str) fails BadLine) {
@@ -197,13 +206,19 @@ fn run(folder: Path, date: Date, options: Run) -> Text {
     any report.run_warnings(_, _, _) returned warned { result.contains(warned) }
   }
 
-  var given = Given {}
-  (before, after) = change_register(folder, date, options.dry_run, (edit register, loaded) => {
-    take_in(options.inventory, text => given.listed = intake.read_inventory(edit register, text))
-    take_in(options.moves, text => given.moved = intake.read_moves(edit register, text))
-    take_in(options.holds, text => given.reopened = intake.read_holds(edit register, text))
-    keeping.update_requests(edit register, loaded, date)
-  })
+  (before, after, given) = change_register(
+    folder,
+    date,
+    options.dry_run,
+    (edit register, loaded) => {
+      var given = Given {}
+      take_in(options.inventory, text => given.listed = intake.read_inventory(edit register, text))
+      take_in(options.moves, text => given.moved = intake.read_moves(edit register, text))
+      take_in(options.holds, text => given.reopened = intake.read_holds(edit register, text))
+      keeping.update_requests(edit register, loaded, date)
+      given
+    },
+  )
 
   news = dry_run_notice(options.dry_run) + report.changes(before, after)
   run_output(
@@ -237,15 +252,13 @@ fn confirm(folder: Path, date: Date, numbers: [Int]) -> Text {
     any report.overlap_warnings(_) returned warned { result.ends_with(warned) }
   }
 
-  (before, after) = change_register(folder, date, is_dry_run: false, (edit register, _) => {
+  (before, after, _) = change_register(folder, date, is_dry_run: false, (edit register, _) => {
     register.confirm(numbers, date) catch UnknownInstruction(e) {
       fail Failure.refused("there's no instruction #{e.number}, so nothing was confirmed")
     }
   })
 
-  report.confirmations(after, Set.of(numbers))
-    + report.changes(before, after)
-    + report.overlap_warnings(after)
+  change_output(report.confirmations(after, Set.of(numbers)), before, after, is_dry_run: false)
 }
 
 fn require_approval(folder: Path, date: Date) -> Text {
@@ -294,7 +307,7 @@ fn approve(folder: Path, date: Date, numbers: [Int], options: Approve) -> Text {
   }
 
   approval = Approval { date, by: approver_name(options.by) }
-  (before, after) = change_register(folder, date, options.dry_run, (edit register, _) => {
+  (before, after, _) = change_register(folder, date, options.dry_run, (edit register, _) => {
     register.requests.approve(numbers, approval) catch Refusal(refusal) {
       fail not_approved(match refusal {
         :unknown(number) => "there's no request R{number}"
@@ -303,10 +316,7 @@ fn approve(folder: Path, date: Date, numbers: [Int], options: Approve) -> Text {
     }
   })
 
-  dry_run_notice(options.dry_run)
-    + report.approvals(after, Set.of(numbers))
-    + report.changes(before, after)
-    + report.overlap_warnings(after)
+  change_output(report.approvals(after, Set.of(numbers)), before, after, options.dry_run)
 }
 
 fn named_store(register: Register, typed: Str) -> Store {
@@ -368,23 +378,23 @@ fn drop_owner(
     any report.overlap_warnings(_) returned warned { result.ends_with(warned) }
   }
 
-  var dropped = ""
-  (before, after) = change_register(folder, date, options.dry_run, (edit register, loaded) => {
-    store = named_store(loaded, typed_store)
-    owner = named_owner(loaded, store, typed_owner)
-    register.drop_owner(store.name, owner) catch NotDropped(why) {
-      fail not_dropped(store, owner, why)
-    }
+  (before, after, done) = change_register(
+    folder,
+    date,
+    options.dry_run,
+    (edit register, loaded) => {
+      store = named_store(loaded, typed_store)
+      owner = named_owner(loaded, store, typed_owner)
+      register.drop_owner(store.name, owner) catch NotDropped(why) {
+        fail not_dropped(store, owner, why)
+      }
 
-    keeping.keep_days_lost_by_drop(edit register, loaded, store.name, date)
-    dropped = "Dropped {owner} from {store.describe()}.\n"
-  })
+      keeping.keep_days_lost_by_drop(edit register, loaded, store.name, date)
+      "Dropped {owner} from {store.describe()}.\n"
+    },
+  )
 
-  dry_run_notice(options.dry_run)
-    + dropped
-    + report.changes(before, after)
-    + report.new_requests(before, after)
-    + report.overlap_warnings(after)
+  change_output(done, before, after, options.dry_run)
 }
 
 fn explain(register: Register, typed: Text?) -> Text {

@@ -38,7 +38,7 @@ fn withdrawals(register: Register, is_news: fn(Instruction) -> Bool) -> Text {
   )
 }
 
-// What a run changed.
+// The instructions that a command has withdrawn and issued.
 pub fn changes(before: Register, after: Register) -> Text {
   were_waiting =
     Set.of(entries.find(before, each => each.is_waiting()).map(entry => entry.instruction.number))
@@ -131,8 +131,7 @@ pub fn awaiting_approval(register: Register) -> Text {
 }
 
 pub fn new_requests(before: Register, after: Register) -> Text {
-  were_waiting = Set.of(before.requests.waiting())
-  awaiting(after, after.requests.waiting().filter(number => not were_waiting.has(number)))
+  awaiting(after, after.requests.made_since(before.requests))
 }
 
 pub fn waiting_requests(register: Register) -> Text {

@@ -58,6 +58,11 @@ pub fn Requests.turn_on(edit self) { @are_required = true }
 
 pub fn Requests.get(self, number: Int) -> read Request { @all[number - 1] }
 
+// The numbers of the requests that have been made since `earlier`, in order.
+pub fn Requests.made_since(self, earlier: Requests) -> List<Int> {
+  List.filled_by(@all.size - earlier.all.size, at => earlier.all.size + at + 1)
+}
+
 // Requests have only been added, and the earlier ones are as they were.
 pub spec fn Requests.only_adds_to(self, earlier: Requests) -> Bool {
   @are_required == earlier.are_required and @all.size >= earlier.all.size and every number: Int {
