@@ -149,13 +149,6 @@ fn take_in(file: cli.File?, read: fn(Str) fails BadLine) {
   }
 }
 
-// A run's sections, in the order that they're printed.
-fn run_output(news: Text, reminders: Text, awaited: Text, warned: Text) -> Text {
-  claim result.contains(reminders) and result.contains(awaited) and result.contains(warned)
-
-  news + reminders + awaited + warned
-}
-
 fn run(folder: Path, date: Date, options: Run) -> Text {
   // From the register that was loaded to the one that's saved, only the changed days are ordered.
   claim before storage.save(_, saved) {
@@ -220,13 +213,11 @@ fn run(folder: Path, date: Date, options: Run) -> Text {
     },
   )
 
-  news = dry_run_notice(options.dry_run) + report.changes(before, after)
-  run_output(
-    news,
-    report.overdue(after, date, options.chase_after),
-    report.awaiting_approval(after),
-    report.run_warnings(before, after, given),
-  )
+  dry_run_notice(options.dry_run)
+    + report.changes(before, after)
+    + report.overdue(after, date, options.chase_after)
+    + report.awaiting_approval(after)
+    + report.run_warnings(before, after, given)
 }
 
 fn confirm(folder: Path, date: Date, numbers: [Int]) -> Text {

@@ -218,14 +218,6 @@ pub proof fn preserved_days_are_traceable(register: Register) {
   }
 }
 
-fn is_store_intact(ledger: Ledger, edit survey: Survey, requests: Requests, store: Store) -> Bool {
-  claim if result {
-    is_in_line(ledger, survey.holds, survey.staff, requests, store)
-  }
-
-  ledger.agrees_with(survey.coverage(requests, store).held)
-}
-
 // Every register that's saved passes this, so one that doesn't has been damaged. A version that
 // changes what a hold covers has to allow for those that were saved before it.
 pub fn Register.is_intact(self) -> Bool {
@@ -233,8 +225,13 @@ pub fn Register.is_intact(self) -> Bool {
 
   var survey = @survey(), issued = 0
   for name, store in @inventory.stores {
+    invariant every done, listed in @inventory.stores {
+      _rest.has(done)
+        or (@ledgers.get(done) is some(its) and is_in_line(its, @holds, @staff, @requests, listed))
+    }
+
     ledger = @ledgers.get(name) else panic("every store has a ledger")
-    if not is_store_intact(ledger, edit survey, @requests, store) { return false }
+    if not ledger.agrees_with(survey.coverage(@requests, store).held) { return false }
     issued += ledger.instructions.size
   }
 
@@ -248,22 +245,6 @@ pub spec fn Register.follows(self, earlier: Register, today: Date) -> Bool {
     ledger.follows(was, today)
       and ledger.is_numbered_between(was, earlier.last_number, @last_number)
   }
-}
-
-fn settle_store(
-  edit ledger: Ledger,
-  edit survey: Survey,
-  requests: Requests,
-  store: Store,
-  today: Date,
-  edit last_number: Int,
-) {
-  claim is_in_line(ledger, survey.holds, survey.staff, requests, store)
-  claim ledger.follows(old ledger, today)
-  claim last_number >= old last_number
-  claim ledger.is_numbered_between(old ledger, old last_number, last_number)
-
-  ledger.settle(survey.coverage(requests, store), today, edit last_number)
 }
 
 // Issues the instructions that the changes since the last call have made necessary.
@@ -292,6 +273,6 @@ pub fn Register.settle(edit self, today: Date) {
     }
 
     edit ledger = @ledgers.get(name) else panic("every store has a ledger")
-    settle_store(edit ledger, edit survey, @requests, store, today, edit @last_number)
+    ledger.settle(survey.coverage(@requests, store), today, edit @last_number)
   }
 }
