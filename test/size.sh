@@ -2,6 +2,7 @@
 # Runs a large company through every command: 20,000 people who each change team once, 22,000
 # stores and 500 overlapping holds. Set PEOPLE to try another size.
 set -eu
+. "$(dirname "$0")/helpers.sh"
 people=${PEOPLE:-20000}
 teams=$((people / 20))
 holds=$((teams / 2))
@@ -29,11 +30,6 @@ awk -v people="$people" -v teams="$teams" -v holds="$holds" 'BEGIN {
   }
 }'
 
-expect_count() {
-  count=$(grep -c -- "$1" out || true)
-  [ "$count" = "$2" ] || { echo "expected $2 lines with '$1', but got $count"; exit 1; }
-}
-
 stores=$((people + teams * 2))
 "$PROGRAM" init > out
 "$PROGRAM" --today 2027-01-01 run --inventory stores.csv --moves moves.csv --holds place.csv > out
@@ -54,7 +50,8 @@ sed 's|^S:/|s:/|' stores.csv > respelled.csv
 sed 's/,place,/,lift,/; s/,$/,2021-12-31/' place.csv > lift.csv
 "$PROGRAM" --register other init > out
 "$PROGRAM" --register other --today 2027-01-01 run --inventory stores.csv --holds place.csv > out
-preserves=$(grep -c ' preserve ' out)
+preserves=$(count_lines ' preserve ')
+[ "$preserves" -gt 0 ]
 "$PROGRAM" --register other --today 2027-01-08 run --inventory respelled.csv --holds lift.csv > out
 expect_count 'first asked 2027-01-01' "$preserves"
 expect_count ' is listed for team ' $((teams * 2))
@@ -62,7 +59,7 @@ expect_count ' is taken to be ' $((teams * 2))
 
 # In a third, releases need approval. Every hold is closed at once, opened again by way of
 # correction, closed again and approved.
-lawyers() { timeout $((people / 500 + 20)) "$PROGRAM" --register lawyers --today 2027-01-01 "$@" > out; }
+lawyers() { holds_within $((people / 500 + 20)) --register lawyers --today 2027-01-01 "$@"; }
 lawyers init
 lawyers require-approval
 lawyers run --inventory stores.csv --moves moves.csv --holds place.csv
@@ -77,7 +74,8 @@ lawyers pending
 expect_count ' preserve .* (for h' "$stores"
 lawyers requests
 expect_count '^R' "$holds"
-kept=$(grep -c '^  ' out)
+kept=$(count_lines '^  ')
+[ "$kept" -gt 0 ]
 lawyers approve $(seq -f 'R%.0f' $((holds + 1)) $((holds * 2))) --by lee
 expect_count ' by lee' "$holds"
 expect_count ' release ' "$stores"
