@@ -77,7 +77,8 @@ No warning changes an instruction or the exit code. A warning about what a hold 
 run, for each open hold that names it for any day. A run's warnings come in this order:
 
 1. Each hold that the run opens again and leaves open, once, in the order first placed.
-2. A named person, team or store that isn't known yet, and a held team's member who has no mailbox.
+2. A named store that isn't listed, a named team that nobody has joined, and a named person or a held
+   member of a team who has no mailbox. The hold is accepted all the same.
 3. Moves that lack a join, and so add no days.
    - A leave of a team that the person isn't in is warned of while a hold names that team or that person.
    - So is a second exit with no join since the first, where a join on either date counts. It's taken as a

@@ -1,121 +1,90 @@
 # holds
 
-Tracks which company records must be preserved for which disputes. Give it legal holds, staff moves
-and an inventory of mailboxes and shared folders. It remembers them, works out the days that each
-hold covers in each store, and tells the records staff what to preserve and what to release.
+When a company faces a dispute, its lawyers place a legal hold, which stops certain records from being
+destroyed. `holds` is a command that tells the records staff what to preserve and what to release. You
+give it the holds, the staff's moves between teams, and an inventory of mailboxes and shared folders,
+which it calls stores. It remembers them in a register, works out the days that each hold covers in
+each store, and releases a day only when the last hold on it ends.
 
-## Try it
+Read the [limits](#limits) before you rely on it, since some of them can lose records.
 
-`stet build` writes the program to tmp/main. Copy that to your PATH as `holds`, and in an empty folder:
+## The main job: preserve records, and then release them
 
-    cat > stores.csv <<END
-    store,kind,owner
-    ann@co,mailbox,ann
-    S:/Deals,folder,sales
-    END
-    cat > moves.csv <<END
-    date,person,action,team
-    2026-03-01,ann,join,sales
-    2026-09-30,ann,exit,
-    END
-    cat > holds.csv <<END
-    hold,action,kind,name,from,to
-    acme,place,team,sales,2026-01-01,
-    beta,place,person,ann,2026-06-01,2026-06-30
-    END
-    holds init
-    holds run --inventory stores.csv --moves moves.csv --holds holds.csv
-    holds confirm 1 2
+Run `stet build`, which writes the program to tmp/main, and copy that to your PATH as `holds`. Then go
+to an empty folder, write three CSV files, start a register and make a run:
 
-    printf 'hold,action,kind,name,from,to\nacme,close,,,,\n' > settled.csv
-    holds run --holds settled.csv
+```sh
+cat > stores.csv <<END
+store,kind,owner
+ann@co,mailbox,ann
+S:/Deals,folder,sales
+END
+cat > moves.csv <<END
+date,person,action,team
+2026-03-01,ann,join,sales
+2026-09-30,ann,exit,
+END
+cat > holds.csv <<END
+hold,action,kind,name,from,to
+acme,place,team,sales,2026-01-01,
+beta,place,person,ann,2026-06-01,2026-06-30
+END
+holds init
+holds run --inventory stores.csv --moves moves.csv --holds holds.csv
+```
 
-The last run frees everything but June, which beta still holds:
+The hold acme is on the sales team, so it covers their folder, and Ann's mail while she was in it:
 
-    New instructions:
-      #3 release mailbox ann@co: 2026-03-01 to 2026-05-31, 2026-07-01 to 2026-09-30
-      #4 release folder S:/Deals: 2026-01-01 to 2026-05-31, 2026-07-01 onward
+```text
+Started an empty register.
+New instructions:
+  #1 preserve mailbox ann@co: 2026-03-01 to 2026-09-30 (for acme, beta)
+  #2 preserve folder S:/Deals: 2026-01-01 onward (for acme, beta)
+```
 
-## Approving releases
+Staff carry out those instructions and confirm them. Later the acme dispute is settled, so close it:
 
-Destroyed records can't come back, so a register can be set to release nothing until a lawyer approves.
-That can't be undone. Releases that are already waiting stand. To go on from above:
+```sh
+holds confirm 1 2
+printf 'hold,action,kind,name,from,to\nacme,close,,,,\n' > settled.csv
+holds run --holds settled.csv
+```
 
-    holds confirm 3 4
-    holds require-approval
-    printf 'hold,action,kind,name,from,to\nbeta,close,,,,\n' > settled.csv
-    holds run --holds settled.csv --today 2027-01-04
+That run frees everything but June, which beta still holds:
 
-The days that beta has lost are now **kept** for it, and count as held, so nothing is released:
+```text
+Confirmed:
+  #1 preserve mailbox ann@co: 2026-03-01 to 2026-09-30 (for acme, beta)
+  #2 preserve folder S:/Deals: 2026-01-01 onward (for acme, beta)
+No new instructions.
+New instructions:
+  #3 release mailbox ann@co: 2026-03-01 to 2026-05-31, 2026-07-01 to 2026-09-30
+  #4 release folder S:/Deals: 2026-01-01 to 2026-05-31, 2026-07-01 onward
+```
 
-    No new instructions.
-    Awaiting approval:
-      R1 beta (closed), requested 2027-01-04
+Make a run whenever something changes, and regularly in between, since each run also chases
+instructions that haven't been confirmed.
 
-`holds requests` shows the lawyer those days:
+## The files
 
-    R1 beta (closed), requested 2027-01-04
-      mailbox ann@co: 2026-06-01 to 2026-06-30
-      folder S:/Deals: 2026-06-01 to 2026-06-30
+The files have the headers above, and need only have what's new. Dates include both ends.
 
-`holds approve R1 --by lee --today 2027-01-05` releases those that no hold covers and no other request
-keeps. Staff then carry that out, and end the round with `holds confirm 5 6`.
+- **Holds.** `place` adds the days of a `person`, `team` or `store` to a hold, `lift` takes them out,
+  and `close` ends the hold. A blank `from` or `to` leaves that end open. Leaving a row out of a
+  later file never releases anything.
+- **Moves.** `join` is the first day in a team, `leave` the last, and `exit` the last in the company.
+  A transfer is a leave and a join.
+- **Inventory.** A `mailbox` is owned by a person, and a `folder` by a team. Give a row for each owner.
+  A store keeps every owner that it has been listed with, for all dates, until you drop one.
 
-    Approved:
-      R1 beta (closed), requested 2027-01-04, approved 2027-01-05 by lee
-    New instructions:
-      #5 release mailbox ann@co: 2026-06-01 to 2026-06-30
-      #6 release folder S:/Deals: 2026-06-01 to 2026-06-30
+A hold on a team covers its folders, and each member's mailboxes for the days that they were in it.
+A hold on a person covers their mailboxes, and each team's folders for the days that they were in it.
 
-**The name is recorded, not verified.** Anyone who can change the register can approve, in any name.
-
-A run makes a request for each hold and cause, even if another hold still covers the days. The cause is
-`closed`, `moves` for days that a leave or an exit took out, or `lifted` for the rest. A request that
-`drop-owner` makes has the cause `dropped`.
-
-**If a request comes from a mistake,** don't approve it, but correct the mistake. Days that the same hold
-covers again drop out of the request, which lapses if it has none left, and staff get no instruction.
-
-## Correcting a wrong owner
-
-If Bob is once listed for Ann's mailbox, every hold that reaches him reaches her mail, and leaving him
-out of a later inventory doesn't change that. In another empty folder:
-
-    printf 'store,kind,owner\nann@co,mailbox,bob\n' > stores.csv
-    printf 'hold,action,kind,name,from,to\nacme,place,person,bob,2026-01-01,\n' > holds.csv
-    holds init
-    holds run --inventory stores.csv --holds holds.csv
-    holds confirm 1
-
-A store's only owner can't be dropped, so first list the right one. Take the wrong row out too, since
-an inventory that lists Bob would add him again. Then drop him, with `--dry-run` first if you like:
-
-    printf 'store,kind,owner\nann@co,mailbox,ann\n' > stores.csv
-    holds run --inventory stores.csv
-    holds drop-owner ann@co bob
-
-Holds now reach the mailbox as though he had never been listed. Past instructions stay in its history.
-
-    Dropped bob from mailbox ann@co.
-    New instructions:
-      #2 release mailbox ann@co: 2026-01-01 onward
-
-**A drop is for all dates,** so don't use it for someone who really did own the store, and has left or
-handed it on. Their records would come out of their holds.
-
-**Once approval is required,** the owner is still dropped at once, but the days that each hold loses are
-kept until they're approved. If the drop was a mistake, list the owner again, and the request lapses.
-
-    Dropped bob from mailbox ann@co.
-    No new instructions.
-    Awaiting approval:
-      R1 acme (dropped), requested 2027-01-04
-
-## Commands
+## The commands
 
 | Command | What it does |
 |-|-|
-| `init` | Starts an empty register in ./legal-holds. Every command takes `--register DIR` for another folder. |
+| `init` | Starts an empty register in ./legal-holds. Every command takes `--register DIR` for another folder, and `--today DATE` for another date. |
 | `run` | Takes any of `--holds`, `--moves` and `--inventory`, and issues instructions. It chases those that have waited 7 days (`--chase-after DAYS`), lists the requests that await approval, and warns where a hold may not be reaching its records. `--dry-run` records nothing. |
 | `confirm NUMBER...` | Records that instructions were carried out. |
 | `pending` | Lists every instruction that's waiting. Staff can carry them out in any order. |
@@ -136,62 +105,175 @@ its reminder then ends like this: `, issued 2027-01-07, first asked 2027-01-01`.
 The exit code is 1 if the input was refused, 2 for a wrong option or a file that can't be read, and
 3 if saving or printing failed. After 1 or 2, nothing was recorded.
 
-## Files
+## Approving releases
 
-They're CSV with the headers above, and need only have what's new. Dates include both ends.
+Destroyed records can't come back, so a register can be set to release nothing until a lawyer approves.
+That can't be undone, and releases that are already waiting stand. This goes on from the example above:
 
-- **Holds.** `place` adds the days of a `person`, `team` or `store` to a hold, `lift` takes them out,
-  and `close` ends the hold. A blank `from` or `to` leaves that end open. Leaving a row out of a
-  later file never releases anything.
-- **Moves.** `join` is the first day in a team, `leave` the last, and `exit` the last in the company.
-  A transfer is a leave and a join.
-- **Inventory.** A `mailbox` is owned by a person, and a `folder` by a team. Give a row for each owner.
+```sh
+holds confirm 3 4 > /dev/null
+holds require-approval
+printf 'hold,action,kind,name,from,to\nbeta,close,,,,\n' > settled.csv
+holds run --holds settled.csv --today 2027-01-04
+holds requests
+```
 
-A hold on a team covers its folders, and each member's mailboxes for the days that they were in it.
-A hold on a person covers their mailboxes, and each team's folders for the days that they were in it.
+The days that beta has lost are now **kept** for it in a request. Kept days count as held, so nothing is
+released, and `requests` shows them to the lawyer:
 
-**Stores whose names differ only in case are one store,** and instructions give just the first
-spelling. So if a system of yours keeps /d/Sales and /d/sales apart, only one is ordered preserved. A
-run warns when its inventory spells a folder differently from the instructions. If they really are
-two, rename one. Mailboxes get no such warning.
+```text
+Releases now need approval.
+No new instructions.
+Awaiting approval:
+  R1 beta (closed), requested 2027-01-04
+R1 beta (closed), requested 2027-01-04
+  mailbox ann@co: 2026-06-01 to 2026-06-30
+  folder S:/Deals: 2026-06-01 to 2026-06-30
+```
 
-**Overlapping folders are separate stores,** so S:/Deals can be released while S:/Deals/Acme is held.
-For as long as such a release is waiting, `run`, `pending`, `confirm`, `approve` and `drop-owner` end by
-warning of its days that the other folder holds or keeps:
+An approval releases those that no hold covers and no other request keeps:
 
-    Warnings:
-      #8 releases S:/Deals, but keep what's held in S:/Deals/Acme: 2026-06-01 onward
+```sh
+holds approve R1 --by lee --today 2027-01-05
+```
 
-Two folders overlap if their names match, or one begins with the other and a `/`. For this alone, case,
-invisible characters, extra spaces and trailing slashes are ignored, and `\` counts as `/`. **Names can't
-settle what a folder contains.** If one is also reached through a link, another drive letter, a server's
-name or a path with `..`, there's no warning. So list all folders by one kind of path.
+```text
+Approved:
+  R1 beta (closed), requested 2027-01-04, approved 2027-01-05 by lee
+New instructions:
+  #5 release mailbox ann@co: 2026-06-01 to 2026-06-30
+  #6 release folder S:/Deals: 2026-06-01 to 2026-06-30
+```
 
-**Don't give a holds file twice.** Its rows carry no date, so it acts again. An old `lift` or `close`
-would undo a later `place`, and release those days or ask to. `--dry-run` shows what a file would do.
+A run or a drop makes a request for each hold and cause, even if another hold still covers the days. The
+cause is `closed`, `moves` for days that a leave or an exit took out, `dropped` for those that
+`drop-owner` did, or `lifted` for the rest.
 
-**To correct a leaving date,** give the right one. The earlier of two dates ends a stay, so if the
-right one is later, also add a `join` on the wrong date, which cancels that leave. For an `exit`, add
-one for each team that the person was in. These rows move Ann's leave from 30 June to 31 December:
+If a request comes from a mistake, don't approve it, but correct the mistake. Days that the same hold
+covers again leave the request, which lapses if it has none left, and staff get no instruction.
 
-    date,person,action,team
-    2026-06-30,ann,join,sales
-    2026-12-31,ann,leave,sales
+## Correcting a wrong owner
 
-If the right one is earlier, add no join for now. The wrong one stays on record, and runs go on warning
-of it. **If the person comes back before the wrong date, it ends their new stay too.** The run that
-takes in their return warns of that, just once:
+If Bob is once listed for Ann's mailbox, every hold that reaches him reaches her mail, and leaving him
+out of a later inventory doesn't change that. Make that mistake in another empty folder:
 
-    ann joins sales on 2026-09-01, but an earlier run ends that stay on 2026-12-31, so check that date
+```sh
+printf 'store,kind,owner\nann@co,mailbox,bob\n' > stores.csv
+printf 'hold,action,kind,name,from,to\nacme,place,person,bob,2026-01-01,\n' > holds.csv
+holds init
+holds run --inventory stores.csv --holds holds.csv
+holds confirm 1
+```
 
-If that date is real, do nothing. If it isn't, a join on the wrong date then puts it right, which here
-is `2026-12-31,ann,join,sales`.
+A store's only owner can't be dropped, so first list the right one. Take the wrong row out too, since
+an inventory that lists Bob would add him again. Then drop him, with `--dry-run` first if you like:
+
+```sh
+printf 'store,kind,owner\nann@co,mailbox,ann\n' > stores.csv
+holds run --inventory stores.csv > /dev/null
+holds drop-owner ann@co bob
+```
+
+Holds now reach the mailbox as though he had never been listed. Past instructions stay in its history.
+
+```text
+Dropped bob from mailbox ann@co.
+New instructions:
+  #2 release mailbox ann@co: 2026-01-01 onward
+```
+
+Once approval is required, the owner is still dropped at once, but the days that each hold loses are
+kept until they're approved. If the drop was a mistake, list the owner again, and the request lapses.
+
+## Correcting a leaving date
+
+Give the right date. The earlier of two dates ends a stay, so if the right one is earlier, that's all
+there is to do. The wrong one stays on record, and runs go on warning of it.
+
+If the right one is later, also add a `join` on the wrong date, which cancels that leave. For an `exit`,
+add one for each team that the person was in. These rows move Ann's leave from 30 June to 31 December:
+
+```csv
+date,person,action,team
+2026-06-30,ann,join,sales
+2026-12-31,ann,leave,sales
+```
+
+## Limits
+
+### Those that can lose records
+
+- **A `lift` row that's cut off after its last comma is read as open-ended.** It then lifts every day
+  from its `from` date onward. Check that a holds file is whole, and try it with `--dry-run`.
+- **A holds file that's given twice acts twice,** since its rows carry no date. An old `lift` or `close`
+  would undo a later `place`, and release those days or ask to. Give each file just once.
+- **A drop is for all dates.** Don't use it for someone who really did own the store and has left or
+  handed it on, since their records would come out of their holds.
+- **Nothing warns of a misspelled team in a join, or of a held person whom the moves spell differently.**
+  The hold then misses that person's mailbox, or their teams' folders. Even `IŞIK` doesn't match `Işık`.
+  Take all names from one source, and check with `explain` that a new hold reaches the stores that you
+  expect. If it doesn't, give those moves again with the right spelling.
+- **Moving a leave later can silence the warning of a missing join.** The join that cancels the wrong
+  leave counts as the start of the stay, so the days before it still aren't held. If a leave is warned
+  of, add the real join before you move it.
+- **A leaving date that was corrected to an earlier one still ends the person's next stay,** if they come
+  back before the wrong date. Only the run that takes in their return warns of that, with a line such as
+  `ann joins sales on 2026-09-01, but an earlier run ends that stay on 2026-12-31, so check that date`.
+  If that date isn't real, cancel it with a join on it, which here is `2026-12-31,ann,join,sales`.
+- **Stores whose names differ only in case are one store, and so are `weiß@co` and `weiss@co`.**
+  Instructions give just the first spelling, so only that one is ordered preserved. A run warns when its
+  inventory spells a folder differently from the instructions, but mailboxes get no such warning. If
+  they really are two stores, list one under another name that staff will recognize.
+- **Overlapping folders are separate stores,** so S:/Deals can be released while S:/Deals/Acme is held.
+  While such a release is waiting, `run`, `pending`, `confirm`, `approve` and `drop-owner` end with a
+  warning such as `#8 releases S:/Deals, but keep what's held in S:/Deals/Acme: 2026-06-01 onward`.
+  Staff have to spare those days.
+- **Only names can show that folders overlap.** They do if they match, or one begins with the other and
+  a `/`. For this alone, case, invisible characters, extra spaces and trailing slashes are ignored, and
+  `\` counts as `/`. There's no warning for a folder that's also reached through a link, another drive
+  letter, a server's name or a path with `..`, so list all folders by one kind of path.
+- **A closed hold doesn't reach a store that's first listed while its request waits.** That store gets
+  no instruction and no warning. Bring the inventory up to date before you close a hold. If it's too
+  late for that, reopen the hold with a `place`, and close it again in a later run.
+- **Swapping the register's folder during a run can lose another run.** Move or restore the folder only
+  while no command is running.
+- **An approver's name is recorded, and not verified.** Anyone who can change the register can approve in
+  any name, or edit its file to turn approval off. Limit who may write to its folder.
+
+### Those that preserve too much
+
+- **A join and an exit on one date make a stay that doesn't end,** since a join cancels a leave or an
+  exit on its own date. For a stay of one day, give an exit on the next day, which holds one extra day.
+- **A leaving date can't always be corrected twice.** If you move Ann's leave from 30 June to 31 December
+  and then back to 31 May, the join on 30 June begins a second stay. Add a leave on 1 July, which cuts
+  that stay to two days.
+
+### Smaller ones
+
+- **A hold that's closed while its `dropped` request waits shows only that cause for those days.** Before
+  you approve such a request, ask whether the hold has been closed too.
+- **`explain` can repeat a line for a shared mailbox,** once for each owner who's in the held team. The
+  days are right, so read the copies as one.
+- **A run that's reading a pipe keeps other changes to the register waiting,** so piping one run into
+  another can hang. Save the input to a file first.
+- **With `--register .`, an input file that links out of that folder is refused.** Name the file that it
+  links to, or keep your input files outside the register's folder.
+- **Some damage to a register may not be noticed.** A register is refused if it has an unknown field,
+  spans that are out of order or a store with no ledger, or if its preserved days aren't those that its
+  holds cover or keep. Damage that changes no held day, such as a changed date of confirmation, can get
+  past that, so keep backups.
+- **A large company takes time and memory.** A run for 20,000 people and 500 holds takes a second or two,
+  and so does closing all of those holds or approving that. A run for 100,000 people who share 500
+  folders takes 2 to 5 seconds and about 600 MB, and even `explain STORE` takes a second or so. Requests
+  for thousands of holds can double that memory. A request records its days in each store, so closing 500
+  holds that each cover 20,000 people takes about 20 seconds and 3 GB, and adds 570 MB to the register.
 
 ## What's proved
 
-The proofs begin once a row has been read and its names matched. They end at the register that's
-handed over to be saved, and at the choice of instructions to chase. They say what a command does if it
-succeeds. That it accepts good input is only tested, and so is all that it prints.
+`stet prove` proves the rules below for every input. The proofs begin once a row has been read and its
+names matched. They end at the register that's handed over to be saved, and at the choice of
+instructions to chase. They say what a command does if it succeeds. That it accepts good input is only
+tested, and so is all that it prints.
 
 - **What's held.** Whenever the register is saved, the days that it lists as to be preserved in each
   store are just those that an open hold covers or a waiting request keeps, and no waiting release
@@ -240,41 +322,27 @@ succeeds. That it accepts good input is only tested, and so is all that it print
 
 ## What's only tested
 
-- Reading the files: that each row is taken in as it's written, and that names are matched, there
-  and in `drop-owner`.
-- All printed text, including that each picked instruction gets a line with all of its days, which
-  instructions are listed as new, withdrawn or pending, which withdrawals are repeated, and which
-  stores `explain` shows.
-- That no two instructions share a number, and that `confirm` issues the right repairs. A new
-  instruction's number, the holds that cover it, its exact first-asked date, and the days to repair, are
-  proved only for one store at a time.
-- That a run or a drop makes only one request for each hold and cause, the order of their numbers, and
-  which requests are shown. Reading the requests and the name that are given to `approve`.
-- Which warnings are given and in what order, and that a dry run shows all that the real run would.
-- That a saved register reads back the same, that an older one opens, and that `init` never replaces one.
-- That a run, a confirmation, an approval or a drop is recorded whole or not at all, and that a power cut
-  can't take back what `pending`, `requests` or `explain` has shown. Crashes, disk failures and two
-  commands at once are simulated.
+`stet test --scripts` checks these on examples, on random cases and at full size, but they aren't proved.
 
-Random histories are compared with a day-by-day model. In one test, staff act late and out of order.
-In another, the history is given to the command as CSV files, and all that it prints is compared with
-the model, though of the warnings only those of a reopened hold, a team with no folder, a folder with no
-members, a stay that an earlier run ends, and overlapping folders. In a third, some of that output is
-lost, and staff must be left with no release of a held day once they read any later output of `run`,
-`confirm`, `approve`, `drop-owner` or `pending`. Those two are played both with and without approval. In
-a fourth, staff must preserve each day that a hold has covered until it's approved. Owners are dropped
-in all four.
+- **Reading the input.** Each row is taken in as it's written, and names are matched, there and in
+  `drop-owner`. The requests and the name that are given to `approve` are read correctly.
+- **All printed text.** Each picked instruction gets a line with all of its days, and the right ones are
+  listed as new, withdrawn or pending. The right withdrawals are repeated, the right requests and stores
+  are shown, and a dry run shows all that the real run would.
+- **Warnings.** The right ones are given, in the right order.
+- **Numbers and repairs.** No two instructions share a number, and `confirm` issues the right repairs. A
+  new instruction's number, the holds that cover it, its exact first-asked date, and the days to repair,
+  are proved only for one store at a time. A run or a drop makes only one request for each hold and
+  cause, and numbers them in order.
+- **Opening a register.** A saved one reads back the same, an older one opens, and `init` never
+  replaces one.
+- **Failures.** A run, a confirmation, an approval or a drop is recorded whole or not at all, and a power
+  cut can't take back what `pending`, `requests` or `explain` has shown. The tests simulate crashes, disk
+  failures and two commands at once.
 
-A register is checked as it's read, and refused if it has an unknown field, spans that are out of
-order, or a store with no ledger, or if its preserved days aren't those that its holds cover or keep.
-Damage that changes no held day, such as a changed date of confirmation, may not be noticed. Nor is an
-edit of the file that turns approval off.
-
-A run for 20,000 people and 500 holds takes a second or two. One for 100,000 people, with 500 folders
-that they all share, takes 2 to 5 seconds and about 600 MB, even if a hold names each of them. Requests
-for thousands of holds can double that memory. At that size, even `explain STORE` takes a second or so,
-to check the register.
-
-With approval on, closing all of those 500 holds at once, or approving that, also takes a second or two.
-A request records its days in each store. So if each of the 500 covers all 20,000 people, closing them
-takes about 20 seconds and 3 GB, and adds 570 MB to the register.
+Random histories are also compared with a slow model that works a day at a time. In one test, staff act
+late and out of order. In another, the history is given to the command as CSV files, and all that it
+prints is compared with the model. In a third, some of that output is lost, and staff must be left with
+no release of a held day once they read any later output of `run`, `confirm`, `approve`, `drop-owner` or
+`pending`. Those two are played both with and without approval. In a fourth, staff must preserve each
+day that a hold has covered until it's approved. Owners are dropped in all four.
