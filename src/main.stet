@@ -298,12 +298,19 @@ fn approve(folder: Path, date: Date, numbers: [Int], options: Approve) -> Text {
   }
 
   approval = Approval { date, by: approver_name(options.by) }
-  (before, after, _) = change_register(folder, date, options.dry_run, (edit register, _) => {
+  (before, after, _) = change_register(folder, date, options.dry_run, (edit register, loaded) => {
     register.requests.approve(numbers, approval) catch Refusal(refusal) {
       fail not_approved(match refusal {
         :unknown(number) => "there's no request R{number}"
         :lapsed(number) => "request R{number} has lapsed"
       })
+    }
+
+    // Without this step, the proof of `frees_only_days_of` takes a long search.
+    prove every hold: Text, name: Text, day: Int {
+      if loaded.is_held_for(hold, name, day) and not register.is_held_for(hold, name, day) {
+        any number in numbers { loaded.requests.has_day(number, name, day) }
+      }
     }
   })
 
